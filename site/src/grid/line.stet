@@ -9,6 +9,7 @@ pub const tripping_heat = 1000
 const cooling_per_tick = 8
 
 pub type Heat = Int where 0 <= it <= tripping_heat
+pub type Conductance = Int where it >= 1
 
 // A line that's off stays off. One that has tripped closes again by itself once it's cold.
 pub type Breaker = on | off | tripped
@@ -18,7 +19,7 @@ pub type Breaker = on | off | tripped
 pub data Line {
   from: Size,
   to: Size,
-  conductance: u16,
+  conductance: Conductance,
   rating: u16,
   breaker: Breaker = :on,
   heat: Heat = 0,
