@@ -25,7 +25,7 @@ pub spec fn is_balanced(routes: [Route], amounts: [Int]) -> Bool {
 }
 
 pub spec fn only_closed_lines_carry(lines: [Line], flows: [Int]) -> Bool {
-  flows.size == lines.size and (every id, line in lines { line.is_closed() or flows[id] == 0 })
+  flows.size == lines.size and (every id, line in lines { line.breaker == :on or flows[id] == 0 })
 }
 
 // `leftovers` has the power at each site that no line has carried away yet.
@@ -90,7 +90,8 @@ fn Ledger.send(edit self, amount: Int, id: Size, lines: [Line], routes: [Route])
   add_at(lines[id].to, amount, edit @leftovers, routes)
 }
 
-fn add_at(site: Size, amount: Int, edit amounts: List<Int>, routes: [Route]) {
+// Adds to one site's amount, and so to the total of its island.
+pub fn add_at(site: Size, amount: Int, edit amounts: List<Int>, routes: [Route]) {
   proved require site < routes.size == amounts.size
   claim amounts.size == routes.size
   claim every at, before in old amounts {

@@ -13,7 +13,7 @@ pub spec fn end_at_sites(lines: [Line], site_count: Int) -> Bool {
 // island, and every site can follow closed lines to its root.
 pub spec fn are_islands(routes: [Route], lines: [Line]) -> Bool {
   end_at_sites(lines, routes.size)
-    and (every line in lines { not is_bridge(line, routes) })
+    and (every line in lines { line.breaker != :on or routes[line.from].root == routes[line.to].root })
     and (every site in 0..routes.size { leads_to_root(site, routes, lines) })
 }
 
@@ -24,7 +24,7 @@ pub spec fn leads_to_root(site: Int, routes: [Route], lines: [Line]) -> Bool {
   if route.root > site or route.link >= lines.size { return false }
   line = lines[route.link]
   next = routes[line.far_end(site)]
-  line.is_closed()
+  line.breaker == :on
     and (line.from == site or line.to == site)
     and (next.root < route.root or (next.root == route.root and next.depth < route.depth))
 }
