@@ -102,7 +102,7 @@ pub fn Grid.with_lines(self, take lines: List<Line>) -> Grid {
 pub fn Grid.with_target(self, station: Size, target: u16) -> Grid {
   var stations = copy @stations
   stations[station].target = target
-  Grid(@routes.size, @lines, stations, @districts)
+  Grid(@routes.size, copy @lines, stations, @districts)
 }
 
 // The lines as they are after carrying their flows for one tick.
