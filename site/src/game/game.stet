@@ -2,26 +2,43 @@
 import ../grid/dispatch { Station }
 import ../grid/grid { Grid }
 import ../grid/line { Line, obeys_relay }
+import ./crew { Crew }
 import ./map { Place, Plant }
 import ./orders { Order }
+import ./score { Score }
+import ./wear { Wear }
 import ./weather { ticks_per_hour }
 
 const opening_time = 16 * ticks_per_hour
 
 // Something that happened to a line during a tick.
-pub type Happening = tripped | reclosed
+pub type Happening = tripped | reclosed | worn | mended(fee: Int)
 pub data News { line: Line, what: Happening }
 
-pub type Game { pub readonly grid: Grid, pub readonly time: Size }
+pub type Game {
+  pub readonly grid: Grid,
+  pub readonly time: Size,
+  pub readonly wear: Wear,
+  pub readonly crew: Crew,
+  pub readonly score: Score,
+}
+  // The crew never have their hands on a line that's live, or that could close by itself.
+  claim crew.is_safe(@crew, @grid.lines)
 
-pub fn Game.new(time: Size = opening_time) -> Game {
+pub fn Game.new(seed: Int = 0, time: Size = opening_time) -> Game {
   stations = Plant.all.map(plant => Station {
     site: plant.place.site(),
     available: 0,
     target: plant.usual_target,
   })
 
-  Game { grid: grid_at(time, map.lines, stations), time }
+  Game {
+    grid: grid_at(time, map.lines, stations),
+    time,
+    wear: Wear(seed),
+    crew: Crew(),
+    score: Score(),
+  }
 }
 
 fn grid_at(time: Size, take lines: List<Line>, take stations: List<Station>) -> Grid {
@@ -39,9 +56,17 @@ pub fn Game.tick(edit self) -> List<News> {
   }
 
   @time += 1
-  lines = @grid.lines_after_tick()
-  news = breaker_news(@grid.lines, lines)
+  var lines = @grid.lines_after_tick(), news = breaker_news(@grid.lines, lines)
+  for id in 0..map.lines.size { lines[id].rating = @wear.rating(id) }
   @grid = grid_at(@time, lines, @grid.stations)
+
+  if @crew.tick(@wear.jobs, @grid.lines) is some(id) {
+    @wear.mend(id)
+    news.push(News { line: @grid.lines[id], what: :mended(@score.add_repair()) })
+  }
+
+  if @wear.tick(@grid.flows) is some(id) { news.push(News { line: @grid.lines[id], what: :worn }) }
+  @score.tick(@grid)
   news
 }
 
@@ -61,4 +86,5 @@ pub fn Game.obey(edit self, order: Order) {
   claim if fails { identical(self, old self) }
 
   @grid = order.carried_out(@grid)
+  @crew.stand_clear(@grid.lines)
 }

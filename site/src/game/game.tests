@@ -1,6 +1,7 @@
 import ./orders { Refusal, cable_left }
 
 const trunk = 1
+const first_job = 6
 const spur_to_ensom = 16
 const first_bypass = 17
 
@@ -50,4 +51,78 @@ test "orders that make no sense are refused" {
   expect game.obey(:string_bypass(:highfell, :skarvik)) fails Refusal.not_enough_cable
   expect game.obey(:reel_in(spur_to_ensom)) fails Refusal.permanent_line
   expect game.obey(:switch_off(first_bypass + 1)) fails Refusal.no_such_line
+}
+
+test "the crew wait at a worn line for as long as it's live, while its rating falls" {
+  var game = Game()
+  _ = run(edit game, 60)
+  expect game.crew.duty == :waiting(first_job)
+  expect (game.grid.lines[first_job].rating, game.score.mended) == (36, 0)
+}
+
+test "a line that's off is mended in twelve seconds, and then the next one wears out" {
+  var game = Game()
+  _ = run(edit game, 10)
+  game.obey(:switch_off(first_job))
+  expect run(edit game, 11) == []
+  expect names(run(edit game, 1), :mended(500)) == ["Elk Ford–Birkelund"]
+  expect names(run(edit game, 4), :worn) == ["Highfell–Elk Ford"]
+  expect (game.grid.lines[first_job].rating, game.score.streak) == (45, 1)
+}
+
+test "switching a line on in the middle of a repair loses the work" {
+  var game = Game()
+  game.obey(:switch_off(first_job))
+  _ = run(edit game, 10)
+  game.obey(:switch_on(first_job))
+  expect game.crew.duty == :waiting(first_job)
+  game.obey(:switch_off(first_job))
+  _ = run(edit game, 1)
+  expect game.crew.duty == :mending(first_job, 10)
+}
+
+test "a blackout ends the streak, but the repairs still count" {
+  var game = Game()
+  game.obey(:switch_off(first_job))
+  _ = run(edit game, 15)
+  game.obey(:switch_off(spur_to_ensom))
+  _ = game.tick()
+  expect (game.score.mended, game.score.streak) == (1, 0)
+}
+
+test "an hour earns what's sold, less the fuel and the fines" {
+  var game = Game(), tally = Score()
+  game.obey(:switch_off(spur_to_ensom))
+  for _ in 0..ticks_per_hour { tally.tick(game.grid) }
+  sold = game.grid.districts.sum(district => district.use())
+  unserved = game.grid.districts.sum(district => Int(district.demand)) - sold
+  expect unserved > 0 and tally.crowns() == sold - 60 * 3 - 40 * 2 - unserved * 4
+}
+
+// Small numbers make it likely that an order names a line that exists.
+type LineNumber = Int where 0 <= it < 22
+
+type Move =
+  | off(LineNumber)
+  | on(LineNumber)
+  | reel(LineNumber)
+  | string(Place, Place)
+  | target(Plant, u8)
+
+test "no run of orders overdraws the reel or loses a permanent line" (moves: [Move; 12]) {
+  var game = Game()
+  for move in moves {
+    order: Order = match move {
+      :off(id) => :switch_off(id)
+      :on(id) => :switch_on(id)
+      :reel(id) => :reel_in(id)
+      :string(from, to) => :string_bypass(from, to)
+      :target(plant, megawatts) => :set_target(plant, megawatts)
+    }
+
+    game.obey(order) catch Refusal(_) { continue }
+    _ = run(edit game, 1)
+    expect 0 <= cable_left(game.grid.lines) <= orders.reel_length
+    for id, line in map.lines { expect game.grid.lines[id].joins(line.from, line.to) }
+  }
 }

@@ -1,4 +1,5 @@
 // The fjord's places and the lines between them. Distances are in kilometers, and y runs south.
+import vectors { Vec2, vec2 }
 import ../grid/line { Line }
 
 pub const width = 140
@@ -22,6 +23,8 @@ pub table Place | title: Str    | x: Int | y: Int | districts: Size {
 }
 
 pub fn Place.site(self) -> Size { Int(self) }
+
+pub fn Place.at(self) -> Vec2<F32> { vec2(F32(@x), F32(@y)) }
 
 pub fn place_at(site: Size) -> Place { Place.all[site] }
 
