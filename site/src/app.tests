@@ -1,0 +1,45 @@
+import test_tabs { BrowserTab, css, open_blank_tab, wait }
+
+with test_tabs
+
+// The GPU is drawn in software, so it only draws when a test looks.
+fn open_game() -> BrowserTab {
+  tab = open_blank_tab()
+  tab.add_gpu()
+  tab.resize(1100, 600)
+  tab.set_frame_rate(5)
+  tab.set_gpu_drawing(false)
+  tab.visit("/")
+  wait(400ms)
+  tab
+}
+
+fn look(tab: BrowserTab) {
+  tab.set_gpu_drawing(true)
+  wait(400ms)
+  tab.set_gpu_drawing(false)
+}
+
+// Where a point on the map is on the canvas.
+fn pixel_of(tab: BrowserTab, x: F64, y: F64) -> (F64, F64) {
+  box = tab.bounding_box(css("canvas"))
+  scale = min(box.width / 140.0, box.height / 100.0)
+  (box.width / 2.0 + (x - 70.0) * scale, box.height / 2.0 + (y - 50.0) * scale)
+}
+
+fn brightness(tab: BrowserTab, x: F64, y: F64) -> Int {
+  (left, top) = pixel_of(tab, x, y)
+  color = tab.color_at(css("canvas"), left, top)
+  Int(color.r) + color.g + color.b
+}
+
+test "the fjord is darker than the snow" {
+  set_time_limit(120s)
+  tab = open_game()
+  look(tab)
+  expect 0 < brightness(tab, 8.0, 64.0) * 3 / 2 < brightness(tab, 12.0, 26.0)
+}
+
+test "a browser with no GPU is told so" {
+  expect test_tabs.open_tab("/").is_visible("This page needs a browser with WebGPU.")
+}
