@@ -24,7 +24,7 @@ task find_gpu {
 task play {
   run while @has_gpu == true and @screen is some(canvas)
 
-  var scene = Scene()
+  var scene = Scene(session.game)
   var last_frame = await Window.next_frame()
   loop {
     now = await Window.next_frame()
@@ -33,7 +33,7 @@ task play {
     seconds = min(now - last_frame, 250.0) / 1000.0
     last_frame = now
     session.advance(seconds)
-    scene.step(F32(seconds))
+    scene.step(session.game, F32(seconds))
     graphics.resize_to_display(canvas)
     scene.draw(canvas, session.game)
   }

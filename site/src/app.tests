@@ -1,4 +1,4 @@
-import test_tabs { BrowserTab, css, open_blank_tab, wait }
+import test_tabs { BrowserTab, TestColor, css, open_blank_tab, wait }
 
 with test_tabs
 
@@ -33,11 +33,29 @@ fn brightness(tab: BrowserTab, x: F64, y: F64) -> Int {
   Int(color.r) + color.g + color.b
 }
 
-test "the fjord is darker than the snow" {
+// The colors at some points along a line on the map.
+fn colors_along(tab: BrowserTab, from: (F64, F64), to: (F64, F64)) -> List<TestColor> {
+  (start, end) = (pixel_of(tab, from.0, from.1), pixel_of(tab, to.0, to.1))
+  List.filled_by(24, step => {
+    along = F64(step) / 23.0
+    tab.color_at(
+      css("canvas"),
+      start.0 + (end.0 - start.0) * along,
+      start.1 + (end.1 - start.1) * along,
+    )
+  })
+}
+
+fn is_lamplit(color: TestColor) -> Bool { color.r > 150 and color.r > color.b + 30 }
+
+test "the fjord, the snow, the woods and the towns are where they should be" {
   set_time_limit(120s)
   tab = open_game()
   look(tab)
   expect 0 < brightness(tab, 8.0, 64.0) * 3 / 2 < brightness(tab, 12.0, 26.0)
+  expect colors_along(tab, (52.0, 92.0), (59.0, 92.0)).any(color => color.b < 60)
+  expect colors_along(tab, (63.0, 58.0), (79.0, 58.0)).any(is_lamplit)
+  expect not colors_along(tab, (36.0, 52.0), (52.0, 58.0)).any(is_lamplit)
 }
 
 test "a browser with no GPU is told so" {

@@ -8,7 +8,11 @@ pub const mending_ticks = 12 * ticks_per_second
 pub const helipad: Vec2<F32> = vec2(110.0, 66.0)
 const kilometers_per_tick: F32 = 1.2
 
-pub type Duty = resting | flying(line: Size) | waiting(line: Size) | mending(line: Size, ticks: Size)
+pub type Duty =
+  | resting
+  | flying(line: Size)
+  | waiting(line: Size)
+  | mending(line: Size, ticks: Size)
 
 pub type Crew { pub readonly at: Vec2<F32>, pub readonly duty: Duty }
 
@@ -66,4 +70,6 @@ fn Crew.fly_toward(edit self, goal: Vec2<F32>) -> Bool {
   is_near
 }
 
-pub fn work_site(line: Line) -> Vec2<F32> { place_at(line.from).at().mix(place_at(line.to).at(), 0.5) }
+pub fn work_site(line: Line) -> Vec2<F32> {
+  place_at(line.from).at().mix(place_at(line.to).at(), 0.5)
+}

@@ -19,7 +19,8 @@ pub fn Score.crowns(self) -> Int { @takings / ticks_per_hour }
 
 pub fn Score.tick(edit self, grid: Grid) {
   for district in grid.districts {
-    @takings += Int(district.demand) * (if district.is_lit { selling_price } else { -blackout_fine })
+    @takings += Int(district.demand)
+      * (if district.is_lit { selling_price } else { -blackout_fine })
   }
 
   for id, plant in Plant.all { @takings -= Int(grid.stations[id].output) * plant.fuel_price }

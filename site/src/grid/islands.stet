@@ -13,7 +13,9 @@ pub spec fn end_at_sites(lines: [Line], site_count: Int) -> Bool {
 // island, and every site can follow closed lines to its root.
 pub spec fn are_islands(routes: [Route], lines: [Line]) -> Bool {
   end_at_sites(lines, routes.size)
-    and (every line in lines { line.breaker != :on or routes[line.from].root == routes[line.to].root })
+    and (every line in lines {
+      line.breaker != :on or routes[line.from].root == routes[line.to].root
+    })
     and (every site in 0..routes.size { leads_to_root(site, routes, lines) })
 }
 

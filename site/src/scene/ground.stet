@@ -9,7 +9,8 @@ const rock = rgb(0.3, 0.32, 0.4)
 pub fn color_at(at: Vec2, relief: Relief, sky: Sky, lamplight: Rgb) -> Rgb {
   aurora = sky.aurora(at)
   dry = land_color(at, relief, sky, lamplight + aurora * 0.035)
-  water_color(at, relief, sky, lamplight + aurora * 0.1).mix(dry, smoothstep(-0.08, 0.08, relief.level))
+  water_color(at, relief, sky, lamplight + aurora * 0.1)
+    .mix(dry, smoothstep(-0.08, 0.08, relief.level))
 }
 
 fn land_color(at: Vec2, relief: Relief, sky: Sky, other_light: Rgb) -> Rgb {

@@ -1,7 +1,9 @@
 // The shape of the land. It's too costly to work out at every frame, so it's drawn once into a
 // texture, for each size of window.
 import graphics as g
-import shading { Camera2d, Rgba, Vec2, abs, direction, mix, noise, rgba, saturate, smoothstep, transparent, vec2 }
+import shading {
+  Camera2d, Rgba, Vec2, abs, direction, mix, noise, rgba, saturate, smoothstep, transparent, vec2,
+}
 import ../game/crew { helipad }
 import ../game/map { Place }
 
@@ -10,7 +12,9 @@ const clearings: List<Vec2> = Place.all.map(place => place.at()) + [helipad]
 // `level` is the height of the land, and on water it's minus the distance to the shore.
 pub data Relief { level: F32, slope: Vec2, sunlit: F32 }
 
-pub fn Relief.of(texel: Rgba) -> Relief { Relief { level: texel.r, slope: texel.gb(), sunlit: texel.a } }
+pub fn Relief.of(texel: Rgba) -> Relief {
+  Relief { level: texel.r, slope: texel.gb(), sunlit: texel.a }
+}
 
 // Returns a texture with the Relief of each pixel.
 pub fn survey(view: Camera2d, width: g.Extent, height: g.Extent) -> g.Texture {
@@ -22,7 +26,9 @@ pub fn survey(view: Camera2d, width: g.Extent, height: g.Extent) -> g.Texture {
   from_above.fill((column, row) => seen_from_above(place_of(column, row, pixels, wider)))
 
   relief = g.create_writable_texture(width, height)
-  relief.fill((column, row) => seen_from_south(place_of(column, row, pixels, view), from_above, wider))
+  relief.fill(
+    (column, row) => seen_from_south(place_of(column, row, pixels, view), from_above, wider)
+  )
   relief
 }
 
@@ -86,7 +92,8 @@ pub fn distance_to_clearing(at: Vec2) -> F32 {
 
 // This is negative in the sea, the fjord, the river and the lake behind the dam.
 pub fn distance_inland(at: Vec2) -> F32 {
-  ragged = (noise(at * 0.11) - 0.5) * 6 + (noise(at * 0.37) - 0.5) * 2.2 + (noise(at * 1.1) - 0.5) * 0.6
+  ragged =
+    (noise(at * 0.11) - 0.5) * 6 + (noise(at * 0.37) - 0.5) * 2.2 + (noise(at * 1.1) - 0.5) * 0.6
   sea = at.x - 5 - smoothstep(14, -6, at.y) * 18 - (noise(at * 0.09 + 5) - 0.5) * 12
   outer_fjord = distance_to_channel(at, vec2(-5, 62), vec2(34, 66), 14, 8)
   inner_fjord = distance_to_channel(at, vec2(34, 66), vec2(66, 68), 8, 4)

@@ -1,29 +1,37 @@
 // The picture of a game. It only reads the game, so nothing here can break the grid's rules.
 import browser
+import gpu
 import graphics as g
-import shading { Camera2d, black }
+import shading { Camera2d, transparent }
 import ../game/game { Game }
 import ../game/weather { ticks_per_day, ticks_per_hour }
 import ./camera
+import ./film
+import ./forest
 import ./ground
 import ./land { Relief }
+import ./sketch { Lighting, Shape, Sketch }
 import ./sky { Sky }
+import ./towns { Towns }
 
 // All that only has to be made again when the window's size changes.
-data Backdrop { view: Camera2d, relief: g.Texture }
+data Backdrop { view: Camera2d, relief: g.Texture, trees: gpu.Buffer<Shape> }
 
 fn Backdrop.new(width: g.Extent, height: g.Extent) -> Backdrop {
   view = camera.view(F32(width), F32(height))
   relief = land.survey(view, width, height)
-  Backdrop { view, relief }
+  Backdrop { view, relief, trees: forest.plant(view, relief) }
 }
 
-pub type Scene { backdrop: Backdrop, time: F64 = 0.0 }
+pub type Scene { backdrop: Backdrop, towns: Towns, time: F64 = 0.0 }
 
-pub fn Scene.new() -> Scene { Scene { backdrop: Backdrop(1, 1) } }
+pub fn Scene.new(game: Game) -> Scene {
+  Scene { backdrop: Backdrop(1, 1), towns: Towns(game.grid.districts) }
+}
 
-pub fn Scene.step(edit self, seconds: F32) {
+pub fn Scene.step(edit self, game: Game, seconds: F32) {
   @time += seconds
+  @towns.step(game.grid.districts, seconds)
 }
 
 pub fn Scene.draw(edit self, canvas: HTMLCanvasElement, game: Game) {
@@ -33,9 +41,41 @@ pub fn Scene.draw(edit self, canvas: HTMLCanvasElement, game: Game) {
   }
 
   sky = Sky(F32(game.time % ticks_per_day) / ticks_per_hour, F32(@time))
-  (view, relief) = (@backdrop.view, @backdrop.relief)
-  frame.render_to_screen(black, (edit pass) => {
+  var things = Sketch {}, lamps = Sketch {}
+  @towns.draw(edit things, edit lamps, sky.time)
+
+  picture = @backdrop.render(edit frame, sky, things, lamps)
+  film.develop(frame, picture)
+}
+
+fn Backdrop.render(
+  self,
+  edit frame: g.Frame,
+  sky: Sky,
+  things: Sketch,
+  lamps: Sketch,
+) -> g.Texture {
+  (view, relief) = (@view, @relief)
+  lamplight = frame.render_to_texture(
+    (frame.width + 3) / 4,
+    (frame.height + 3) / 4,
+    transparent,
+    (edit pass) => {
+      pass.camera = view
+      sketch.draw_light(edit pass, gpu.Buffer.of(lamps.shapes), 2)
+    },
+  )
+
+  pixel_size = view.size.y / F32(frame.height)
+  lighting = Lighting { view, pixel_size, daylight: sky.glow + sky.beam * 0.25, lamps: lamplight }
+  frame.render_to_texture(frame.width, frame.height, transparent, (edit pass) => {
     pass.camera = view
-    pass.fill(pixel => ground.color_at(pixel.position_2d(), Relief.of(relief.sample(pixel.uv)), sky, black))
+    pass.fill(pixel => {
+      here = Relief.of(relief.sample(pixel.uv))
+      ground.color_at(pixel.position_2d(), here, sky, lamplight.sample(pixel.uv).rgb())
+    })
+
+    sketch.draw(edit pass, @trees, lighting)
+    sketch.draw(edit pass, gpu.Buffer.of(things.shapes), lighting)
   })
 }

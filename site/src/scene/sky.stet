@@ -8,7 +8,8 @@ pub data Sky { time: F32, night: F32, glow: Rgb, beam: Rgb }
 pub fn Sky.new(hour: F32, time: F32) -> Sky {
   sun_height = -cos(hour / 24 * tau)
   (twilight, day) = (smoothstep(-0.4, 0.5, sun_height), smoothstep(0.3, 1, sun_height))
-  glow = rgb(0.012, 0.023, 0.06).mix(rgb(0.03, 0.046, 0.125), twilight).mix(rgb(0.06, 0.095, 0.2), day)
+  glow =
+    rgb(0.012, 0.023, 0.06).mix(rgb(0.03, 0.046, 0.125), twilight).mix(rgb(0.06, 0.095, 0.2), day)
   beam = rgb(0.05, 0.085, 0.15).mix(rgb(0.3, 0.12, 0.13), twilight).mix(rgb(0.5, 0.29, 0.19), day)
   Sky { time, night: 1 - twilight, glow, beam }
 }
