@@ -1,4 +1,6 @@
 import test_tabs { BrowserTab, TestColor, css, open_blank_tab, wait }
+import ./game/map
+import ./scene/cable
 
 with test_tabs
 
@@ -46,6 +48,18 @@ fn colors_along(tab: BrowserTab, from: (F64, F64), to: (F64, F64)) -> List<TestC
   })
 }
 
+// The colors along the middle of one of the permanent lines, while it's cold.
+fn colors_of_line(tab: BrowserTab, id: Size) -> List<TestColor> {
+  wire = cable.cables(map.lines)[id]
+  List.filled_by(40, step => {
+    point = wire.point(0.25 + F32(step) / 80)
+    (left, top) = pixel_of(tab, point.x, point.y)
+    tab.color_at(css("canvas"), left, top)
+  })
+}
+
+fn is_from_dam(color: TestColor) -> Bool { color.b > 230 and color.g > color.r + 30 }
+
 fn is_lamplit(color: TestColor) -> Bool { color.r > 150 and color.r > color.b + 30 }
 
 test "the fjord, the snow, the woods and the towns are where they should be" {
@@ -60,4 +74,16 @@ test "the fjord, the snow, the woods and the towns are where they should be" {
 
 test "a browser with no GPU is told so" {
   expect test_tabs.open_tab("/").is_visible("This page needs a browser with WebGPU.")
+}
+
+test "pulses leave each station in its own color" {
+  set_time_limit(120s)
+  tab = open_game()
+  look(tab)
+  expect colors_of_line(tab, 1).any(is_from_dam)
+  expect not colors_of_line(tab, 11).any(is_from_dam)
+  expect colors_of_line(tab, 14)
+    .any(color => color.g > 230 and color.g > max(color.r, color.b) + 10)
+  expect colors_of_line(tab, 11).any(color => color.b > 230 and color.r > color.g + 10)
+  expect colors_of_line(tab, 8).any(color => color.r > 230 and color.g > color.b + 10)
 }

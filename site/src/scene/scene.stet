@@ -5,14 +5,17 @@ import graphics as g
 import shading { Camera2d, transparent }
 import ../game/game { Game }
 import ../game/weather { ticks_per_day, ticks_per_hour }
+import ./cable
 import ./camera
 import ./film
 import ./forest
 import ./ground
 import ./land { Relief }
+import ./pulses { Pulses }
 import ./sketch { Lighting, Shape, Sketch }
 import ./sky { Sky }
 import ./towns { Towns }
+import ./wires
 
 // All that only has to be made again when the window's size changes.
 data Backdrop { view: Camera2d, relief: g.Texture, trees: gpu.Buffer<Shape> }
@@ -23,15 +26,16 @@ fn Backdrop.new(width: g.Extent, height: g.Extent) -> Backdrop {
   Backdrop { view, relief, trees: forest.plant(view, relief) }
 }
 
-pub type Scene { backdrop: Backdrop, towns: Towns, time: F64 = 0.0 }
+pub type Scene { backdrop: Backdrop, towns: Towns, pulses: Pulses, time: F64 = 0.0 }
 
 pub fn Scene.new(game: Game) -> Scene {
-  Scene { backdrop: Backdrop(1, 1), towns: Towns(game.grid.districts) }
+  Scene { backdrop: Backdrop(1, 1), towns: Towns(game.grid.districts), pulses: Pulses(game.grid) }
 }
 
 pub fn Scene.step(edit self, game: Game, seconds: F32) {
   @time += seconds
   @towns.step(game.grid.districts, seconds)
+  @pulses.step(game.grid, seconds)
 }
 
 pub fn Scene.draw(edit self, canvas: HTMLCanvasElement, game: Game) {
@@ -42,7 +46,10 @@ pub fn Scene.draw(edit self, canvas: HTMLCanvasElement, game: Game) {
 
   sky = Sky(F32(game.time % ticks_per_day) / ticks_per_hour, F32(@time))
   var things = Sketch {}, lamps = Sketch {}
+  cables = cable.cables(game.grid.lines)
   @towns.draw(edit things, edit lamps, sky.time)
+  wires.draw(edit things, edit lamps, game.grid, cables)
+  @pulses.draw(edit things, edit lamps, game.grid, cables)
 
   picture = @backdrop.render(edit frame, sky, things, lamps)
   film.develop(frame, picture)
