@@ -18,7 +18,7 @@ fn open_game() -> BrowserTab {
 
 fn look(tab: BrowserTab) {
   tab.set_gpu_drawing(true)
-  wait(400ms)
+  wait(200ms)
   tab.set_gpu_drawing(false)
 }
 
@@ -76,10 +76,15 @@ test "a browser with no GPU is told so" {
   expect test_tabs.open_tab("/").is_visible("This page needs a browser with WebGPU.")
 }
 
-test "pulses leave each station in its own color" {
+test "each station stands in its place, and its pulses leave in its own color" {
   set_time_limit(120s)
   tab = open_game()
   look(tab)
+  expect colors_along(tab, (114.0, 10.0), (114.0, 13.0)).any(color => color.b > 200)
+  expect colors_along(tab, (8.5, 26.5), (10.5, 26.5)).any(color => color.b > 130)
+  expect colors_along(tab, (13.0, 82.4), (18.0, 82.4)).any(color => color.b > 220)
+  expect colors_along(tab, (127.0, 84.2), (132.0, 84.2)).any(is_lamplit)
+
   expect colors_of_line(tab, 1).any(is_from_dam)
   expect not colors_of_line(tab, 11).any(is_from_dam)
   expect colors_of_line(tab, 14)

@@ -6,8 +6,8 @@ import ../grid/grid { Grid }
 import ./cable { Cable }
 import ./sketch { Sketch, above, shine }
 
-const megawatt_seconds_per_pulse: F32 = 22
-const kilometers_per_second: F32 = 13
+const megawatt_seconds_per_pulse: F32 = 17
+const kilometers_per_second: F32 = 14
 
 pub table color_of(plant: Plant) -> Rgb {
   :dam  => rgb(0.12, 0.6, 1.2)

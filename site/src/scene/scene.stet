@@ -14,6 +14,7 @@ import ./land { Relief }
 import ./pulses { Pulses }
 import ./sketch { Lighting, Shape, Sketch }
 import ./sky { Sky }
+import ./stations { Stations }
 import ./towns { Towns }
 import ./wires
 
@@ -26,15 +27,16 @@ fn Backdrop.new(width: g.Extent, height: g.Extent) -> Backdrop {
   Backdrop { view, relief, trees: forest.plant(view, relief) }
 }
 
-pub type Scene { backdrop: Backdrop, towns: Towns, pulses: Pulses, time: F64 = 0.0 }
+pub type Scene { backdrop: Backdrop, towns: Towns, stations: Stations, pulses: Pulses, time: F64 = 0.0 }
 
 pub fn Scene.new(game: Game) -> Scene {
-  Scene { backdrop: Backdrop(1, 1), towns: Towns(game.grid.districts), pulses: Pulses(game.grid) }
+  Scene { backdrop: Backdrop(1, 1), towns: Towns(game.grid.districts), stations: Stations(), pulses: Pulses(game.grid) }
 }
 
 pub fn Scene.step(edit self, game: Game, seconds: F32) {
   @time += seconds
   @towns.step(game.grid.districts, seconds)
+  @stations.step(game.grid.stations, seconds)
   @pulses.step(game.grid, seconds)
 }
 
@@ -48,6 +50,7 @@ pub fn Scene.draw(edit self, canvas: HTMLCanvasElement, game: Game) {
   var things = Sketch {}, lamps = Sketch {}
   cables = cable.cables(game.grid.lines)
   @towns.draw(edit things, edit lamps, sky.time)
+  @stations.draw(edit things, edit lamps, sky.time)
   wires.draw(edit things, edit lamps, game.grid, cables)
   @pulses.draw(edit things, edit lamps, game.grid, cables)
 
