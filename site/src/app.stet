@@ -32,8 +32,8 @@ task play {
     // A hidden tab gets no frames, so the gap is limited.
     seconds = min(now - last_frame, 250.0) / 1000.0
     last_frame = now
-    session.advance(seconds)
-    scene.step(session.game, F32(seconds))
+    news = session.advance(seconds)
+    scene.step(session.game, news, F32(seconds))
     graphics.resize_to_display(canvas)
     scene.draw(canvas, session.game)
   }

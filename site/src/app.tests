@@ -92,3 +92,20 @@ test "each station stands in its place, and its pulses leave in its own color" {
   expect colors_of_line(tab, 11).any(color => color.b > 230 and color.r > color.g + 10)
   expect colors_of_line(tab, 8).any(color => color.r > 230 and color.g > color.b + 10)
 }
+
+fn is_red(color: TestColor) -> Bool {
+  color.r > 150 and color.r > color.g + 60 and color.r > color.b + 60
+}
+
+test "the helicopter leaves its pad, and hovers over the worn line" {
+  set_time_limit(120s)
+  tab = open_game()
+  look(tab)
+  expect colors_along(tab, (110.0, 64.0), (103.0, 58.0)).any(is_red)
+  expect not colors_along(tab, (96.0, 53.5), (96.0, 56.5)).any(is_red)
+
+  wait(5s)
+  look(tab)
+  expect not colors_along(tab, (110.0, 64.0), (103.0, 58.0)).any(is_red)
+  expect colors_along(tab, (96.0, 53.5), (96.0, 56.5)).any(is_red)
+}

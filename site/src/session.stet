@@ -1,15 +1,18 @@
 // The game that's being played. It's kept apart from the picture, so it outlives a lost GPU.
-import ./game/game { Game }
+import ./game/game { Game, News }
 import ./grid/line { ticks_per_second }
 
 pub var game = Game(seed: Random.below(1_000_000))
 var unspent_ticks = 0.0
 
 // Ticks are all the same length, whatever the screen's frame rate.
-pub fn advance(seconds: F64) {
+pub fn advance(seconds: F64) -> List<News> {
+  var news = List<News>()
   @unspent_ticks += seconds * ticks_per_second
   while @unspent_ticks >= 1.0 {
     @unspent_ticks -= 1.0
-    _ = @game.tick()
+    news.append(@game.tick())
   }
+
+  news
 }

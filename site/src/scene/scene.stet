@@ -3,17 +3,19 @@ import browser
 import gpu
 import graphics as g
 import shading { Camera2d, transparent }
-import ../game/game { Game }
+import ../game/game { Game, News }
 import ../game/weather { ticks_per_day, ticks_per_hour }
 import ./cable
 import ./camera
 import ./film
 import ./forest
 import ./ground
+import ./helicopter { Helicopter }
 import ./land { Relief }
 import ./pulses { Pulses }
 import ./sketch { Lighting, Shape, Sketch }
 import ./sky { Sky }
+import ./sparks { Sparks }
 import ./stations { Stations }
 import ./towns { Towns }
 import ./wires
@@ -27,17 +29,22 @@ fn Backdrop.new(width: g.Extent, height: g.Extent) -> Backdrop {
   Backdrop { view, relief, trees: forest.plant(view, relief) }
 }
 
-pub type Scene { backdrop: Backdrop, towns: Towns, stations: Stations, pulses: Pulses, time: F64 = 0.0 }
+pub type Scene { backdrop: Backdrop, towns: Towns, stations: Stations, pulses: Pulses,
+  sparks: Sparks = Sparks(),
+  aircraft: Helicopter = Helicopter(), time: F64 = 0.0 }
 
 pub fn Scene.new(game: Game) -> Scene {
   Scene { backdrop: Backdrop(1, 1), towns: Towns(game.grid.districts), stations: Stations(), pulses: Pulses(game.grid) }
 }
 
-pub fn Scene.step(edit self, game: Game, seconds: F32) {
+pub fn Scene.step(edit self, game: Game, news: [News], seconds: F32) {
   @time += seconds
   @towns.step(game.grid.districts, seconds)
   @stations.step(game.grid.stations, seconds)
   @pulses.step(game.grid, seconds)
+  @aircraft.step(game.crew, seconds)
+  for item in news { @sparks.announce(item) }
+  @sparks.step(game, seconds)
 }
 
 pub fn Scene.draw(edit self, canvas: HTMLCanvasElement, game: Game) {
@@ -51,8 +58,11 @@ pub fn Scene.draw(edit self, canvas: HTMLCanvasElement, game: Game) {
   cables = cable.cables(game.grid.lines)
   @towns.draw(edit things, edit lamps, sky.time)
   @stations.draw(edit things, edit lamps, sky.time)
+  helicopter.draw_pad(edit things, edit lamps)
   wires.draw(edit things, edit lamps, game.grid, cables)
   @pulses.draw(edit things, edit lamps, game.grid, cables)
+  @aircraft.draw(edit things, edit lamps, sky.time)
+  @sparks.draw(edit things, edit lamps)
 
   picture = @backdrop.render(edit frame, sky, things, lamps)
   film.develop(frame, picture)

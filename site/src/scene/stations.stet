@@ -46,7 +46,7 @@ fn draw_dam(edit sketch: Sketch, at: Vec2, light: Rgb, effort: F32, time: F32) -
     across = F32(panel) / 10
     crest = at + vec2(across * 8, across * across * 1.3 - 5.6)
     foot = crest + vec2(0, 4.4 - across * across * 3.4)
-    sketch.taper(foot, crest, 0.46, 0.46, paint(concrete * (0.7 + across * 0.3 + F32(panel.abs() % 2) * 0.15)))
+    sketch.taper(foot, crest, 0.46, 0.46, paint(concrete * (1.5 + across * 0.4 + F32(panel.abs() % 2) * 0.15)))
     sketch.block(crest, 0.92, 0.5, paint(whitewash))
     if panel % 2 == 0 { sketch.dot(above(crest, 0.6), 0.12, shine(light * 2 + 1)) }
   }
