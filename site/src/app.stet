@@ -2,6 +2,11 @@
 import browser
 import gpu
 import graphics
+import widgets/toasts
+import widgets/tooltips
+import ./controls/hand
+import ./controls/overlay { CaptionBar, Overlay }
+import ./scene/marks { Marks }
 import ./scene/scene { Scene }
 import ./session
 
@@ -35,17 +40,34 @@ task play {
     news = session.advance(seconds)
     scene.step(session.game, news, F32(seconds))
     graphics.resize_to_display(canvas)
-    scene.draw(canvas, session.game)
+    marks = Marks {
+      chosen_line: hand.chosen_line,
+      forecast: hand.forecast,
+      bypass_start: hand.bypass_start,
+      loose_end: hand.loose_end,
+    }
+
+    scene.draw(canvas, session.game, marks)
   }
 }
 
 view Page() {
-  <main>
-    <canvas
-      role="img"
-      aria-label="A power grid in a snowy fjord"
-      on.mount={@screen = element}
-    ></canvas>
-    if @has_gpu == false { <p role="alert">"This page needs a browser with WebGPU."</p> }
+  <main class="dark">
+    <div class="window">
+      <div class="stage">
+        <canvas
+          role="img"
+          aria-label="A power grid in a snowy fjord"
+          on.mount={@screen = element}
+        ></canvas>
+        if @has_gpu == true { <Overlay/> }
+        if @has_gpu == false {
+          <p class="no-gpu" role="alert">"This page needs a browser with WebGPU."</p>
+        }
+      </div>
+    </div>
+    if @has_gpu == true { <CaptionBar/> }
+    <toasts.ToastList/>
+    <tooltips.Tooltips/>
   </main>
 }

@@ -50,7 +50,10 @@ fn colors_along(tab: BrowserTab, from: (F64, F64), to: (F64, F64)) -> List<TestC
 
 // The colors along the middle of one of the permanent lines, while it's cold.
 fn colors_of_line(tab: BrowserTab, id: Size) -> List<TestColor> {
-  wire = cable.cables(map.lines)[id]
+  colors_of_cable(tab, cable.cables(map.lines)[id])
+}
+
+fn colors_of_cable(tab: BrowserTab, wire: cable.Cable) -> List<TestColor> {
   List.filled_by(40, step => {
     point = wire.point(0.25 + F32(step) / 80)
     (left, top) = pixel_of(tab, point.x, point.y)
@@ -108,4 +111,46 @@ test "the helicopter leaves its pad, and hovers over the worn line" {
   look(tab)
   expect not colors_along(tab, (110.0, 64.0), (103.0, 58.0)).any(is_red)
   expect colors_along(tab, (96.0, 53.5), (96.0, 56.5)).any(is_red)
+}
+
+fn point_at(tab: BrowserTab, x: F64, y: F64) {
+  box = tab.bounding_box(css(".surface"))
+  tab.point_at(css(".surface"), x / 140.0 * box.width, y / 100.0 * box.height)
+}
+
+fn tap(tab: BrowserTab, x: F64, y: F64) {
+  point_at(tab, x, y)
+  tab.pointer_down()
+  tab.pointer_up()
+}
+
+fn caption(tab: BrowserTab) -> Text { tab.texts(css(".caption")).join("") }
+
+test "switching off a town's only line darkens it as forecast, and a bypass lights it again" {
+  set_time_limit(240s)
+  tab = open_game()
+  tap(tab, 48.9, 21.0)
+  expect caption(tab) == "If you switch off Norwick–Ensom, 2 districts will be dark."
+  tab.click("Switch off")
+  wait(1s)
+  look(tab)
+  expect tab.texts(css(".place em")) == ["2 dark"]
+  expect not colors_along(tab, (46.0, 34.0), (58.0, 34.0)).any(is_lamplit)
+  expect colors_of_line(tab, 16).all(color => color.g < 180)
+
+  point_at(tab, 77.0, 21.0)
+  tab.pointer_down()
+  point_at(tab, 52.0, 34.0)
+  expect caption(tab) == "If you string 28 km from Raven Pass to Ensom, every line will hold."
+  tab.pointer_up()
+  wait(3s)
+  look(tab)
+  expect tab.texts(css(".place em")) == []
+  expect colors_along(tab, (46.0, 34.0), (58.0, 34.0)).any(is_lamplit)
+  bypass = cable.Cable(map.Place.raven_pass.at(), map.Place.ensom.at(), is_bypass: true)
+  expect colors_of_cable(tab, bypass).any(is_from_dam)
+
+  tab.click("Raven Pass–Ensom bypass")
+  tab.click("Reel in")
+  expect caption(tab) == "There's no supply for 2 districts."
 }

@@ -1,5 +1,8 @@
 // The game that's being played. It's kept apart from the picture, so it outlives a lost GPU.
+import widgets/toasts
+import ./controls/captions
 import ./game/game { Game, News }
+import ./game/orders { Order }
 import ./grid/line { ticks_per_second }
 
 pub var game = Game(seed: Random.below(1_000_000))
@@ -15,4 +18,8 @@ pub fn advance(seconds: F64) -> List<News> {
   }
 
   news
+}
+
+pub fn give(order: Order) {
+  @game.obey(order) catch refusal { toasts.show(captions.explain(refusal)) }
 }

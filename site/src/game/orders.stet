@@ -31,7 +31,7 @@ pub spec fn trips_nothing(before: [Line], after: [Line]) -> Bool {
   }
 }
 
-// The grid as it would be after this order, which also serves as a forecast.
+// The grid as it would be after this order.
 pub fn Order.carried_out(self, grid: Grid) -> Grid {
   claim if succeeds { trips_nothing(grid.lines, result.lines) }
 
@@ -47,6 +47,17 @@ pub fn Order.carried_out(self, grid: Grid) -> Grid {
   }
 
   grid.with_lines(lines)
+}
+
+// The grid as it would be after these orders, leaving out any that would be refused.
+pub fn forecast(take grid: Grid, orders: [Order]) -> Grid {
+  for order in orders { grid = order.carried_out(grid) catch Refusal(_) { continue } }
+  grid
+}
+
+// The order that throws a line's switch the other way.
+pub fn flip(id: Size, grid: Grid) -> Order {
+  if grid.lines[id].breaker == :off { :switch_on(id) } else { :switch_off(id) }
 }
 
 fn new_bypass(from: Place, to: Place, lines: [Line]) -> Line {

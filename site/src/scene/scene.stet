@@ -12,6 +12,7 @@ import ./forest
 import ./ground
 import ./helicopter { Helicopter }
 import ./land { Relief }
+import ./marks { Marks }
 import ./pulses { Pulses }
 import ./sketch { Lighting, Shape, Sketch }
 import ./sky { Sky }
@@ -47,7 +48,7 @@ pub fn Scene.step(edit self, game: Game, news: [News], seconds: F32) {
   @sparks.step(game, seconds)
 }
 
-pub fn Scene.draw(edit self, canvas: HTMLCanvasElement, game: Game) {
+pub fn Scene.draw(edit self, canvas: HTMLCanvasElement, game: Game, marks: Marks) {
   var frame = g.Frame.new(canvas)
   if (frame.width, frame.height) != (@backdrop.relief.width, @backdrop.relief.height) {
     @backdrop = Backdrop(frame.width, frame.height)
@@ -59,6 +60,7 @@ pub fn Scene.draw(edit self, canvas: HTMLCanvasElement, game: Game) {
   @towns.draw(edit things, edit lamps, sky.time)
   @stations.draw(edit things, edit lamps, sky.time)
   helicopter.draw_pad(edit things, edit lamps)
+  marks.draw(edit things, cables, sky.time)
   wires.draw(edit things, edit lamps, game.grid, cables)
   @pulses.draw(edit things, edit lamps, game.grid, cables)
   @aircraft.draw(edit things, edit lamps, sky.time)

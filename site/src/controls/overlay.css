@@ -1,0 +1,75 @@
+/* This is the same rectangle that scene/camera.stet fits the map into. */
+.map {
+  position: absolute;
+  inset: 0;
+  margin: auto;
+  width: min(100cqw, 140cqh);
+  height: min(100cqh, 100cqw / 1.4);
+  font-size: clamp(10px, min(1.1cqw, 1.54cqh), 15px);
+  user-select: none;
+}
+
+.surface { position: absolute; inset: 0; touch-action: none; }
+.surface.over-place { cursor: crosshair; }
+
+.place, .tag { position: absolute; white-space: nowrap; }
+
+/* The surface takes the pointer, so that a drag can start on a name. The keyboard still works. */
+.place {
+  translate: -50% -50%;
+  pointer-events: none;
+  font: 600 0.92em var(--font-sans);
+  letter-spacing: 0.12em;
+  text-transform: uppercase;
+  color: #f3e7d3;
+  background: none;
+  text-shadow: 0 0 3px #000, 0 1px 2px #000, 0 0 10px #000;
+}
+
+.place em { font-style: normal; color: #ff8f80; }
+
+.tag { translate: -50% 0; display: grid; justify-items: center; gap: 4px; }
+.tag.chosen { z-index: 1; }
+
+.reading {
+  display: flex;
+  align-items: center;
+  gap: 0.3em;
+  min-height: 0;
+  padding: 0.1em 0.55em;
+  border: 1px solid #ffffff1f;
+  border-radius: 1em;
+  font-size: 1em;
+  font-variant-numeric: tabular-nums;
+  color: #b4c6e4;
+  background: #070d1fc4;
+  cursor: pointer;
+}
+
+.reading b { color: white; }
+.reading.open { border: 1px dashed #b4c6e4; color: white; }
+.reading.worn { border-color: #ffc93c; color: #ffc93c; box-shadow: 0 0 12px #ffc93c66; }
+.reading.over { background: #b81d14; color: white; }
+.reading:hover, .chosen .reading { border-color: white; }
+
+.caption {
+  grid-area: stage;
+  place-self: end center;
+  z-index: 2;
+  margin: 0.6rem;
+  padding: 0.4rem 1.1rem;
+  border: 1px solid #ffffff26;
+  border-radius: 1.2rem;
+  text-align: center;
+  background: #070d1fdd;
+  pointer-events: none;
+}
+
+.tone-good { border-color: #4ade80; color: #c9f7d9; }
+.tone-bad { border-color: #ff6b5c; color: #ffd5cf; }
+
+/* On a phone a drag scrolls the map, and a bypass is strung with two taps. */
+@media (max-width: 860px) {
+  .surface { touch-action: manipulation; }
+  .caption { grid-area: caption; place-self: stretch; min-height: 4rem; align-content: center; }
+}

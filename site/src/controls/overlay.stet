@@ -1,0 +1,96 @@
+// The labels and buttons that lie over the map.
+import icons { Icon }
+import shading { Vec2, vec2 }
+import ../game/map { Place }
+import ../game/orders
+import ../grid/grid { Grid }
+import ../scene/cable
+import ../session
+import ./captions { Caption, line_name }
+import ./hand
+import ./picking
+
+pub view Overlay() {
+  <div class="map">
+    <div
+      class="surface"
+      class.over-place={hand.pointer is some(point) and picking.place_near(point) is not none}
+      on.pointerdown={if event.button == 0 { hand.press(point_of(event)) }}
+      on.pointermove={hand.move_to(point_of(event))}
+      on.pointerup={if event.button == 0 { hand.lift(point_of(event)) }}
+      on.pointercancel={hand.cancel_press()}
+      on.pointerleave={hand.move_to(none)}
+    ></div>
+    for place in Place.all { <PlaceName place={place}/> }
+    for id, wire in cable.cables(session.game.grid.lines) key id {
+      <LineTag id={id} at={wire.ground(0.5)}/>
+    }
+  </div>
+}
+
+fn point_of(event: PointerEvent) -> Vec2 {
+  vec2(F32(event.x / event.width * map.width), F32(event.y / event.height * map.height))
+}
+
+view PlaceName(place: Place) {
+  live dark = session.game.grid.districts.count(it => it.site == place.site() and not it.is_lit)
+
+  <button
+    class="plain place"
+    aria-pressed={hand.bypass_start == place}
+    style.left="{place.at().x * 100 / map.width}%"
+    style.top="{(place.at().y + picking.radius_of(place)) * 100 / map.height}%"
+    on.click={hand.pick(place)}
+  >
+    {place.title}
+    if @dark > 0 { <em>" {@dark} dark"</em> }
+  </button>
+}
+
+view LineTag(id: Size, at: Vec2) {
+  grid = session.game.grid
+  line = grid.lines.get(id) else return
+  (now, next) = (reading(id, grid), reading(id, hand.forecast))
+  is_chosen = hand.chosen_line == id
+  is_worn = session.game.wear.is_worn(id)
+
+  <div class="tag" class.chosen={is_chosen} style.left="{at.x * 100 / map.width}%" style.top="{at.y * 100 / map.height}%">
+    <button
+      class="plain reading"
+      class.worn={is_worn}
+      class.open={not line.is_closed()}
+      class.over={hand.forecast.load_percent(id) > 100 or line.breaker == :tripped}
+      aria-label={line_name(id, grid)}
+      aria-description={now}
+      aria-pressed={is_chosen}
+      data-tip="{line_name(id, grid)}: {grid.flows[id].abs()} of {line.rating} MW"
+      data-tip-side="top"
+      on.click={hand.choose(id)}
+    >
+      if is_worn { <Icon name={icons.wrench}/> }
+      if now == next { {now} } else { <span>"{now} → " <b>{next}</b></span> }
+    </button>
+    if is_chosen {
+      <button class="primary small" on.click={hand.finish(orders.flip(id, session.game.grid))}>
+        if line.breaker == :off { "Switch on" } else { "Switch off" }
+      </button>
+      if map.is_bypass(id) { <button class="small" on.click={hand.finish(:reel_in(id))}>"Reel in"</button> }
+    }
+  </div>
+}
+
+fn reading(id: Size, grid: Grid) -> Text {
+  if grid.lines[id].is_closed() { "{grid.load_percent(id)}%" } else { grid.lines[id].breaker.name }
+}
+
+pub view CaptionBar() {
+  live caption = if hand.bypass_start is some(start) and hand.bypass_end is none {
+    Caption { text: "Take the cable from {start.title} to another town or station." }
+  } else if hand.intentions.is_empty() {
+    captions.situation(session.game)
+  } else {
+    captions.prediction(hand.intentions, session.game.grid)
+  }
+
+  <p class="caption tone-{@caption.tone.name}">{@caption.text}</p>
+}
