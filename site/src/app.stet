@@ -4,6 +4,7 @@ import gpu
 import graphics
 import widgets/toasts
 import widgets/tooltips
+import ./controls/desk { Desk }
 import ./controls/hand
 import ./controls/overlay { CaptionBar, Overlay }
 import ./scene/marks { Marks }
@@ -37,7 +38,9 @@ task play {
     // A hidden tab gets no frames, so the gap is limited.
     seconds = min(now - last_frame, 250.0) / 1000.0
     last_frame = now
-    news = session.advance(seconds)
+
+    // The pulses keep running during a pause, so the player can still see what a change does.
+    news = session.advance(if session.is_paused { 0.0 } else { seconds })
     scene.step(session.game, news, F32(seconds))
     graphics.resize_to_display(canvas)
     marks = Marks {
@@ -66,7 +69,7 @@ view Page() {
         }
       </div>
     </div>
-    if @has_gpu == true { <CaptionBar/> }
+    if @has_gpu == true { <CaptionBar/> <Desk/> }
     <toasts.ToastList/>
     <tooltips.Tooltips/>
   </main>

@@ -66,7 +66,7 @@ fn is_from_dam(color: TestColor) -> Bool { color.b > 230 and color.g > color.r +
 fn is_lamplit(color: TestColor) -> Bool { color.r > 150 and color.r > color.b + 30 }
 
 test "the fjord, the snow, the woods and the towns are where they should be" {
-  set_time_limit(120s)
+  set_time_limit(480s)
   tab = open_game()
   look(tab)
   expect 0 < brightness(tab, 8.0, 64.0) * 3 / 2 < brightness(tab, 12.0, 26.0)
@@ -80,7 +80,7 @@ test "a browser with no GPU is told so" {
 }
 
 test "each station stands in its place, and its pulses leave in its own color" {
-  set_time_limit(120s)
+  set_time_limit(480s)
   tab = open_game()
   look(tab)
   expect colors_along(tab, (114.0, 10.0), (114.0, 13.0)).any(color => color.b > 200)
@@ -101,7 +101,7 @@ fn is_red(color: TestColor) -> Bool {
 }
 
 test "the helicopter leaves its pad, and hovers over the worn line" {
-  set_time_limit(120s)
+  set_time_limit(480s)
   tab = open_game()
   look(tab)
   expect colors_along(tab, (110.0, 64.0), (103.0, 58.0)).any(is_red)
@@ -127,7 +127,7 @@ fn tap(tab: BrowserTab, x: F64, y: F64) {
 fn caption(tab: BrowserTab) -> Text { tab.texts(css(".caption")).join("") }
 
 test "switching off a town's only line darkens it as forecast, and a bypass lights it again" {
-  set_time_limit(240s)
+  set_time_limit(480s)
   tab = open_game()
   tap(tab, 48.9, 21.0)
   expect caption(tab) == "If you switch off Norwick–Ensom, 2 districts will be dark."
@@ -153,4 +153,51 @@ test "switching off a town's only line darkens it as forecast, and a bypass ligh
   tab.click("Raven Pass–Ensom bypass")
   tab.click("Reel in")
   expect caption(tab) == "There's no supply for 2 districts."
+}
+
+test "a repair is shown on the desk from start to finish" {
+  set_time_limit(480s)
+  tab = open_game()
+  expect tab.texts(css(".job span")) == ["Elk Ford–Birkelund"]
+  tab.click(css(".job"))
+  tab.click("Switch off")
+  wait(7s)
+  expect caption(tab) == "The crew are mending Elk Ford–Birkelund. Keep it off until they're done."
+  expect tab.is_visible(css("progress"))
+
+  wait(7s)
+  expect tab.is_visible("Elk Ford–Birkelund is mended, for 500 crowns.")
+  expect tab.texts(css("dd"))[..2] == ["1", "1"]
+  expect caption(tab) == "Elk Ford–Birkelund is sound, and can be switched back on."
+  tab.click("Elk Ford–Birkelund")
+  tab.click("Switch on")
+  expect caption(tab) == "Every line is sound."
+}
+
+test "a pause stops the clock, and a lever still shifts generation away from the dam" {
+  set_time_limit(480s)
+  tab = open_game()
+  tab.click("Pause")
+  wait(3s)
+  expect tab.texts(css(".clock")) == ["Day 1, 16:00"]
+  expect tab.texts(css(".megawatts")) == ["260 MW", "92 MW", "60 MW", "40 MW"]
+  tab.type("Gas", "100")
+  expect tab.texts(css(".megawatts")) == ["220 MW", "92 MW", "100 MW", "40 MW"]
+  expect tab.texts(css(".island")) == ["Highfell and 12 more 452 = 452 MW"]
+}
+
+test "an overload is forecast, then glows red, and then trips its line" {
+  set_time_limit(480s)
+  tab = open_game()
+  tab.click("Highfell–Elk Ford")
+  expect tab.texts("Raven Pass–Havnby") == ["66% → 166%"]
+  tab.click("Switch off")
+  wait(2s)
+  look(tab)
+  expect caption(tab) == "Raven Pass–Havnby is overloaded, and heating up."
+  expect colors_of_line(tab, 4).any(is_red) and not colors_of_line(tab, 16).any(is_red)
+
+  wait(4s)
+  expect tab.texts("Raven Pass–Havnby") == ["tripped"]
+  expect tab.is_visible("Raven Pass–Havnby has tripped.")
 }

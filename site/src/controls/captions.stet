@@ -8,11 +8,11 @@ pub type Tone = calm | good | bad
 pub data Caption { text: Text, tone: Tone = :calm }
 
 pub table explain(refusal: Refusal) -> Str {
-  :same_place => "A bypass has to join two different places."
-  :already_strung => "There's already a bypass between those places."
+  :same_place       => "A bypass has to join two different places."
+  :already_strung   => "There's already a bypass between those places."
   :not_enough_cable => "There isn't enough cable left on the reel for that."
-  :permanent_line => "Only a bypass can be reeled in."
-  :no_such_line => "That line has gone."
+  :permanent_line   => "Only a bypass can be reeled in."
+  :no_such_line     => "That line has gone."
 }
 
 pub fn describe(order: Order, grid: Grid) -> Text {
@@ -32,16 +32,24 @@ pub fn line_name(id: Size, grid: Grid) -> Text {
 pub fn prediction(intentions: [Order], grid: Grid) -> Caption {
   var after = copy grid
   for order in intentions {
-    after = order.carried_out(after) catch refusal { return Caption { text: explain(refusal), tone: :bad } }
+    after = order.carried_out(after) catch refusal {
+      return Caption { text: explain(refusal), tone: :bad }
+    }
   }
 
   condition = "If you {intentions.map(order => describe(order, grid)).join(" and ")}"
   if after.dark_count() > 0 {
-    return Caption { text: "{condition}, {districts(after.dark_count())} will be dark.", tone: :bad }
+    return Caption {
+      text: "{condition}, {districts(after.dark_count())} will be dark.",
+      tone: :bad,
+    }
   }
 
   if worst_overload(after) is some(id) {
-    return Caption { text: "{condition}, {line_name(id, after)} will be at {after.load_percent(id)}%.", tone: :bad }
+    return Caption {
+      text: "{condition}, {line_name(id, after)} will be at {after.load_percent(id)}%.",
+      tone: :bad,
+    }
   }
 
   Caption { text: "{condition}, every line will hold.", tone: :good }
@@ -60,14 +68,18 @@ pub fn situation(game: Game) -> Caption {
 
   for id in 0..map.lines.size {
     if grid.lines[id].breaker == :off and not game.wear.is_worn(id) {
-      return Caption { text: "{line_name(id, grid)} is sound, and can be switched back on.", tone: :good }
+      return Caption {
+        text: "{line_name(id, grid)} is sound, and can be switched back on.",
+        tone: :good,
+      }
     }
   }
 
   text = match game.crew.duty {
     :resting => "Every line is sound."
     :flying(id) => "The crew are flying to {line_name(id, grid)}."
-    :waiting(id) => "The crew are waiting. Choose {line_name(id, grid)} to see if it can be switched off."
+    :waiting(id) =>
+      "The crew are waiting. Choose {line_name(id, grid)} to see if it can be switched off."
     :mending(id, _) => "The crew are mending {line_name(id, grid)}. Keep it off until they're done."
   }
 
@@ -83,4 +95,26 @@ fn worst_overload(grid: Grid) -> Size? {
   }
 
   worst
+}
+
+pub data Balance { name: Text, generated: Int, used: Int }
+
+pub fn island_balances(grid: Grid) -> List<Balance> {
+  var balances = Map<Size, Balance>()
+  for site, route in grid.routes {
+    if route.root != site { continue }
+    others = grid.routes.count(other => other.root == site) - 1
+    name = map.place_at(site).title + (if others > 0 { " and {others} more" } else { "" })
+    balances[site] = Balance { name, generated: 0, used: 0 }
+  }
+
+  for station in grid.stations {
+    balances[grid.routes[station.site].root].generated += station.output
+  }
+
+  for district in grid.districts {
+    balances[grid.routes[district.site].root].used += district.use()
+  }
+
+  balances.values()
 }

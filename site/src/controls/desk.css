@@ -1,0 +1,41 @@
+aside {
+  grid-area: desk;
+  display: flex;
+  flex-direction: column;
+  gap: 1.1rem;
+  padding: 1.1rem;
+  overflow-y: auto;
+  border-left: 1px solid #ffffff14;
+  background: linear-gradient(#0e1630, #080e20);
+  font-variant-numeric: tabular-nums;
+}
+
+header { display: flex; align-items: start; }
+hgroup { flex: 1; }
+h1 { font: 600 1.3rem/1.3 Georgia, serif; color: #ffe9b8; }
+p, dl, dd { margin: 0; }
+section { display: grid; gap: 0.4rem; }
+small, dt, h2, .clock { color: #93a5c8; }
+
+h2, .job, .island { display: flex; justify-content: space-between; align-items: center; gap: 0.5rem; }
+h2, dt { font-size: 0.7rem; font-weight: 600; letter-spacing: 0.1em; text-transform: uppercase; }
+h2 { padding-top: 0.8rem; border-top: 1px solid #ffffff14; }
+h2 span { font-size: 0.8rem; font-weight: 400; letter-spacing: 0; text-transform: none; }
+
+dl { display: grid; grid-template-columns: 1fr 1fr 1.3fr; }
+dd { font-size: 1.5rem; font-weight: 300; }
+
+.job { min-height: 2.2rem; padding: 0.3rem 0.6rem; border-radius: 6px; font-size: 0.8rem; }
+button.job { color: #ffc93c; background: #ffc93c18; cursor: pointer; }
+.job small { white-space: nowrap; }
+.job progress { width: 5rem; }
+
+.lever { display: grid; grid-template-columns: 2.8rem minmax(0, 1fr) 3.9rem; align-items: center; gap: 0.4rem; min-height: 1.6rem; }
+.lever input { color: inherit; accent-color: currentColor; }
+.megawatts { text-align: right; white-space: nowrap; }
+
+/* These are the colors of each station's pulses. */
+.plant-dam { color: #6fd3ff; }
+.plant-wind { color: #78f0a0; }
+.plant-gas { color: #dd9bff; }
+.plant-wood { color: #f7e27a; }

@@ -1,0 +1,104 @@
+// The control desk beside the map: the score, the worn lines, the stations and the islands.
+import icons { Icon }
+import ../game/crew { mending_ticks }
+import ../game/map { Plant }
+import ../game/orders { cable_left, reel_length }
+import ../game/weather
+import ../session
+import ./captions
+import ./hand
+
+pub view Desk() {
+  <aside>
+    <header>
+      <hgroup>
+        <h1>"Take the Line Out"</h1>
+        <p class="clock">{weather.clock_text(session.game.time)}</p>
+      </hgroup>
+      <button class="ghost icon" aria-label="Pause" aria-pressed={session.is_paused} on.click={session.toggle_pause()}>
+        <Icon name={if session.is_paused { icons.play } else { icons.pause }}/>
+      </button>
+    </header>
+    <Scoreboard/>
+    <WornLines/>
+    <section>
+      <h2>"Generation"</h2>
+      for plant in Plant.all { <Lever plant={plant}/> }
+    </section>
+    <Reel/>
+    <Islands/>
+  </aside>
+}
+
+view Scoreboard() {
+  score = session.game.score
+
+  <dl>
+    <div><dt>"Mended"</dt><dd>"{score.mended}"</dd></div>
+    <div data-tip="Repairs since the last trip or blackout. A streak raises the fee.">
+      <dt>"Streak"</dt><dd>"{score.streak}"</dd>
+    </div>
+    <div data-tip="Fees and sales, less fuel and fines for dark districts">
+      <dt>"Crowns"</dt><dd>{score.crowns().with_commas()}</dd>
+    </div>
+  </dl>
+}
+
+view WornLines() {
+  game = session.game
+
+  <section>
+    <h2>"Worn lines"</h2>
+    if game.wear.jobs.is_empty() { <p class="job muted">"None for now."</p> }
+    for job in game.wear.jobs {
+      <button class="plain job" on.click={hand.choose(job.line)}>
+        <span>{captions.line_name(job.line, game.grid)}</span>
+        if game.crew.duty is :mending(id, ticks) and id == job.line {
+          <progress aria-label="Repair" max={mending_ticks} value={ticks}></progress>
+        } else {
+          <small>"bears {game.grid.lines[job.line].rating} MW"</small>
+        }
+      </button>
+    }
+  </section>
+}
+
+view Lever(plant: Plant) {
+  station = session.game.grid.stations[Int(plant)]
+
+  <div class="lever plant-{plant.name}">
+    <span>{plant.title}</span>
+    if plant == :dam {
+      <small>"makes up the rest"</small>
+    } else {
+      <input
+        type="range"
+        aria-label={plant.title}
+        min="0"
+        max={plant.capacity}
+        step="5"
+        value={station.target}
+        on.input={session.give(:set_target(plant, value))}
+      />
+    }
+    <span class="megawatts">"{station.output} MW"</span>
+  </div>
+}
+
+view Reel() {
+  left = cable_left(session.game.grid.lines)
+
+  <section>
+    <h2>"Bypass cable" <span class="cable">"{left} of {reel_length} km"</span></h2>
+    <small>"Drag from one town or station to another."</small>
+  </section>
+}
+
+view Islands() {
+  <section>
+    <h2>"Islands" <span>"made = used"</span></h2>
+    for i, island in captions.island_balances(session.game.grid) key i {
+      <p class="island"><span>"{island.name} "</span><span>"{island.generated} = {island.used} MW"</span></p>
+    }
+  </section>
+}
