@@ -57,7 +57,7 @@ pub fn Crew.stand_clear(edit self, lines: [Line]) {
 }
 
 // They finish what they've begun. Otherwise they prefer a line that's ready for them.
-fn Crew.next_job(self, jobs: [Job], lines: [Line]) -> Size? {
+pub fn Crew.next_job(self, jobs: [Job], lines: [Line]) -> Size? {
   if @duty is :mending(id, _) { return id }
   if jobs.first_where(job => lines[job.line].breaker == :off) is some(ready) { return ready.line }
   jobs.first()?.line

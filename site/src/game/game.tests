@@ -66,7 +66,7 @@ test "a line that's off is mended in twelve seconds, and then the next one wears
   game.obey(:switch_off(first_job))
   expect run(edit game, 11) == []
   expect names(run(edit game, 1), :mended(500)) == ["Elk Ford–Birkelund"]
-  expect names(run(edit game, 4), :worn) == ["Highfell–Elk Ford"]
+  expect names(run(edit game, 4), :worn) == ["Raven Pass–Havnby"]
   expect (game.grid.lines[first_job].rating, game.score.streak) == (45, 1)
 }
 

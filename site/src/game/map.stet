@@ -49,11 +49,11 @@ const plans: List<Plan> = [
   Plan { from: :elk_ford, to: :havnby, rating: 110, is_trunk: true },
   Plan { from: :elk_ford, to: :birkelund, rating: 45 },
   Plan { from: :ostdal, to: :timberly, rating: 40 },
-  Plan { from: :timberly, to: :birkelund, rating: 60 },
+  Plan { from: :timberly, to: :birkelund, rating: 70 },
   Plan { from: :birkelund, to: :sundby, rating: 35 },
   Plan { from: :havnby, to: :sundby, rating: 30 },
-  Plan { from: :seal_point, to: :sundby, rating: 55 },
-  Plan { from: :seal_point, to: :skarvik, rating: 50 },
+  Plan { from: :seal_point, to: :sundby, rating: 65 },
+  Plan { from: :seal_point, to: :skarvik, rating: 60 },
   Plan { from: :skarvik, to: :havnby, rating: 40 },
   Plan { from: :gannet_head, to: :skarvik, rating: 80 },
   Plan { from: :gannet_head, to: :norwick, rating: 75 },

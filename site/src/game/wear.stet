@@ -13,7 +13,7 @@ const busy_ticks = 75 * ticks_per_second
 
 // The first jobs are lessons: a line that's safe to switch off, one that needs generation to be
 // shifted, and one that needs a bypass.
-const lessons: List<Size> = [6, 1, 16]
+const lessons: List<Size> = [6, 4, 16]
 
 // A worn line that's waiting to be mended.
 pub data Job { key line: Size, age: Size = 0 }

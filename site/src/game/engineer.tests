@@ -1,0 +1,36 @@
+import ./weather { ticks_per_day }
+
+data Shift { game: Game, given: List<Order> = [], trips: Int = 0 }
+
+fn play(seed: Int, ticks: Int) -> Shift {
+  var shift = Shift { game: Game(seed) }
+  for tick in 1..=ticks {
+    shift.trips += shift.game.tick().count(news => news.what == :tripped)
+    if tick % 20 == 0 and advice(shift.game) is some(order) {
+      shift.game.obey(order)
+      shift.given.push(order)
+    }
+  }
+
+  shift
+}
+
+test "the first three jobs need nothing, a lever and a bypass, in that order" {
+  var needs = List<Text>(), need = "nothing"
+  for order in play(1, 800).given {
+    match order {
+      :switch_off(_) => needs.push(replace(edit need, "nothing"))
+      :set_target(_, _) => if need == "nothing" { need = "a lever" }
+      :string_bypass(_, _) => need = "a bypass"
+      else => {}
+    }
+  }
+
+  expect needs[..3] == ["nothing", "a lever", "a bypass"]
+}
+
+test "the game can be played well, right into the depth of winter" {
+  set_time_limit(120s)
+  shift = play(each(1, 2, 3), 8 * ticks_per_day)
+  expect shift.game.score.mended >= 80 and shift.trips == 0
+}
