@@ -6,6 +6,7 @@ import widgets/toasts
 import widgets/tooltips
 import ./controls/desk { Desk }
 import ./controls/hand
+import ./controls/help { Help }
 import ./controls/overlay { CaptionBar, Overlay }
 import ./scene/marks { Marks }
 import ./scene/scene { Scene }
@@ -40,7 +41,7 @@ task play {
     last_frame = now
 
     // The pulses keep running during a pause, so the player can still see what a change does.
-    news = session.advance(if session.is_paused { 0.0 } else { seconds })
+    news = session.advance(if session.is_paused or help.is_open { 0.0 } else { seconds })
     scene.step(session.game, news, F32(seconds))
     graphics.resize_to_display(canvas)
     marks = Marks {
@@ -55,7 +56,7 @@ task play {
 }
 
 view Page() {
-  <main class="dark">
+  <main class="dark" on.keydown={help.hear(event)}>
     <div class="window">
       <div class="stage">
         <canvas
@@ -70,6 +71,7 @@ view Page() {
       </div>
     </div>
     if @has_gpu == true { <CaptionBar/> <Desk/> }
+    <Help/>
     <toasts.ToastList/>
     <tooltips.Tooltips/>
   </main>

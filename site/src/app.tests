@@ -201,3 +201,41 @@ test "an overload is forecast, then glows red, and then trips its line" {
   expect tab.texts("Raven Pass–Havnby") == ["tripped"]
   expect tab.is_visible("Raven Pass–Havnby has tripped.")
 }
+
+test "the engineer gives a hint, and makes the move herself once she's on duty" {
+  set_time_limit(480s)
+  tab = open_game()
+  tab.click("Ask for a hint")
+  wait(2s)
+  expect tab.texts(css(".speech")) == ["I'd switch off Elk Ford–Birkelund."]
+  expect tab.texts("Elk Ford–Birkelund") != ["off"]
+  tab.click("Let her play")
+  wait(2s)
+  expect tab.texts("Elk Ford–Birkelund") == ["off"]
+}
+
+test "the keyboard can string a bypass, let go of a line and open the help" {
+  set_time_limit(480s)
+  tab = open_game()
+  tab.press_in("Ensom", "enter")
+  tab.press_in("Havnby", "enter")
+  expect tab.texts(css(".cable")) == ["71 of 100 km"]
+  tab.press_in("Ensom–Havnby bypass", "enter")
+  expect tab.is_visible("Reel in")
+  tab.press("escape")
+  expect not tab.is_visible("Reel in")
+  tab.press("?")
+  expect tab.is_visible("Back to the grid")
+}
+
+test "two taps string a bypass, which is still there when a lost GPU comes back" {
+  set_time_limit(480s)
+  tab = open_game()
+  tap(tab, 52.0, 34.0)
+  tap(tab, 71.0, 56.0)
+  tab.lose_gpu(1s)
+  wait(3s)
+  look(tab)
+  expect tab.texts(css(".cable")) == ["71 of 100 km"]
+  expect colors_of_line(tab, 1).any(is_from_dam)
+}

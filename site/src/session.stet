@@ -1,13 +1,21 @@
 // The game that's being played. It's kept apart from the picture, so it outlives a lost GPU.
 import widgets/toasts
 import ./controls/captions
+import ./game/engineer
 import ./game/game { Game, News }
 import ./game/map { name_of }
 import ./game/orders { Order }
 import ./grid/line { ticks_per_second }
 
+// The engineer takes her time, so that someone who's watching can follow her.
+const ticks_per_move = 2 * ticks_per_second
+
+const greeting = "I'm here if you need me."
+
 pub var game = Game(seed: Random.below(1_000_000))
 pub var is_paused = false
+pub var is_engineer_on_duty = false
+pub var engineer_says: Text = greeting
 var unspent_ticks = 0.0
 
 // Ticks are all the same length, whatever the screen's frame rate.
@@ -17,6 +25,7 @@ pub fn advance(seconds: F64) -> List<News> {
   while @unspent_ticks >= 1.0 {
     @unspent_ticks -= 1.0
     news.append(@game.tick())
+    if @is_engineer_on_duty and @game.time % ticks_per_move == 0 { let_engineer_move() }
   }
 
   for item in news { announce(item) }
@@ -36,5 +45,23 @@ fn announce(news: News) {
 pub fn toggle_pause() { @is_paused = not @is_paused }
 
 pub fn give(order: Order) {
+  // Any hint was about the grid as it was before.
+  @engineer_says = greeting
   @game.obey(order) catch refusal { toasts.show(captions.explain(refusal)) }
+}
+
+pub fn toggle_engineer() { @is_engineer_on_duty = not @is_engineer_on_duty }
+
+pub fn ask_for_hint() {
+  @engineer_says = match engineer.advice(@game) {
+    some(order) => "I'd {captions.describe(order, @game.grid)}."
+    none => "I'd wait for now."
+  }
+}
+
+fn let_engineer_move() {
+  order = engineer.advice(@game) else return
+  words = "Let's {captions.describe(order, @game.grid)}."
+  give(order)
+  @engineer_says = words
 }

@@ -7,6 +7,7 @@ import ../game/weather
 import ../session
 import ./captions
 import ./hand
+import ./help
 
 pub view Desk() {
   <aside>
@@ -18,6 +19,7 @@ pub view Desk() {
       <button class="ghost icon" aria-label="Pause" aria-pressed={session.is_paused} on.click={session.toggle_pause()}>
         <Icon name={if session.is_paused { icons.play } else { icons.pause }}/>
       </button>
+      <button class="ghost icon" aria-label="Help" on.click={help.open()}><Icon name={icons.circle_question_mark}/></button>
     </header>
     <Scoreboard/>
     <WornLines/>
@@ -26,6 +28,7 @@ pub view Desk() {
       for plant in Plant.all { <Lever plant={plant}/> }
     </section>
     <Reel/>
+    <Engineer/>
     <Islands/>
   </aside>
 }
@@ -91,6 +94,20 @@ view Reel() {
   <section>
     <h2>"Bypass cable" <span class="cable">"{left} of {reel_length} km"</span></h2>
     <small>"Drag from one town or station to another."</small>
+  </section>
+}
+
+view Engineer() {
+  <section>
+    <h2>"Ingrid, the engineer"</h2>
+    <p class="speech" role="status">{session.engineer_says}</p>
+    <div class="row">
+      <button class="small" on.click={session.ask_for_hint()}>"Ask for a hint"</button>
+      <label class="end">
+        <input type="checkbox" role="switch" checked={session.is_engineer_on_duty} on.change={session.toggle_engineer()}/>
+        "Let her play"
+      </label>
+    </div>
   </section>
 }
 

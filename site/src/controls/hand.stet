@@ -4,11 +4,21 @@ import shading { Vec2, vec2 }
 import ../game/map { Place }
 import ../game/orders { Order, Refusal }
 import ../grid/grid { Grid }
+import ../grid/line { Line }
 import ../scene/cable { pylon_height }
 import ../session
 import ./picking { line_near, place_near }
 
-pub var chosen_line: Size? = none
+// A line's number changes when an earlier bypass is reeled in, so the choice is kept by its ends.
+data Choice { from: Size, to: Size, is_bypass: Bool }
+
+fn choices(lines: [Line]) -> List<Choice> {
+  List.filled_by(lines.size, id => Choice { from: lines[id].from, to: lines[id].to, is_bypass: map.is_bypass(id) })
+}
+
+var choice: Choice? = none
+pub live chosen_line: Size? = choices(session.game.grid.lines).find_where(line => line == @choice)
+
 pub var bypass_start: Place? = none
 pub var pointer: Vec2? = none
 
@@ -31,12 +41,12 @@ pub live forecast: Grid = orders.forecast(session.game.grid, @intentions)
 fn intended(grid: Grid, line: Size?, start: Place?, end: Place?) -> List<Order> {
   var all = List<Order>()
   if start is some(from) and end is some(to) { all.push(:string_bypass(from, to)) }
-  if line is some(id) and id < grid.lines.size { all.push(orders.flip(id, grid)) }
+  if line is some(id) { all.push(orders.flip(id, grid)) }
   all
 }
 
 pub fn choose(line: Size?) {
-  @chosen_line = if line == @chosen_line { none } else { line }
+  @choice = if line is some(id) and line != @chosen_line { choices(session.game.grid.lines).get(id) } else { none }
   @bypass_start = none
 }
 

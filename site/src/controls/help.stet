@@ -1,0 +1,49 @@
+// How to play, and the keyboard's shortcuts.
+import widgets/dialog { Dialog }
+import widgets/shortcuts { Command }
+import ../session
+import ./hand
+
+type Action = pause | let_go | hand_over | show_help
+
+live commands = [
+  Command { id: Action.pause, label: "Pause or resume", keys: "p" },
+  Command { id: Action.let_go, label: "Let go of a line or a cable", keys: "escape" },
+  Command { id: Action.hand_over, label: "Hand over to Ingrid, or take over", keys: "i" },
+  Command { id: Action.show_help, label: "Show this help", keys: "?" },
+]
+
+var listener = shortcuts.Listener()
+pub var is_open = false
+
+pub fn open() { @is_open = true }
+
+pub fn hear(key: KeyEvent) {
+  wanted = @listener.press(key, @commands) else return
+  match wanted {
+    :pause => session.toggle_pause()
+    :let_go => hand.let_go()
+    :hand_over => session.toggle_engineer()
+    :show_help => open()
+  }
+}
+
+pub view Help() {
+  if @is_open {
+    <Dialog aria-label="How to play" on.close={@is_open = false}>
+      <div class="stack">
+        <h2>"How to play"</h2>
+        <p>
+          "The crew can only mend a worn line once you've switched it off. But you can't tell its power "
+          "where to go instead. It divides among every other path, by how easily each conducts."
+        </p>
+        <p><b>"Choose a line"</b>" to see what every other would carry without it. One that stays over 100% heats up and trips, and then its load falls on the rest."</p>
+        <p><b>"Shift generation"</b>" so that power is made nearer to where it's used. Gas and wood cost money."</p>
+        <p><b>"String a bypass"</b>" by dragging between two places, or tapping each. A short one draws more power than a long one, which doesn't always help. Choose it to reel it in."</p>
+        <p><b>"Or wait for night,"</b>" when the towns use less. But a worn line weakens while you wait, and the winter is getting colder."</p>
+        <shortcuts.Sheet commands={@commands}/>
+        <button class="primary" on.click={@is_open = false}>"Back to the grid"</button>
+      </div>
+    </Dialog>
+  }
+}
