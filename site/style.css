@@ -4,7 +4,7 @@
 
 :root { --font-size: 14px; }
 
-body { margin: 0; background: #080e20; }
+body, main { margin: 0; background: #080e20; }
 
 main {
   display: grid;
@@ -21,5 +21,8 @@ canvas { position: absolute; inset: 0; width: 100%; height: 100%; }
 /* The map would be too small to touch if it fitted a phone, so there it scrolls sideways. */
 @media (max-width: 860px) {
   main { grid-template: "stage" 500px "caption" auto "desk" auto / minmax(0, 1fr); }
-  .stage { min-width: 700px; }
+
+  /* It starts at the east end, where the crew's first job is. */
+  .window { direction: rtl; }
+  .stage { min-width: 700px; direction: ltr; }
 }

@@ -5,10 +5,10 @@ import ./scene/cable
 with test_tabs
 
 // The GPU is drawn in software, so it only draws when a test looks.
-fn open_game() -> BrowserTab {
+fn open_game(width: Int = 1100) -> BrowserTab {
   tab = open_blank_tab()
   tab.add_gpu()
-  tab.resize(1100, 600)
+  tab.resize(width, 600)
   tab.set_frame_rate(5)
   tab.set_gpu_drawing(false)
   tab.visit("/")
@@ -238,4 +238,11 @@ test "two taps string a bypass, which is still there when a lost GPU comes back"
   look(tab)
   expect tab.texts(css(".cable")) == ["71 of 100 km"]
   expect colors_of_line(tab, 1).any(is_from_dam)
+}
+
+test "a phone shows the first job, and only the map scrolls sideways" {
+  set_time_limit(480s)
+  tab = open_game(width: 390)
+  expect 0.0 < tab.bounding_box(css(".worn")).x < 340.0
+  expect not tab.overflows_horizontally(css("html"))
 }

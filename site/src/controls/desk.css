@@ -33,7 +33,6 @@ button.job { color: #ffc93c; background: #ffc93c18; cursor: pointer; }
 .speech { min-height: 2.7rem; font: italic 0.95rem/1.4 Georgia, serif; }
 
 .lever { display: grid; grid-template-columns: 2.8rem minmax(0, 1fr) 3.9rem; align-items: center; gap: 0.4rem; min-height: 1.6rem; }
-.lever input { color: inherit; --primary: currentColor; }
 .megawatts { text-align: right; white-space: nowrap; }
 
 /* These are the colors of each station's pulses. */

@@ -16,7 +16,7 @@
 
 /* The surface takes the pointer, so that a drag can start on a name. The keyboard still works. */
 .place {
-  translate: -50% -50%;
+  translate: -50% -15%;
   pointer-events: none;
   font: 600 0.92em var(--font-sans);
   letter-spacing: 0.12em;
