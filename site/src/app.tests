@@ -65,12 +65,13 @@ fn is_from_dam(color: TestColor) -> Bool { color.b > 230 and color.g > color.r +
 
 fn is_lamplit(color: TestColor) -> Bool { color.r > 150 and color.r > color.b + 30 }
 
-test "the fjord, the snow, the woods and the towns are where they should be" {
+test "the fjord, the snow, the woods, the ferry and the towns are where they should be" {
   set_time_limit(480s)
   tab = open_game()
   look(tab)
   expect 0 < brightness(tab, 8.0, 64.0) * 3 / 2 < brightness(tab, 12.0, 26.0)
   expect colors_along(tab, (52.0, 92.0), (59.0, 92.0)).any(color => color.b < 60)
+  expect colors_along(tab, (42.5, 66.5), (46.5, 66.5)).any(color => color.r > 200)
   expect colors_along(tab, (63.0, 58.0), (79.0, 58.0)).any(is_lamplit)
   expect not colors_along(tab, (36.0, 52.0), (52.0, 58.0)).any(is_lamplit)
 }

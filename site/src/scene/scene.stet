@@ -14,6 +14,7 @@ import ./helicopter { Helicopter }
 import ./land { Relief }
 import ./marks { Marks }
 import ./pulses { Pulses }
+import ./scenery
 import ./sketch { Lighting, Shape, Sketch }
 import ./sky { Sky }
 import ./sparks { Sparks }
@@ -57,6 +58,7 @@ pub fn Scene.draw(edit self, canvas: HTMLCanvasElement, game: Game, marks: Marks
   sky = Sky(F32(game.time % ticks_per_day) / ticks_per_hour, F32(@time))
   var things = Sketch {}, lamps = Sketch {}
   cables = cable.cables(game.grid.lines)
+  scenery.draw_ferry(edit things, edit lamps, sky.time)
   @towns.draw(edit things, edit lamps, sky.time)
   @stations.draw(edit things, edit lamps, sky.time)
   helicopter.draw_pad(edit things, edit lamps)
@@ -65,6 +67,7 @@ pub fn Scene.draw(edit self, canvas: HTMLCanvasElement, game: Game, marks: Marks
   @pulses.draw(edit things, edit lamps, game.grid, cables)
   @aircraft.draw(edit things, edit lamps, sky.time)
   @sparks.draw(edit things, edit lamps)
+  scenery.draw_snow(edit things, @backdrop.view, sky.time)
 
   picture = @backdrop.render(edit frame, sky, things, lamps)
   film.develop(frame, picture)
