@@ -16,6 +16,7 @@ main {
 canvas { position: absolute; inset: 0; width: 100%; height: 100%; }
 .no-gpu { position: absolute; inset: 0; align-content: center; max-width: 100vw; text-align: center; }
 
+dialog, .toast, .floating-panel { background: #151f3d; }
 .toasts { --toasts-inset: auto 0.6rem 0.6rem auto; width: 290px; font-size: 0.8rem; }
 
 /* The map would be too small to touch if it fitted a phone, so there it scrolls sideways. */

@@ -2,8 +2,8 @@ aside {
   grid-area: desk;
   display: flex;
   flex-direction: column;
-  gap: 1.1rem;
-  padding: 1.1rem;
+  gap: clamp(0.5rem, 1.5dvh, 1.1rem);
+  padding: 1rem;
   overflow-y: auto;
   border-left: 1px solid #ffffff14;
   background: linear-gradient(#0e1630, #080e20);
