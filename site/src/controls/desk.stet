@@ -16,10 +16,17 @@ pub view Desk() {
         <h1>"Take the Line Out"</h1>
         <p class="clock">{weather.clock_text(session.game.time)}</p>
       </hgroup>
-      <button class="ghost icon" aria-label="Pause" aria-pressed={session.is_paused} on.click={session.toggle_pause()}>
+      <button
+        class="ghost icon"
+        aria-label="Pause"
+        aria-pressed={session.is_paused}
+        on.click={session.toggle_pause()}
+      >
         <Icon name={if session.is_paused { icons.play } else { icons.pause }}/>
       </button>
-      <button class="ghost icon" aria-label="Help" on.click={help.open()}><Icon name={icons.circle_question_mark}/></button>
+      <button class="ghost icon" aria-label="Help" on.click={help.open()}>
+        <Icon name={icons.circle_question_mark}/>
+      </button>
     </header>
     <Scoreboard/>
     <WornLines/>
@@ -104,7 +111,12 @@ view Engineer() {
     <div class="row">
       <button class="small" on.click={session.ask_for_hint()}>"Ask for a hint"</button>
       <label class="end">
-        <input type="checkbox" role="switch" checked={session.is_engineer_on_duty} on.change={session.toggle_engineer()}/>
+        <input
+          type="checkbox"
+          role="switch"
+          checked={session.is_engineer_on_duty}
+          on.change={session.toggle_engineer()}
+        />
         "Let her play"
       </label>
     </div>
@@ -115,7 +127,9 @@ view Islands() {
   <section>
     <h2>"Islands" <span>"made = used"</span></h2>
     for i, island in captions.island_balances(session.game.grid) key i {
-      <p class="island"><span>"{island.name} "</span><span>"{island.generated} = {island.used} MW"</span></p>
+      <p class="island">
+        <span>"{island.name} "</span><span>"{island.generated} = {island.used} MW"</span>
+      </p>
     }
   </section>
 }

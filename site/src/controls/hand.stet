@@ -1,5 +1,5 @@
-// What the player has in hand, which is a chosen line or the loose end of a bypass, and the forecast
-// of what they're about to do with it.
+// What the player has in hand, which is a chosen line or the loose end of a bypass, and the
+// forecast of what they're about to do with it.
 import shading { Vec2, vec2 }
 import ../game/map { Place }
 import ../game/orders { Order, Refusal }
@@ -13,7 +13,11 @@ import ./picking { line_near, place_near }
 data Choice { from: Size, to: Size, is_bypass: Bool }
 
 fn choices(lines: [Line]) -> List<Choice> {
-  List.filled_by(lines.size, id => Choice { from: lines[id].from, to: lines[id].to, is_bypass: map.is_bypass(id) })
+  List.filled_by(lines.size, id => Choice {
+    from: lines[id].from,
+    to: lines[id].to,
+    is_bypass: map.is_bypass(id),
+  })
 }
 
 var choice: Choice? = none
@@ -32,10 +36,16 @@ pub live bypass_end: Place? = if @bypass_start is some(start) and @pointer is so
 }
 
 // The cable hangs from the pointer, until that comes near enough to a place to snap to it.
-pub live loose_end: Vec2? = if @bypass_end is some(end) { end.at() } else { @pointer.map(point => point + vec2(0, pylon_height)) }
+pub live loose_end: Vec2? = if @bypass_end is some(end) {
+  end.at()
+} else {
+  @pointer.map(point => point + vec2(0, pylon_height))
+}
 
 // The orders that the player is considering. The forecast is of all of them together.
-pub live intentions: List<Order> = intended(session.game.grid, @chosen_line, @bypass_start, @bypass_end)
+pub live intentions: List<Order> =
+  intended(session.game.grid, @chosen_line, @bypass_start, @bypass_end)
+
 pub live forecast: Grid = orders.forecast(session.game.grid, @intentions)
 
 fn intended(grid: Grid, line: Size?, start: Place?, end: Place?) -> List<Order> {
@@ -46,7 +56,12 @@ fn intended(grid: Grid, line: Size?, start: Place?, end: Place?) -> List<Order> 
 }
 
 pub fn choose(line: Size?) {
-  @choice = if line is some(id) and line != @chosen_line { choices(session.game.grid.lines).get(id) } else { none }
+  @choice = if line is some(id) and line != @chosen_line {
+    choices(session.game.grid.lines).get(id)
+  } else {
+    none
+  }
+
   @bypass_start = none
 }
 

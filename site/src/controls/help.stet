@@ -37,10 +37,22 @@ pub view Help() {
           "The crew can only mend a worn line once you've switched it off. But you can't tell its power "
           "where to go instead. It divides among every other path, by how easily each conducts."
         </p>
-        <p><b>"Choose a line"</b>" to see what every other would carry without it. One that stays over 100% heats up and trips, and then its load falls on the rest."</p>
-        <p><b>"Shift generation"</b>" so that power is made nearer to where it's used. Gas and wood cost money."</p>
-        <p><b>"String a bypass"</b>" by dragging between two places, or tapping each. A short one draws more power than a long one, which doesn't always help. Choose it to reel it in."</p>
-        <p><b>"Or wait for night,"</b>" when the towns use less. But a worn line weakens while you wait, and the winter is getting colder."</p>
+        <p>
+          <b>"Choose a line"</b>
+          " to see what every other would carry without it. One that stays over 100% heats up and trips, and then its load falls on the rest."
+        </p>
+        <p>
+          <b>"Shift generation"</b>
+          " so that power is made nearer to where it's used. Gas and wood cost money."
+        </p>
+        <p>
+          <b>"String a bypass"</b>
+          " by dragging between two places, or tapping each. A short one draws more power than a long one, which doesn't always help. Choose it to reel it in."
+        </p>
+        <p>
+          <b>"Or wait for night,"</b>
+          " when the towns use less. But a worn line weakens while you wait, and the winter is getting colder."
+        </p>
         <shortcuts.Sheet commands={@commands}/>
         <button class="primary" on.click={@is_open = false}>"Back to the grid"</button>
       </div>

@@ -54,7 +54,12 @@ view LineTag(id: Size, at: Vec2) {
   is_chosen = hand.chosen_line == id
   is_worn = session.game.wear.is_worn(id)
 
-  <div class="tag" class.chosen={is_chosen} style.left="{at.x * 100 / map.width}%" style.top="{at.y * 100 / map.height}%">
+  <div
+    class="tag"
+    class.chosen={is_chosen}
+    style.left="{at.x * 100 / map.width}%"
+    style.top="{at.y * 100 / map.height}%"
+  >
     <button
       class="plain reading"
       class.worn={is_worn}
@@ -74,7 +79,9 @@ view LineTag(id: Size, at: Vec2) {
       <button class="primary small" on.click={hand.finish(orders.flip(id, session.game.grid))}>
         if line.breaker == :off { "Switch on" } else { "Switch off" }
       </button>
-      if map.is_bypass(id) { <button class="small" on.click={hand.finish(:reel_in(id))}>"Reel in"</button> }
+      if map.is_bypass(id) {
+        <button class="small" on.click={hand.finish(:reel_in(id))}>"Reel in"</button>
+      }
     }
   </div>
 }

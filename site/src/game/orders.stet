@@ -51,7 +51,10 @@ pub fn Order.carried_out(self, grid: Grid) -> Grid {
 
 // The grid as it would be after these orders, leaving out any that would be refused.
 pub fn forecast(take grid: Grid, orders: [Order]) -> Grid {
-  for order in orders { grid = order.carried_out(grid) catch Refusal(_) { continue } }
+  for order in orders {
+    grid = order.carried_out(grid) catch Refusal(_) { continue }
+  }
+
   grid
 }
 

@@ -25,7 +25,11 @@ pub spec fn generated(island: Int, routes: [Route], stations: [Station]) -> Int 
 }
 
 pub spec fn used(island: Int, routes: [Route], districts: [District]) -> Int {
-  districts.sum(district => if routes[district.site].root == island { district.use() } else { 0 })
+  districts.sum(district => if district.is_lit and routes[district.site].root == island {
+    Int(district.demand)
+  } else {
+    0
+  })
 }
 
 pub fn District.use(self) -> Int {

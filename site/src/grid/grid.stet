@@ -52,6 +52,16 @@ pub fn Grid.new(
   require demands.all(district => district.site < site_count)
   claim result.lines == lines and result.routes.size == site_count
 
+  // The rules aren't kept by forgetting a district, or by understating what a station can give.
+  claim result.stations.size == offers.size and result.districts.size == demands.size
+  claim every i, station in result.stations {
+    station == Station { ..offers[i], output: station.output }
+  }
+
+  claim every i, district in result.districts {
+    district == District { ..demands[i], is_lit: district.is_lit }
+  }
+
   routes = find_islands(site_count, lines)
   districts = dispatch.light(demands, offers, routes)
   stations = dispatch.generate(offers, districts, routes)

@@ -25,7 +25,7 @@ pub spec fn leads_to_root(site: Int, routes: [Route], lines: [Line]) -> Bool {
   if route.root == site { return true }
   if route.root > site or route.link >= lines.size { return false }
   line = lines[route.link]
-  next = routes[line.far_end(site)]
+  next = routes[if line.from == site { line.to } else { line.from }]
   line.breaker == :on
     and (line.from == site or line.to == site)
     and (next.root < route.root or (next.root == route.root and next.depth < route.depth))

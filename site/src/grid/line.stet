@@ -43,13 +43,40 @@ pub fn Line.load_percent(self, flow: Int) -> Int {
   (flow.abs() * 100).ceil_div(max(@rating, 1))
 }
 
+pub spec fn is_over(line: Line, flow: Int) -> Bool { flow > line.rating or -flow > line.rating }
+
 // What one tick of carrying `flow` may do to a line.
 pub spec fn obeys_relay(before: Line, flow: Int, after: Line) -> Bool {
-  is_overloaded = before.breaker == :on and (flow > before.rating or -flow > before.rating)
+  is_overloaded = before.breaker == :on and is_over(before, flow)
   has_tripped = before.breaker != :tripped and after.breaker == :tripped
   after.overloaded_ticks == (if is_overloaded { before.overloaded_ticks + 1 } else { 0 })
     and has_tripped == (after.overloaded_ticks >= sustained_ticks and after.heat == tripping_heat)
     and (after.breaker == :off) == (before.breaker == :off)
+}
+
+// A line's whole life, in which it carried `flows[tick]` while it was `states[tick]`.
+pub spec fn is_history(states: [Line], flows: [Int]) -> Bool {
+  states.size == flows.size + 1
+    and states[0].overloaded_ticks == 0
+    and (every tick, flow in flows { obeys_relay(states[tick], flow, states[tick + 1]) })
+}
+
+// If a line trips, it was over its rating at every tick of the last three seconds.
+pub proof fn trips_only_after_sustained_overload(states: [Line], flows: [Int], tick: Size) {
+  require is_history(states, flows) and tick < flows.size
+  require states[tick].breaker != :tripped and states[tick + 1].breaker == :tripped
+  claim tick + 1 >= 3 * ticks_per_second
+  claim every past in tick + 1 - 3 * ticks_per_second..=tick { is_over(states[past], flows[past]) }
+
+  count_is_true(states, flows, tick + 1)
+}
+
+proof fn count_is_true(states: [Line], flows: [Int], now: Int) {
+  require is_history(states, flows) and 0 <= now < states.size
+  claim states[now].overloaded_ticks <= now
+  claim every past in now - states[now].overloaded_ticks..now { is_over(states[past], flows[past]) }
+
+  if now > 0 { count_is_true(states, flows, now - 1) }
 }
 
 // Returns the line as it is after carrying `flow` for one tick.

@@ -20,7 +20,12 @@ pub fn Cable.new(from: Vec2, to: Vec2, is_bypass: Bool, heat: F32 = 0) -> Cable 
 pub fn cables(lines: [Line]) -> List<Cable> {
   List.filled_by(lines.size, id => {
     line = lines[id]
-    Cable(place_at(line.from).at(), place_at(line.to).at(), map.is_bypass(id), F32(line.heat) / tripping_heat)
+    Cable(
+      place_at(line.from).at(),
+      place_at(line.to).at(),
+      map.is_bypass(id),
+      F32(line.heat) / tripping_heat,
+    )
   })
 }
 

@@ -37,10 +37,18 @@ pub fn Helicopter.draw(self, edit sketch: Sketch, edit lamps: Sketch, time: F32)
   spot = @at + @velocity * 0.4 + vec2(sin(time * 0.7) * 2.5 * (1 - @rope), -1)
   lamps.haze(spot, 6, shine(searchlight * (aloft * 0.3)))
   for layer in 1..=4 {
-    sketch.taper(cabin, cabin.mix(spot, 1.1 - F32(layer) * 0.06), 0.1, F32(layer) * 0.65, shine(searchlight * (aloft * 0.014)))
+    sketch.taper(
+      cabin,
+      cabin.mix(spot, 1.1 - F32(layer) * 0.06),
+      0.1,
+      F32(layer) * 0.65,
+      shine(searchlight * (aloft * 0.014)),
+    )
   }
 
-  if @rope > 0.05 { draw_lineworker(edit sketch, cabin, cabin.mix(above(@at, 2.6), @rope)) }
+  if @rope > 0.05 {
+    draw_lineworker(edit sketch, cabin, cabin.mix(above(@at, 2.6), @rope))
+  }
 
   var body = Sketch {}
   draw_body(edit body, time)
@@ -55,7 +63,10 @@ pub fn Helicopter.draw(self, edit sketch: Sketch, edit lamps: Sketch, time: F32)
 
 // The body faces east, with the middle of its cabin at the origin.
 fn draw_body(edit sketch: Sketch, time: F32) {
-  for leg in [vec2(-0.7, 0.6), vec2(0.8, 0.6)] { sketch.stroke(leg, leg + vec2(0, 0.9), 0.06, white) }
+  for leg in [vec2(-0.7, 0.6), vec2(0.8, 0.6)] {
+    sketch.stroke(leg, leg + vec2(0, 0.9), 0.06, white)
+  }
+
   sketch.stroke(vec2(-1.4, 1.55), vec2(1.7, 1.55), 0.08, white)
 
   tail = vec2(-4.7, -1)
@@ -85,7 +96,9 @@ pub fn draw_pad(edit sketch: Sketch, edit lamps: Sketch) {
   sketch.stroke(helipad - vec2(0.7, 0), helipad + vec2(0.7, 0), 0.1, white)
   for side in [vec2(-1, 0), vec2(1, 0)] {
     sketch.block(helipad + side * 0.7 + vec2(0, 0.7), 0.22, 1.4, white)
-    for edge in [vec2(0, -1.3), vec2(0, 1.3)] { sketch.dot(helipad + side * 2.7 + edge, 0.12, shine(rgb(0.4, 3, 1))) }
+    for edge in [vec2(0, -1.3), vec2(0, 1.3)] {
+      sketch.dot(helipad + side * 2.7 + edge, 0.12, shine(rgb(0.4, 3, 1)))
+    }
   }
 
   lamps.haze(helipad, 7, shine(searchlight * 0.06))

@@ -15,7 +15,9 @@ pub fn Marks.draw(self, edit sketch: Sketch, cables: [Cable], time: F32) {
   throb = 0.75 + sin(time * 6) * 0.25
   for id, wire in cables {
     if @chosen_line == id { highlight(edit sketch, wire, chalk * 0.16) }
-    if @forecast.load_percent(id) > 100 { highlight(edit sketch, wire, wires.overloaded * (0.14 * throb)) }
+    if @forecast.load_percent(id) > 100 {
+      highlight(edit sketch, wire, wires.overloaded * (0.14 * throb))
+    }
   }
 
   start = @bypass_start else return

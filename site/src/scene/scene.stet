@@ -31,12 +31,23 @@ fn Backdrop.new(width: g.Extent, height: g.Extent) -> Backdrop {
   Backdrop { view, relief, trees: forest.plant(view, relief) }
 }
 
-pub type Scene { backdrop: Backdrop, towns: Towns, stations: Stations, pulses: Pulses,
+pub type Scene {
+  backdrop: Backdrop,
+  towns: Towns,
+  stations: Stations,
+  pulses: Pulses,
   sparks: Sparks = Sparks(),
-  aircraft: Helicopter = Helicopter(), time: F64 = 0.0 }
+  aircraft: Helicopter = Helicopter(),
+  time: F64 = 0.0,
+}
 
 pub fn Scene.new(game: Game) -> Scene {
-  Scene { backdrop: Backdrop(1, 1), towns: Towns(game.grid.districts), stations: Stations(), pulses: Pulses(game.grid) }
+  Scene {
+    backdrop: Backdrop(1, 1),
+    towns: Towns(game.grid.districts),
+    stations: Stations(),
+    pulses: Pulses(game.grid),
+  }
 }
 
 pub fn Scene.step(edit self, game: Game, news: [News], seconds: F32) {

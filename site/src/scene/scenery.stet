@@ -28,7 +28,13 @@ pub fn draw_ferry(edit sketch: Sketch, edit lamps: Sketch, time: F32) {
   for porthole in -2..=2 {
     below = keel + vec2(F32(porthole) * 0.7, 0)
     sketch.dot(above(below, 1.05), 0.13, shine(cabin_light))
-    sketch.taper(below, below + vec2(sin(time * 2 + F32(porthole)) * 0.15, 2), 0.16, 0, shine(cabin_light * 0.07))
+    sketch.taper(
+      below,
+      below + vec2(sin(time * 2 + F32(porthole)) * 0.15, 2),
+      0.16,
+      0,
+      shine(cabin_light * 0.07),
+    )
   }
 
   lamps.haze(keel, 6, shine(cabin_light * 0.03))

@@ -16,7 +16,9 @@ data Machine { plant: Plant, effort: F32 = 0.4, turns: F32 = 0 }
 
 pub type Stations { machines: List<Machine> }
 
-pub fn Stations.new() -> Stations { Stations { machines: Plant.all.map(plant => Machine { plant }) } }
+pub fn Stations.new() -> Stations {
+  Stations { machines: Plant.all.map(plant => Machine { plant }) }
+}
 
 pub fn Stations.step(edit self, stations: [Station], seconds: F32) {
   for edit machine in @machines {
@@ -28,7 +30,8 @@ pub fn Stations.step(edit self, stations: [Station], seconds: F32) {
 
 pub fn Stations.draw(self, edit sketch: Sketch, edit lamps: Sketch, time: F32) {
   for machine in @machines {
-    (at, light) = (machine.plant.place.at(), pulses.color_of(machine.plant) * (0.2 + machine.effort * 3))
+    (at, light) =
+      (machine.plant.place.at(), pulses.color_of(machine.plant) * (0.2 + machine.effort * 3))
     floodlit = match machine.plant {
       :dam => draw_dam(edit sketch, at, light, machine.effort, time)
       :wind => draw_wind_farm(edit sketch, at, machine.turns, time)
@@ -46,16 +49,29 @@ fn draw_dam(edit sketch: Sketch, at: Vec2, light: Rgb, effort: F32, time: F32) -
     across = F32(panel) / 10
     crest = at + vec2(across * 8, across * across * 1.3 - 5.6)
     foot = crest + vec2(0, 4.4 - across * across * 3.4)
-    sketch.taper(foot, crest, 0.46, 0.46, paint(concrete * (1.5 + across * 0.4 + F32(panel.abs() % 2) * 0.15)))
+    sketch.taper(
+      foot,
+      crest,
+      0.46,
+      0.46,
+      paint(concrete * (1.5 + across * 0.4 + F32(panel.abs() % 2) * 0.15)),
+    )
     sketch.block(crest, 0.92, 0.5, paint(whitewash))
     if panel % 2 == 0 { sketch.dot(above(crest, 0.6), 0.12, shine(light * 2 + 1)) }
   }
 
   for drop in 0..60 {
     fall = fract(time * 0.6 + random(drop))
-    top = at + vec2((F32(drop % 2) - 0.5) * (4.4 - fall * 2) + random(drop + 99) - 0.5, fall * fall * 3.4 - 4.4)
+    top = at + vec2(
+      (F32(drop % 2) - 0.5) * (4.4 - fall * 2) + random(drop + 99) - 0.5,
+      fall * fall * 3.4 - 4.4,
+    )
     sketch.stroke(top, top + vec2(0, 0.7), 0.09, shine(rgb(0.5, 0.8, 1) * effort))
-    sketch.haze(at + vec2(random(drop + 7) * 5 - 2.5, -fall), 2 * fall + 0.3, paint(whitewash, effort * (1 - fall) * 0.3))
+    sketch.haze(
+      at + vec2(random(drop + 7) * 5 - 2.5, -fall),
+      2 * fall + 0.3,
+      paint(whitewash, effort * (1 - fall) * 0.3),
+    )
   }
 
   above(at, 2)

@@ -69,6 +69,9 @@ fn draw_pylon(edit sketch: Sketch, foot: Vec2) {
 }
 
 fn draw_pole(edit sketch: Sketch, foot: Vec2) {
-  for side in [vec2(-0.35, 0), vec2(0.35, 0)] { sketch.block(foot + side, 0.16, pylon_height, paint(timber)) }
+  for side in [vec2(-0.35, 0), vec2(0.35, 0)] {
+    sketch.block(foot + side, 0.16, pylon_height, paint(timber))
+  }
+
   sketch.block(above(foot, pylon_height - 0.5), 1.6, 0.16, paint(timber))
 }
