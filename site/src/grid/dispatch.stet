@@ -65,18 +65,11 @@ pub fn light(districts: [District], stations: [Station], routes: [Route]) -> Lis
   claim sheds_only_for_lack(routes, stations, result)
 
   var spare = List.filled(routes.size, 0)
-  for at, station in stations {
-    invariant every island in 0..routes.size {
-      0 <= spare[island] == supply(island, routes, stations[..at])
-    }
-
-    spare[routes[station.site].root] += station.available
-  }
+  for station in stations { spare[routes[station.site].root] += station.available }
 
   var decided = List<District>()
   for at, district in districts {
     invariant decided.size == at
-    invariant every i, done in decided { done == District { ..districts[i], is_lit: done.is_lit } }
     invariant every done in decided { done.is_lit or done.demand > spare[routes[done.site].root] }
     invariant every island in 0..routes.size {
       0 <= used(island, routes, decided)
@@ -149,13 +142,7 @@ fn shortfalls(stations: [Station], districts: [District], routes: [Route]) -> Li
   }
 
   var shortfall = List.filled(routes.size, 0)
-  for at, district in districts {
-    invariant every island in 0..routes.size {
-      shortfall[island] == used(island, routes, districts[..at])
-    }
-
-    shortfall[routes[district.site].root] += district.use()
-  }
+  for district in districts { shortfall[routes[district.site].root] += district.use() }
 
   for at, station in stations {
     invariant every island in 0..routes.size {

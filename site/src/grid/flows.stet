@@ -48,13 +48,13 @@ pub fn find_flows(lines: [Line], routes: [Route], injections: [Int]) -> List<Int
 
   var ledger = Ledger { flows: List.filled(lines.size, 0), leftovers: injections }
   for id, flow in potentials.rounded_flows(lines, routes, injections) {
-    invariant accounts_for(ledger, injections, lines, routes)
-
     if lines[id].is_closed() { ledger.send(flow, id, lines, routes) }
   }
 
   for site in 0..routes.size {
     invariant accounts_for(ledger, injections, lines, routes)
+
+    // A site that has been cleared stays clear, since later leftovers only pass through it.
     invariant every done in 0..site { routes[done].root == done or ledger.leftovers[done] == 0 }
 
     ledger.carry_to_root(site, lines, routes)
@@ -123,13 +123,6 @@ fn Ledger.carry_to_root(edit self, start: Size, lines: [Line], routes: [Route]) 
   amount = @leftovers[start]
   var here = start
   while routes[here].root != here {
-    invariant here < routes.size
-    invariant only_closed_lines_carry(lines, @flows) and is_balanced(routes, @leftovers)
-    invariant every site in 0..routes.size {
-      @leftovers[site] + outflow(site, lines, @flows)
-        == (old @leftovers)[site] + outflow(site, lines, old @flows)
-    }
-
     invariant every site in 0..routes.size {
       @leftovers[site]
         == (if site == start { 0 } else { (old @leftovers)[site] })

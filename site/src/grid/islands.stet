@@ -43,7 +43,6 @@ pub fn find_islands(site_count: Size, lines: [Line]) -> List<Route> {
 
   var routes = List.filled_by(site_count, site => Route { root: site })
   loop {
-    invariant routes.size == site_count
     invariant every site in 0..site_count { leads_to_root(site, routes, lines) }
     decreases routes.sum(route => route.root)
 
