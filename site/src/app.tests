@@ -65,6 +65,23 @@ fn is_from_dam(color: TestColor) -> Bool { color.b > 230 and color.g > color.r +
 
 fn is_lamplit(color: TestColor) -> Bool { color.r > 150 and color.r > color.b + 30 }
 
+fn is_red(color: TestColor) -> Bool {
+  color.r > 150 and color.r > color.g + 60 and color.r > color.b + 60
+}
+
+fn point_at(tab: BrowserTab, x: F64, y: F64) {
+  box = tab.bounding_box(css(".surface"))
+  tab.point_at(css(".surface"), x / 140.0 * box.width, y / 100.0 * box.height)
+}
+
+fn tap(tab: BrowserTab, x: F64, y: F64) {
+  point_at(tab, x, y)
+  tab.pointer_down()
+  tab.pointer_up()
+}
+
+fn caption(tab: BrowserTab) -> Text { tab.texts(css(".caption")).join("") }
+
 test "the fjord, the snow, the woods, the ferry and the towns are where they should be" {
   set_time_limit(480s)
   tab = open_game()
@@ -97,10 +114,6 @@ test "each station stands in its place, and its pulses leave in its own color" {
   expect colors_of_line(tab, 8).any(color => color.r > 230 and color.g > color.b + 10)
 }
 
-fn is_red(color: TestColor) -> Bool {
-  color.r > 150 and color.r > color.g + 60 and color.r > color.b + 60
-}
-
 test "the helicopter leaves its pad, and hovers over the worn line" {
   set_time_limit(480s)
   tab = open_game()
@@ -113,19 +126,6 @@ test "the helicopter leaves its pad, and hovers over the worn line" {
   expect not colors_along(tab, (110.0, 64.0), (103.0, 58.0)).any(is_red)
   expect colors_along(tab, (96.0, 53.5), (96.0, 56.5)).any(is_red)
 }
-
-fn point_at(tab: BrowserTab, x: F64, y: F64) {
-  box = tab.bounding_box(css(".surface"))
-  tab.point_at(css(".surface"), x / 140.0 * box.width, y / 100.0 * box.height)
-}
-
-fn tap(tab: BrowserTab, x: F64, y: F64) {
-  point_at(tab, x, y)
-  tab.pointer_down()
-  tab.pointer_up()
-}
-
-fn caption(tab: BrowserTab) -> Text { tab.texts(css(".caption")).join("") }
 
 test "switching off a town's only line darkens it as forecast, and a bypass lights it again" {
   set_time_limit(480s)
@@ -166,6 +166,13 @@ test "a repair is shown on the desk from start to finish" {
   expect caption(tab) == "The crew are mending Elk Ford–Birkelund. Keep it off until they're done."
   expect tab.is_visible(css("progress"))
 
+  // The lineworker hangs below the helicopter in yellow overalls, and the torch throws sparks.
+  look(tab)
+  expect colors_along(tab, (95.5, 61.0), (96.5, 61.0)).any(color => color.r > 200 and color.g > 180)
+  expect (
+    colors_along(tab, (93.0, 62.0), (99.0, 62.0)) + colors_along(tab, (94.0, 62.5), (98.0, 62.5))
+  ).any(color => color.b > 230)
+
   wait(7s)
   expect tab.is_visible("Elk Ford–Birkelund is mended, for 500 crowns.")
   expect tab.texts(css("dd"))[..2] == ["1", "1"]
@@ -192,6 +199,11 @@ test "an overload is forecast, then glows red, and then trips its line" {
   tab = open_game()
   tab.click("Highfell–Elk Ford")
   expect tab.texts("Raven Pass–Havnby") == ["66% → 166%"]
+
+  // The line that would be overloaded has a red halo, and the chosen one has a white halo.
+  look(tab)
+  expect colors_along(tab, (72.0, 32.0), (77.0, 32.0)).any(color => color.r > color.b + 30)
+  expect colors_along(tab, (102.0, 29.5), (108.0, 29.5)).count(color => color.r > 110) >= 6
   tab.click("Switch off")
   wait(2s)
   look(tab)

@@ -126,3 +126,10 @@ test "no run of orders overdraws the reel or loses a permanent line" (moves: [Mo
     for id, line in map.lines { expect game.grid.lines[id].joins(line.from, line.to) }
   }
 }
+
+test "a grid that nobody mends has three worn lines at most, and trips within three days" {
+  var game = Game()
+  news = run(edit game, 720)
+  expect game.wear.jobs.map(job => job.line) == [6, 4, 16]
+  expect names(news, :tripped).size > 0 and names(news, :reclosed).size > 0
+}
