@@ -259,3 +259,12 @@ test "a phone shows the first job, and only the map scrolls sideways" {
   expect 0.0 < tab.bounding_box(css(".worn")).x < 340.0
   expect not tab.overflows_horizontally(css("html"))
 }
+
+test "labels lie over the things that they name, in a wide window and in a tall one" {
+  set_time_limit(480s)
+  tab = open_game(width: each(900, 1400))
+  for (label, x, y) in [("Elk Ford–Birkelund", 96.0, 64.0), ("Sundby", 55.0, 91.0)] {
+    (box, (left, top)) = (tab.bounding_box(label), pixel_of(tab, x, y))
+    expect (box.x + box.width / 2.0 - left).abs() < 3.0 and (box.y - top).abs() < 3.0
+  }
+}
