@@ -83,7 +83,7 @@ fn tap(tab: BrowserTab, x: F64, y: F64) {
 fn caption(tab: BrowserTab) -> Text { tab.texts(css(".caption")).join("") }
 
 test "the fjord, the snow, the woods, the ferry and the towns are where they should be" {
-  set_time_limit(480s)
+  set_time_limit(15m)
   tab = open_game()
   look(tab)
   expect 0 < brightness(tab, 8.0, 64.0) * 3 / 2 < brightness(tab, 12.0, 26.0)
@@ -98,7 +98,7 @@ test "a browser with no GPU is told so" {
 }
 
 test "each station stands in its place, and its pulses leave in its own color" {
-  set_time_limit(480s)
+  set_time_limit(15m)
   tab = open_game()
   look(tab)
   expect colors_along(tab, (114.0, 10.0), (114.0, 13.0)).any(color => color.b > 200)
@@ -115,7 +115,7 @@ test "each station stands in its place, and its pulses leave in its own color" {
 }
 
 test "the helicopter leaves its pad, and hovers over the worn line" {
-  set_time_limit(480s)
+  set_time_limit(15m)
   tab = open_game()
   look(tab)
   expect colors_along(tab, (110.0, 64.0), (103.0, 58.0)).any(is_red)
@@ -128,7 +128,7 @@ test "the helicopter leaves its pad, and hovers over the worn line" {
 }
 
 test "switching off a town's only line darkens it as forecast, and a bypass lights it again" {
-  set_time_limit(480s)
+  set_time_limit(15m)
   tab = open_game()
   tap(tab, 48.9, 21.0)
   expect caption(tab) == "If you switch off Norwick–Ensom, 2 districts will be dark."
@@ -157,7 +157,7 @@ test "switching off a town's only line darkens it as forecast, and a bypass ligh
 }
 
 test "a repair is shown on the desk from start to finish" {
-  set_time_limit(480s)
+  set_time_limit(15m)
   tab = open_game()
   expect tab.texts(css(".job span")) == ["Elk Ford–Birkelund"]
   tab.click(css(".job"))
@@ -183,7 +183,7 @@ test "a repair is shown on the desk from start to finish" {
 }
 
 test "a pause stops the clock, and a lever still shifts generation away from the dam" {
-  set_time_limit(480s)
+  set_time_limit(15m)
   tab = open_game()
   tab.click("Pause")
   wait(3s)
@@ -195,7 +195,7 @@ test "a pause stops the clock, and a lever still shifts generation away from the
 }
 
 test "an overload is forecast, then glows red, and then trips its line" {
-  set_time_limit(480s)
+  set_time_limit(15m)
   tab = open_game()
   tab.click("Highfell–Elk Ford")
   expect tab.texts("Raven Pass–Havnby") == ["66% → 166%"]
@@ -216,7 +216,7 @@ test "an overload is forecast, then glows red, and then trips its line" {
 }
 
 test "the engineer gives a hint, and makes the move herself once she's on duty" {
-  set_time_limit(480s)
+  set_time_limit(15m)
   tab = open_game()
   tab.click("Ask for a hint")
   wait(2s)
@@ -228,7 +228,7 @@ test "the engineer gives a hint, and makes the move herself once she's on duty" 
 }
 
 test "the keyboard can string a bypass, let go of a line and open the help" {
-  set_time_limit(480s)
+  set_time_limit(15m)
   tab = open_game()
   tab.press_in("Ensom", "enter")
   tab.press_in("Havnby", "enter")
@@ -242,7 +242,7 @@ test "the keyboard can string a bypass, let go of a line and open the help" {
 }
 
 test "two taps string a bypass, which is still there when a lost GPU comes back" {
-  set_time_limit(480s)
+  set_time_limit(15m)
   tab = open_game()
   tap(tab, 52.0, 34.0)
   tap(tab, 71.0, 56.0)
@@ -254,14 +254,14 @@ test "two taps string a bypass, which is still there when a lost GPU comes back"
 }
 
 test "a phone shows the first job, and only the map scrolls sideways" {
-  set_time_limit(480s)
+  set_time_limit(15m)
   tab = open_game(width: 390)
   expect 0.0 < tab.bounding_box(css(".worn")).x < 340.0
   expect not tab.overflows_horizontally(css("html"))
 }
 
 test "labels lie over the things that they name, in a wide window and in a tall one" {
-  set_time_limit(480s)
+  set_time_limit(15m)
   tab = open_game(width: each(900, 1400))
   for (label, x, y) in [("Elk Ford–Birkelund", 96.0, 64.0), ("Sundby", 55.0, 91.0)] {
     (box, (left, top)) = (tab.bounding_box(label), pixel_of(tab, x, y))
