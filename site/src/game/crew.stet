@@ -27,6 +27,9 @@ pub spec fn is_safe(crew: Crew, lines: [Line]) -> Bool {
 pub fn Crew.tick(edit self, jobs: [Job], lines: [Line]) -> Size? {
   claim is_safe(self, lines)
   claim if result is some(id) { lines[id].breaker == :off }
+  claim if result is some(id) {
+    old @duty is :mending(line, so_far) and line == id and so_far + 1 >= mending_ticks
+  }
 
   id = @next_job(jobs, lines) else {
     @duty = :resting

@@ -6,7 +6,7 @@ import ./crew { Crew }
 import ./map { Place, Plant }
 import ./orders { Order }
 import ./score { Score }
-import ./wear { Wear }
+import ./wear { Wear, still_waits }
 import ./weather { ticks_per_hour }
 
 const opening_time = 16 * ticks_per_hour
@@ -24,6 +24,7 @@ pub type Game {
 }
   // The crew never have their hands on a line that's live, or that could close by itself.
   claim crew.is_safe(@crew, @grid.lines)
+  claim if @crew.duty is :mending(id, _) { @wear.is_worn(id) }
 
 pub fn Game.new(seed: Int = 0, time: Size = opening_time) -> Game {
   stations = Plant.all.map(plant => Station {
@@ -53,6 +54,19 @@ pub fn Game.tick(edit self) -> List<News> {
   claim @grid.lines.size == old @grid.lines.size
   claim every id, line in old @grid.lines {
     obeys_relay(line, (old @grid.flows)[id], @grid.lines[id])
+  }
+
+  // A job only goes if the crew were mending that very line, and it's off. The rest get older.
+  claim every job in old @wear.jobs {
+    still_waits(job, @wear.jobs)
+      or (old @crew.duty is :mending(id, _) and id == job.line and @grid.lines[id].breaker == :off)
+  }
+
+  // A repair is counted exactly when a job goes.
+  claim if every job in old @wear.jobs { still_waits(job, @wear.jobs) } {
+    @score.mended == old @score.mended
+  } else {
+    @score.mended == old @score.mended + 1
   }
 
   @time += 1

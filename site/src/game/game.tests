@@ -2,6 +2,7 @@ import ./orders { Refusal, cable_left }
 
 const trunk = 1
 const first_job = 6
+const second_job = 4
 const spur_to_ensom = 16
 const first_bypass = 17
 
@@ -68,6 +69,18 @@ test "a line that's off is mended in twelve seconds, and then the next one wears
   expect names(run(edit game, 1), :mended(500)) == ["Elk Ford–Birkelund"]
   expect names(run(edit game, 4), :worn) == ["Raven Pass–Havnby"]
   expect (game.grid.lines[first_job].rating, game.score.streak) == (45, 1)
+}
+
+test "a job that's taken out of order is the one that's mended, and the live ones stay worn" {
+  var game = Game()
+  _ = run(edit game, 150)
+  expect game.wear.jobs.map(job => job.line) == [first_job, second_job, spur_to_ensom]
+
+  game.obey(:switch_off(spur_to_ensom))
+  expect names(run(edit game, 20), :mended(500)) == ["Norwick–Ensom"]
+  expect game.wear.jobs.map(job => job.line) == [first_job, second_job]
+  expect [first_job, second_job, spur_to_ensom].map(id => game.grid.lines[id].rating)
+    == [24, 48, 40]
 }
 
 test "switching a line on in the middle of a repair loses the work" {

@@ -18,6 +18,11 @@ const lessons: List<Size> = [6, 4, 16]
 // A worn line that's waiting to be mended.
 pub data Job { key line: Size, age: Size = 0 }
 
+// The job is among these, and is one tick older.
+pub spec fn still_waits(job: Job, jobs: [Job]) -> Bool {
+  any kept in jobs { kept.line == job.line and kept.age == job.age + 1 }
+}
+
 // The oldest job comes first.
 pub type Wear {
   pub readonly jobs: List<Job>,
