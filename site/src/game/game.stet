@@ -96,8 +96,19 @@ fn breaker_news(before: [Line], after: [Line]) -> List<News> {
 
 // Fails with an `orders.Refusal` if the order can't be carried out.
 pub fn Game.obey(edit self, order: Order) {
+  claim fails == (orders.objection(order, old @grid.lines) is not none)
+  claim if fails { identical(self, old self) } else { orders.is_obeyed(order, old @grid, @grid) }
   claim orders.trips_nothing(old @grid.lines, @grid.lines)
-  claim if fails { identical(self, old self) }
+
+  // No order mends a line, earns anything or takes any time.
+  claim identical(@wear, old @wear) and @score == old @score and @time == old @time
+
+  // The crew carry on, unless it's their line that's switched on.
+  claim if old @crew.duty is :mending(id, _) and order == :switch_on(id) {
+    @crew.duty == :waiting(id)
+  } else {
+    @crew.duty == old @crew.duty
+  }
 
   @grid = order.carried_out(@grid)
   @crew.stand_clear(@grid.lines)

@@ -37,6 +37,29 @@ test "a bypass keeps a town lit while its only line is off, until it's reeled in
   expect (game.grid.dark_count(), cable_left(game.grid.lines)) == (2, 100)
 }
 
+test "the chosen bypass is the one that's reeled in, and the others keep their order" {
+  var game = Game()
+  for place in [Place.raven_pass, :havnby, :skarvik] { game.obey(:string_bypass(place, :ensom)) }
+
+  (chosen, left) = each((0, "Havnby Skarvik"), (1, "Raven Pass Skarvik"), (2, "Raven Pass Havnby"))
+  game.obey(:reel_in(first_bypass + chosen))
+  expect game.grid.lines[first_bypass..].map(line => map.place_at(line.from).title).join(" ")
+    == left
+}
+
+test "flicking an overloaded line's switch between ticks doesn't put off its trip" {
+  var left_alone = Game(time: 18 * ticks_per_hour)
+  left_alone.obey(:switch_off(trunk))
+  var flicked = copy left_alone
+  for _ in 0..39 {
+    flicked.obey(:switch_off(second_job))
+    flicked.obey(:switch_on(second_job))
+    expect flicked.tick() == left_alone.tick() and flicked.grid == left_alone.grid
+  }
+
+  expect flicked.grid.lines[second_job].breaker == :tripped
+}
+
 test "raising one station lowers the dam by as much" {
   var game = Game()
   before = game.grid.stations[0].output

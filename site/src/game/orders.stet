@@ -1,6 +1,7 @@
 // What the player can ask for. No order says where power should go, since nothing could obey it.
+import ../grid/dispatch { Station, same_demands }
 import ../grid/grid { Grid }
-import ../grid/line { Line }
+import ../grid/line { Breaker, Line }
 import ./map { Place, Plant, place_at }
 
 // All the bypasses share one reel of this many kilometers.
@@ -31,8 +32,62 @@ pub spec fn trips_nothing(before: [Line], after: [Line]) -> Bool {
   }
 }
 
+// An order does what it says, and nothing else. The rest of a grid follows from these three parts.
+pub spec fn is_obeyed(order: Order, before: Grid, after: Grid) -> Bool {
+  lines_obey(order, before.lines, after.lines)
+    and levers_obey(order, before.stations, after.stations)
+    and same_demands(before.districts, after.districts)
+}
+
+spec fn lines_obey(order: Order, before: [Line], after: [Line]) -> Bool {
+  match order {
+    :switch_off(id) => is_switched(id, :off, before, after)
+    :switch_on(id) => is_switched(id, :on, before, after)
+    :string_bypass(from, to) => after == before + [map.bypass(from, to)]
+    :reel_in(id) => map.lines.size <= id < before.size and after == before[..id] + before[id + 1..]
+    :set_target(_, _) => after == before
+  }
+}
+
+// Only the breaker moves, so flicking a switch neither cools a line nor restarts its relay's count.
+spec fn is_switched(chosen: Int, breaker: Breaker, before: [Line], after: [Line]) -> Bool {
+  chosen < before.size == after.size
+    and (every id, was in before {
+      after[id] == (if id == chosen { Line { ..was, breaker } } else { was })
+    })
+}
+
+spec fn levers_obey(order: Order, before: [Station], after: [Station]) -> Bool {
+  after.size == before.size
+    and (every id, was in before {
+      target = match order {
+        :set_target(plant, megawatts) if Int(plant) == id => megawatts
+        else => was.target
+      }
+      after[id] == Station { ..was, target, output: after[id].output }
+    })
+}
+
+// These are the only reasons to refuse an order.
+pub spec fn objection(order: Order, lines: [Line]) -> Refusal? {
+  match order {
+    :switch_off(id) | :switch_on(id) | :reel_in(id) if id >= lines.size => :no_such_line
+    :reel_in(id) if id < map.lines.size => :permanent_line
+    :string_bypass(from, to) if from == to => :same_place
+    :string_bypass(from, to) if has_bypass(from.site(), to.site(), lines) => :already_strung
+    :string_bypass(from, to) if map.distance(from, to) > cable_left(lines) => :not_enough_cable
+    else => none
+  }
+}
+
+spec fn has_bypass(a: Int, b: Int, lines: [Line]) -> Bool {
+  any id in map.lines.size..lines.size { lines[id].joins(a, b) }
+}
+
 // The grid as it would be after this order.
 pub fn Order.carried_out(self, grid: Grid) -> Grid {
+  claim if objection(self, grid.lines) is some(reason) { fails reason } else { succeeds }
+  claim if succeeds { is_obeyed(self, grid, result) }
   claim if succeeds { trips_nothing(grid.lines, result.lines) }
 
   var lines = copy grid.lines

@@ -31,6 +31,8 @@ pub type Wear {
   quiet_ticks: Size = 0,
   last_mended: Size? = none,
 }
+  // A bypass never wears out, so reeling one in can't renumber a job's line.
+  claim every job in @jobs { job.line < map.lines.size }
 
 pub fn Wear.new(seed: Int) -> Wear {
   Wear { jobs: [Job { line: lessons[0] }], dice: random.new(seed) }

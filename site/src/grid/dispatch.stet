@@ -12,6 +12,18 @@ pub spec fn stand_at_sites(stations: [Station], districts: [District], site_coun
     and (every district in districts { district.site < site_count })
 }
 
+// The stations are the same, apart from what each gives.
+pub spec fn same_offers(before: [Station], after: [Station]) -> Bool {
+  after.size == before.size
+    and (every i, station in after { station == Station { ..before[i], output: station.output } })
+}
+
+// The districts are the same, apart from which are lit.
+pub spec fn same_demands(before: [District], after: [District]) -> Bool {
+  after.size == before.size
+    and (every i, district in after { district == District { ..before[i], is_lit: district.is_lit } })
+}
+
 pub spec fn supply(island: Int, routes: [Route], stations: [Station]) -> Int {
   stations.sum(station => if routes[station.site].root == island {
     Int(station.available)

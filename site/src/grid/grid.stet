@@ -1,6 +1,6 @@
 // The whole grid at one moment. Only `Grid.new` can make one, and nothing can edit one, so the
 // rules below hold of every grid in the game, and of every forecast.
-import ./dispatch { District, Station, generated, stand_at_sites, used }
+import ./dispatch { District, Station, generated, same_demands, same_offers, stand_at_sites, used }
 import ./flows { add_at, find_flows, island_total, only_closed_lines_carry, outflow }
 import ./islands { Route, are_islands, end_at_sites, find_islands }
 import ./line { Line, obeys_relay }
@@ -53,14 +53,7 @@ pub fn Grid.new(
   claim result.lines == lines and result.routes.size == site_count
 
   // The rules aren't kept by forgetting a district, or by understating what a station can give.
-  claim result.stations.size == offers.size and result.districts.size == demands.size
-  claim every i, station in result.stations {
-    station == Station { ..offers[i], output: station.output }
-  }
-
-  claim every i, district in result.districts {
-    district == District { ..demands[i], is_lit: district.is_lit }
-  }
+  claim same_offers(offers, result.stations) and same_demands(demands, result.districts)
 
   routes = find_islands(site_count, lines)
   districts = dispatch.light(demands, offers, routes)
