@@ -1,5 +1,5 @@
 // A shift in the control room: the grid as time passes, and all that the player can do to it.
-import ../grid/dispatch { Station }
+import ../grid/dispatch { Station, same_demands }
 import ../grid/grid { Grid }
 import ../grid/line { Line, obeys_relay }
 import ./crew { Crew }
@@ -25,6 +25,18 @@ pub type Game {
   // The crew never have their hands on a line that's live, or that could close by itself.
   claim crew.is_safe(@crew, @grid.lines)
   claim if @crew.duty is :mending(id, _) { @wear.is_worn(id) }
+  // No district is shed because the grid was told of too little supply, or of too much demand.
+  claim follows_weather(@grid, @time)
+
+spec fn follows_weather(grid: Grid, time: Size) -> Bool {
+  grid.routes.size == Place.all.size
+    and grid.stations.size == Plant.all.size
+    and (every id, plant in Plant.all {
+      grid.stations[id].site == plant.place.site()
+        and grid.stations[id].available == weather.available(plant, time)
+    })
+    and same_demands(weather.districts(time), grid.districts)
+}
 
 pub fn Game.new(seed: Int = 0, time: Size = opening_time) -> Game {
   stations = Plant.all.map(plant => Station {
@@ -50,11 +62,21 @@ fn grid_at(time: Size, take lines: List<Line>, take stations: List<Station>) -> 
 }
 
 pub fn Game.tick(edit self) -> List<News> {
+  claim @time == old @time + 1
+
   // A line trips only after a sustained overload.
   claim @grid.lines.size == old @grid.lines.size
   claim every id, line in old @grid.lines {
     obeys_relay(line, (old @grid.flows)[id], @grid.lines[id])
   }
+
+  // Only wear lowers a rating.
+  claim every id, line in old @grid.lines {
+    @grid.lines[id].rating == (if map.is_bypass(id) { line.rating } else { (old @wear).rating(id) })
+  }
+
+  // The levers stay where the player put them.
+  claim every id, station in old @grid.stations { @grid.stations[id].target == station.target }
 
   // A job only goes if the crew were mending that very line, and it's off. The rest get older.
   claim every job in old @wear.jobs {

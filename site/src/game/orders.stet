@@ -64,6 +64,7 @@ spec fn levers_obey(order: Order, before: [Station], after: [Station]) -> Bool {
         :set_target(plant, megawatts) if Int(plant) == id => megawatts
         else => was.target
       }
+
       after[id] == Station { ..was, target, output: after[id].output }
     })
 }

@@ -44,6 +44,8 @@ fn demand(peak: Int, time: Size) -> Int {
 }
 
 pub fn available(plant: Plant, time: Size) -> u16 {
+  claim if plant != :wind { result == plant.capacity }
+
   if plant == :wind { u16(Int(plant.capacity) * wind_percent(time) / 100) } else { plant.capacity }
 }
 

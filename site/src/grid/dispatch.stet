@@ -21,7 +21,9 @@ pub spec fn same_offers(before: [Station], after: [Station]) -> Bool {
 // The districts are the same, apart from which are lit.
 pub spec fn same_demands(before: [District], after: [District]) -> Bool {
   after.size == before.size
-    and (every i, district in after { district == District { ..before[i], is_lit: district.is_lit } })
+    and (every i, district in after {
+      district == District { ..before[i], is_lit: district.is_lit }
+    })
 }
 
 pub spec fn supply(island: Int, routes: [Route], stations: [Station]) -> Int {

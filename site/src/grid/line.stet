@@ -52,7 +52,18 @@ pub spec fn obeys_relay(before: Line, flow: Int, after: Line) -> Bool {
   after.overloaded_ticks == (if is_overloaded { before.overloaded_ticks + 1 } else { 0 })
     and has_tripped == (after.overloaded_ticks >= sustained_ticks and after.heat == tripping_heat)
     and (after.breaker == :off) == (before.breaker == :off)
+    and (before.breaker != :tripped or (after.breaker == :on) == (after.heat == 0))
+    and (if is_overloaded {
+      warms(before.heat, after.heat)
+    } else {
+      cools(before.heat, after.heat)
+    })
+    and (after.from, after.to, after.conductance) == (before.from, before.to, before.conductance)
 }
+
+spec fn warms(before: Heat, after: Heat) -> Bool { after > before or after == tripping_heat }
+
+spec fn cools(before: Heat, after: Heat) -> Bool { after == max(before - cooling_per_tick, 0) }
 
 // A line's whole life, in which it carried `flows[tick]` while it was `states[tick]`.
 pub spec fn is_history(states: [Line], flows: [Int]) -> Bool {
@@ -82,7 +93,6 @@ proof fn count_is_true(states: [Line], flows: [Int], now: Int) {
 // Returns the line as it is after carrying `flow` for one tick.
 pub fn Line.after_carrying(self, flow: Int) -> Line {
   claim obeys_relay(self, flow, result)
-  claim result.from == @from and result.to == @to
 
   // A line that's within its rating is never lost, however hot it has been.
   claim if @is_closed() and flow.abs() <= @rating { result.is_closed() }
