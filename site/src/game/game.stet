@@ -3,6 +3,7 @@ import ../grid/dispatch { Station, same_demands }
 import ../grid/grid { Grid }
 import ../grid/line { Line, obeys_relay }
 import ./crew { Crew }
+import ./layout
 import ./map { Place, Plant }
 import ./orders { Order }
 import ./score { Score }
@@ -27,15 +28,21 @@ pub type Game {
   claim if @crew.duty is :mending(id, _) { @wear.is_worn(id) }
   // No district is shed because the grid was told of too little supply, or of too much demand.
   claim follows_weather(@grid, @time)
+  // No permanent line is ever lost, and the reel is never overdrawn.
+  claim layout.are_fjord_lines(@grid.lines)
 
 spec fn follows_weather(grid: Grid, time: Size) -> Bool {
   grid.routes.size == Place.all.size
-    and grid.stations.size == Plant.all.size
+    and are_plants(grid.stations)
     and (every id, plant in Plant.all {
-      grid.stations[id].site == plant.place.site()
-        and grid.stations[id].available == weather.available(plant, time)
+      grid.stations[id].available == weather.available(plant, time)
     })
     and same_demands(weather.districts(time), grid.districts)
+}
+
+spec fn are_plants(stations: [Station]) -> Bool {
+  stations.size == Plant.all.size
+    and (every id, plant in Plant.all { stations[id].site == plant.place.site() })
 }
 
 pub fn Game.new(seed: Int = 0, time: Size = opening_time) -> Game {
@@ -55,7 +62,9 @@ pub fn Game.new(seed: Int = 0, time: Size = opening_time) -> Game {
 }
 
 fn grid_at(time: Size, take lines: List<Line>, take stations: List<Station>) -> Grid {
-  claim result.lines == lines
+  proved require are_plants(stations)
+  claim result.lines == lines and follows_weather(result, time)
+  claim every id, station in stations { result.stations[id].target == station.target }
 
   for id, plant in Plant.all { stations[id].available = weather.available(plant, time) }
   Grid(Place.all.size, lines, stations, weather.districts(time))
@@ -94,6 +103,7 @@ pub fn Game.tick(edit self) -> List<News> {
   @time += 1
   var lines = @grid.lines_after_tick(), news = breaker_news(@grid.lines, lines)
   for id in 0..map.lines.size { lines[id].rating = @wear.rating(id) }
+  proof layout.only_the_wires_matter(@grid.lines, lines)
   @grid = grid_at(@time, lines, @grid.stations)
 
   if @crew.tick(@wear.jobs, @grid.lines) is some(id) {
@@ -102,6 +112,12 @@ pub fn Game.tick(edit self) -> List<News> {
   }
 
   if @wear.tick(@grid.flows) is some(id) { news.push(News { line: @grid.lines[id], what: :worn }) }
+  prove if @score.mended != old @score.mended {
+    old @crew.duty is :mending(id, _)
+      and (old @wear).is_worn(id)
+      and (every job in @wear.jobs { job.line != id or job.age == 0 })
+  }
+
   @score.tick(@grid)
   news
 }
@@ -133,5 +149,6 @@ pub fn Game.obey(edit self, order: Order) {
   }
 
   @grid = order.carried_out(@grid)
+  proof layout.orders_keep_the_fjord(order, old @grid.lines, @grid.lines)
   @crew.stand_clear(@grid.lines)
 }

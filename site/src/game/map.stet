@@ -74,7 +74,7 @@ fn line_for(plan: Plan) -> Line {
   Line { from: plan.from.site(), to: plan.to.site(), conductance, rating: plan.rating }
 }
 
-pub fn distance(a: Place, b: Place) -> Int {
+pub fn distance(a: Place, b: Place) -> Size {
   F64((a.x - b.x).pow(2) + (a.y - b.y).pow(2)).sqrt().round().to_int_clamped()
 }
 

@@ -2,6 +2,7 @@
 import ../grid/dispatch { Station, same_demands }
 import ../grid/grid { Grid }
 import ../grid/line { Breaker, Line }
+import ./layout { cable_used }
 import ./map { Place, Plant, place_at }
 
 // All the bypasses share one reel of this many kilometers.
@@ -17,6 +18,8 @@ pub type Order =
 pub type Refusal = same_place | already_strung | not_enough_cable | permanent_line | no_such_line
 
 pub fn cable_left(lines: [Line]) -> Int {
+  claim result == reel_length - cable_used(lines)
+
   reel_length - bypasses(lines).sum(line => map.distance(place_at(line.from), place_at(line.to)))
 }
 
@@ -39,11 +42,13 @@ pub spec fn is_obeyed(order: Order, before: Grid, after: Grid) -> Bool {
     and same_demands(before.districts, after.districts)
 }
 
-spec fn lines_obey(order: Order, before: [Line], after: [Line]) -> Bool {
+pub spec fn lines_obey(order: Order, before: [Line], after: [Line]) -> Bool {
   match order {
     :switch_off(id) => is_switched(id, :off, before, after)
     :switch_on(id) => is_switched(id, :on, before, after)
-    :string_bypass(from, to) => after == before + [map.bypass(from, to)]
+    :string_bypass(from, to) => after.size == before.size + 1
+      and after[..before.size] == before
+      and is_new_bypass(after[before.size], from, to)
     :reel_in(id) => map.lines.size <= id < before.size and after == before[..id] + before[id + 1..]
     :set_target(_, _) => after == before
   }
@@ -55,6 +60,14 @@ spec fn is_switched(chosen: Int, breaker: Breaker, before: [Line], after: [Line]
     and (every id, was in before {
       after[id] == (if id == chosen { Line { ..was, breaker } } else { was })
     })
+}
+
+// It starts closed and cold, and conducts as an ordinary line of its length does.
+spec fn is_new_bypass(line: Line, from: Place, to: Place) -> Bool {
+  length = map.distance(from, to)
+  line == Line { from: from.site(), to: to.site(), conductance: line.conductance, rating: 100 }
+    and length > 0
+    and line.conductance == 3000 / length
 }
 
 spec fn levers_obey(order: Order, before: [Station], after: [Station]) -> Bool {

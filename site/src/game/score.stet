@@ -18,6 +18,13 @@ pub fn Score.new() -> Score { Score {} }
 pub fn Score.crowns(self) -> Int { @takings / ticks_per_hour }
 
 pub fn Score.tick(edit self, grid: Grid) {
+  claim @mended == old @mended
+
+  // Any trip or blackout ends the streak, and nothing else does.
+  spec is_calm = (every district in grid.districts { district.is_lit })
+    and (every line in grid.lines { line.breaker != :tripped })
+  claim @streak == (if is_calm { old @streak } else { 0 })
+
   for district in grid.districts {
     @takings += Int(district.demand)
       * (if district.is_lit { selling_price } else { -blackout_fine })

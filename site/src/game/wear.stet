@@ -59,6 +59,11 @@ pub fn Wear.mend(edit self, line: Size) {
 
 // Returns the line that has just worn out, if one has.
 pub fn Wear.tick(edit self, flows: [Int]) -> Size? {
+  claim every job in old @jobs { still_waits(job, @jobs) }
+  claim every job in @jobs {
+    (old self).is_worn(job.line) or (job.age == 0 and result == job.line)
+  }
+
   for edit job in @jobs { job.age += 1 }
   @quiet_ticks += 1
   wait = if @jobs.is_empty() { idle_ticks } else { busy_ticks }

@@ -99,6 +99,9 @@ spec fn are_injections(
 }
 
 pub fn Grid.with_lines(self, take lines: List<Line>) -> Grid {
+  claim result.lines == lines and result.routes.size == @routes.size
+  claim same_offers(@stations, result.stations) and same_demands(@districts, result.districts)
+
   Grid(@routes.size, lines, @stations, @districts)
 }
 

@@ -45,6 +45,10 @@ pub fn Line.load_percent(self, flow: Int) -> Int {
 
 pub spec fn is_over(line: Line, flow: Int) -> Bool { flow > line.rating or -flow > line.rating }
 
+pub spec fn is_same_wire(a: Line, b: Line) -> Bool {
+  a.from == b.from and a.to == b.to and a.conductance == b.conductance
+}
+
 // What one tick of carrying `flow` may do to a line.
 pub spec fn obeys_relay(before: Line, flow: Int, after: Line) -> Bool {
   is_overloaded = before.breaker == :on and is_over(before, flow)
@@ -58,7 +62,7 @@ pub spec fn obeys_relay(before: Line, flow: Int, after: Line) -> Bool {
     } else {
       cools(before.heat, after.heat)
     })
-    and (after.from, after.to, after.conductance) == (before.from, before.to, before.conductance)
+    and is_same_wire(before, after)
 }
 
 spec fn warms(before: Heat, after: Heat) -> Bool { after > before or after == tripping_heat }
