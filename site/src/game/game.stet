@@ -1,8 +1,9 @@
 // A shift in the control room: the grid as time passes, and all that the player can do to it.
 import ../grid/dispatch { Station, same_demands }
 import ../grid/grid { Grid }
-import ../grid/line { Line, obeys_relay }
+import ../grid/line { Line, obeys_relay, ticks_per_second }
 import ./crew { Crew }
+import ./history { was_off_for }
 import ./layout
 import ./map { Place, Plant }
 import ./orders { Order }
@@ -22,10 +23,15 @@ pub type Game {
   pub readonly wear: Wear,
   pub readonly crew: Crew,
   pub readonly score: Score,
+  // The grid as it stood during each tick so far. The running game doesn't store this.
+  past: ProofOnly<List<Grid>> = proof_only([]),
 }
   // The crew never have their hands on a line that's live, or that could close by itself.
   claim crew.is_safe(@crew, @grid.lines)
   claim if @crew.duty is :mending(id, _) { @wear.is_worn(id) }
+  // The crew's count of ticks and each relay's are borne out by what happened.
+  claim if @crew.duty is :mending(id, ticks) { was_off_for(ticks, id, @past) }
+  claim history.counts_are_true(@grid.lines, @past)
   // No district is shed because the grid was told of too little supply, or of too much demand.
   claim follows_weather(@grid, @time)
   // No permanent line is ever lost, and the reel is never overdrawn.
@@ -71,9 +77,10 @@ fn grid_at(time: Size, take lines: List<Line>, take stations: List<Station>) -> 
 }
 
 pub fn Game.tick(edit self) -> List<News> {
-  claim @time == old @time + 1
+  claim @time == old @time + 1 and @past == old @past + [old @grid]
 
   // A line trips only after a sustained overload.
+  claim history.trips_are_deserved(old @grid.lines, @grid.lines, @past)
   claim @grid.lines.size == old @grid.lines.size
   claim every id, line in old @grid.lines {
     obeys_relay(line, (old @grid.flows)[id], @grid.lines[id])
@@ -93,6 +100,11 @@ pub fn Game.tick(edit self) -> List<News> {
       or (old @crew.duty is :mending(id, _) and id == job.line and @grid.lines[id].breaker == :off)
   }
 
+  // No line is mended unless it has been off at every tick of the last twelve seconds.
+  claim every job in old @wear.jobs {
+    still_waits(job, @wear.jobs) or was_off_for(12 * ticks_per_second, job.line, @past)
+  }
+
   // A repair is counted exactly when a job goes.
   claim if every job in old @wear.jobs { still_waits(job, @wear.jobs) } {
     @score.mended == old @score.mended
@@ -104,6 +116,8 @@ pub fn Game.tick(edit self) -> List<News> {
   var lines = @grid.lines_after_tick(), news = breaker_news(@grid.lines, lines)
   for id in 0..map.lines.size { lines[id].rating = @wear.rating(id) }
   proof layout.only_the_wires_matter(@grid.lines, lines)
+  proof history.ticks_keep_counts_true(@grid, lines, @past)
+  @past = proof_only(@past + [@grid])
   @grid = grid_at(@time, lines, @grid.stations)
 
   if @crew.tick(@wear.jobs, @grid.lines) is some(id) {
@@ -139,7 +153,8 @@ pub fn Game.obey(edit self, order: Order) {
   claim orders.trips_nothing(old @grid.lines, @grid.lines)
 
   // No order mends a line, earns anything or takes any time.
-  claim identical(@wear, old @wear) and @score == old @score and @time == old @time
+  claim identical(@wear, old @wear) and @score == old @score
+  claim @time == old @time and @past == old @past
 
   // The crew carry on, unless it's their line that's switched on.
   claim if old @crew.duty is :mending(id, _) and order == :switch_on(id) {
@@ -150,5 +165,6 @@ pub fn Game.obey(edit self, order: Order) {
 
   @grid = order.carried_out(@grid)
   proof layout.orders_keep_the_fjord(order, old @grid.lines, @grid.lines)
+  proof history.orders_keep_counts_true(order, old @grid.lines, @grid.lines, @past)
   @crew.stand_clear(@grid.lines)
 }

@@ -60,6 +60,22 @@ test "flicking an overloaded line's switch between ticks doesn't put off its tri
   expect flicked.grid.lines[second_job].breaker == :tripped
 }
 
+test "an overloaded bypass trips after exactly three seconds, though it's renumbered meanwhile" {
+  var game = Game()
+  game.obey(:string_bypass(:raven_pass, :ensom))
+  game.obey(:string_bypass(:highfell, :elk_ford))
+  for id in 0..3 { game.obey(:switch_off(id)) }
+  for _ in 0..29 { _ = game.tick() }
+
+  // A new bypass takes the hot one's number, and mustn't take its count.
+  game.obey(:reel_in(first_bypass))
+  game.obey(:string_bypass(:highfell, :raven_pass))
+  expect game.grid.lines[first_bypass..].map(line => line.breaker) == [:on, :on]
+  _ = game.tick()
+  expect game.grid.lines[first_bypass..].map(line => (line.breaker, line.overloaded_ticks))
+    == [(:tripped, 30), (:on, 1)]
+}
+
 test "raising one station lowers the dam by as much" {
   var game = Game()
   before = game.grid.stations[0].output

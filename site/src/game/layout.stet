@@ -48,4 +48,3 @@ pub proof fn orders_keep_the_fjord(order: Order, before: [Line], after: [Line]) 
     else => only_the_wires_matter(before, after)
   }
 }
-

@@ -69,31 +69,6 @@ spec fn warms(before: Heat, after: Heat) -> Bool { after > before or after == tr
 
 spec fn cools(before: Heat, after: Heat) -> Bool { after == max(before - cooling_per_tick, 0) }
 
-// A line's whole life, in which it carried `flows[tick]` while it was `states[tick]`.
-pub spec fn is_history(states: [Line], flows: [Int]) -> Bool {
-  states.size == flows.size + 1
-    and states[0].overloaded_ticks == 0
-    and (every tick, flow in flows { obeys_relay(states[tick], flow, states[tick + 1]) })
-}
-
-// If a line trips, it was over its rating at every tick of the last three seconds.
-pub proof fn trips_only_after_sustained_overload(states: [Line], flows: [Int], tick: Size) {
-  require is_history(states, flows) and tick < flows.size
-  require states[tick].breaker != :tripped and states[tick + 1].breaker == :tripped
-  claim tick + 1 >= 3 * ticks_per_second
-  claim every past in tick + 1 - 3 * ticks_per_second..=tick { is_over(states[past], flows[past]) }
-
-  count_is_true(states, flows, tick + 1)
-}
-
-proof fn count_is_true(states: [Line], flows: [Int], now: Int) {
-  require is_history(states, flows) and 0 <= now < states.size
-  claim states[now].overloaded_ticks <= now
-  claim every past in now - states[now].overloaded_ticks..now { is_over(states[past], flows[past]) }
-
-  if now > 0 { count_is_true(states, flows, now - 1) }
-}
-
 // Returns the line as it is after carrying `flow` for one tick.
 pub fn Line.after_carrying(self, flow: Int) -> Line {
   claim obeys_relay(self, flow, result)
