@@ -11,3 +11,9 @@ test "in good repair, the grid lights every town and overloads nothing for the f
 
 expect distance(:highfell, :elk_ford) == 32
 expect name_of(lines[0]) == "Highfell–Raven Pass"
+
+test "a line conducts less the longer it is, and a trunk twice as much" {
+  // These are a trunk of 32 km, and ordinary lines of 37 km and 23 km.
+  expect [1, 2, 16].map(id => lines[id].conductance) == [187, 81, 130]
+  expect bypass(:highfell, :elk_ford).conductance == 93
+}

@@ -1,3 +1,4 @@
+import ../game/drawn_play { drawn_games }
 import ./line { Breaker }
 
 const site_count = 6
@@ -18,39 +19,85 @@ fn build(wires: [Wire], offers: [(SiteNumber, u16)], demands: [(SiteNumber, u8)]
 
 // A slow model of the physics, which lets power seep from site to site until it has settled.
 fn settled_flows(grid: Grid) -> List<F64> {
-  var levels = List.filled(site_count, 0.0), seeping = List<F64>()
-  pace = 0.5 / F64(1 + grid.lines.sum(line => Int(line.conductance)))
-  for _ in 0..6000 {
-    seeping = grid.lines.map(line => {
-      if line.is_closed() {
-        (levels[line.from] - levels[line.to]) * F64(line.conductance)
-      } else {
-        0.0
-      }
-    })
+  var surplus = List.filled(grid.routes.size, 0.0), levels = List.filled(grid.routes.size, 0.0)
+  for station in grid.stations { surplus[station.site] += F64(station.output) }
+  for district in grid.districts { surplus[district.site] -= F64(district.use()) }
 
-    for station in grid.stations { levels[station.site] += F64(station.output) * pace }
-    for district in grid.districts { levels[district.site] -= F64(district.use()) * pace }
-    for id, line in grid.lines {
-      levels[line.from] -= seeping[id] * pace
-      levels[line.to] += seeping[id] * pace
+  while surplus.any(amount => amount.abs() > 1e-6) {
+    for site in 0..levels.size {
+      outlets =
+        grid.lines.filter(line => line.is_closed() and (line.from == site) != (line.to == site))
+      if outlets.is_empty() { continue }
+      rise = replace(edit surplus[site], 0.0) / F64(outlets.sum(line => Int(line.conductance)))
+      levels[site] += rise
+      for line in outlets {
+        surplus[line.from + line.to - site] += rise * F64(line.conductance)
+      }
     }
   }
 
-  seeping
+  grid.lines.map(line => if line.is_closed() {
+    (levels[line.from] - levels[line.to]) * F64(line.conductance)
+  } else {
+    0.0
+  })
 }
 
-// Each line's flow is rounded by up to half a megawatt, and one line may have to carry all of
-// those.
+fn route_takes(id: Size, start: Size, grid: Grid) -> Bool {
+  route = grid.routes[start]
+  route.root != start
+    and (route.link == id or route_takes(id, grid.lines[route.link].far_end(start), grid))
+}
+
+// How far rounding can put a line off its share. One that's on no route to a root is only rounded.
+// Any other makes up for the rounding of the lines that offer a way round it, so a spur is exact.
+fn allowance(id: Size, grid: Grid, shares: [F64]) -> F64 {
+  roundings = shares.map(share => (share - share.round()).abs())
+  is_beyond = List.filled_by(grid.routes.size, site => route_takes(id, site, grid))
+  if not is_beyond.has(true) { return roundings[id] }
+
+  var total = 0.0
+  for other, line in grid.lines {
+    if other != id and is_beyond[line.from] != is_beyond[line.to] { total += roundings[other] }
+  }
+
+  total
+}
+
+fn expect_fair_shares(grid: Grid) {
+  shares = settled_flows(grid)
+  for id, share in shares {
+    expect (F64(grid.flows[id]) - share).abs() <= allowance(id, grid, shares) + 0.001
+  }
+}
+
 test "flows match a slow model, to within their rounding" (
   wires: [Wire; 9],
   offers: [(SiteNumber, u16); 3],
   demands: [(SiteNumber, u8); 5],
 ) {
-  grid = build(wires, offers, demands)
-  for id, expected in settled_flows(grid) {
-    expect (F64(grid.flows[id]) - expected).abs() <= 0.5 * F64(wires.size)
+  expect_fair_shares(build(wires, offers, demands))
+}
+
+test "the fjord's flows match the slow model, through trips, islands and bypasses" (seed: u32) {
+  set_time_limit(120s)
+  for game in drawn_games(seed, 20) { expect_fair_shares(game.grid) }
+}
+
+// This doesn't go by the routes, so it would notice if leftovers took a worse way.
+test "in twenty games, a line is seldom a megawatt off its share, and never three" {
+  set_time_limit(120s)
+  var errors = List<F64>()
+  for seed in 0..20 {
+    for game in drawn_games(seed, 30) {
+      for id, share in settled_flows(game.grid) {
+        if game.grid.lines[id].is_closed() { errors.push((F64(game.grid.flows[id]) - share).abs()) }
+      }
+    }
   }
+
+  expect errors.count(error => error >= 1.0) * 50 < errors.size
+  expect errors.all(error => error < 3.0)
 }
 
 test "losing one of three lines trips the others in turn, and the town is left with its own station" {
