@@ -215,6 +215,52 @@ test "an overload is forecast, then glows red, and then trips its line" {
   expect tab.is_visible("Raven Pass–Havnby has tripped.")
 }
 
+// What each line's label says now, and what it says the line will carry.
+fn readings(tab: BrowserTab) -> (List<Text>, List<Text>) {
+  var now = List<Text>(), next = List<Text>()
+  for label in tab.texts(css(".reading")) {
+    (before, after) = label.cut_text(" → ")
+    now.push(before)
+    next.push(after else before)
+  }
+
+  (now, next)
+}
+
+test "every label's forecast comes true, for a switch either way and for one with a bypass" {
+  set_time_limit(15m)
+  tab = open_game()
+  tab.click("Pause")
+  for button in ["Switch off", "Switch on"] {
+    tab.click("Highfell–Elk Ford")
+    (before, foretold) = readings(tab)
+    tab.click(button)
+    expect readings(tab) == (foretold, foretold) and foretold != before
+  }
+
+  tab.click("Highfell–Elk Ford")
+  (_, without_bypass) = readings(tab)
+  tap(tab, 77.0, 21.0)
+  point_at(tab, 71.0, 56.0)
+  (_, with_bypass) = readings(tab)
+  tap(tab, 71.0, 56.0)
+  tab.click("Switch off")
+  expect readings(tab).0[..map.lines.size] == with_bypass and with_bypass != without_bypass
+}
+
+test "of two bypasses, the one that's chosen is switched off and reeled in" {
+  set_time_limit(15m)
+  tab = open_game()
+  for place in ["Raven Pass", "Ensom", "Ensom", "Havnby"] { tab.press_in(place, "enter") }
+  tab.click("Raven Pass–Ensom bypass")
+  tab.click("Switch off")
+  expect tab.texts("Raven Pass–Ensom bypass") == ["off"]
+  tab.click("Raven Pass–Ensom bypass")
+  tab.click("Reel in")
+  expect tab.is_visible("Ensom–Havnby bypass") and not tab.is_visible("Raven Pass–Ensom bypass")
+  expect tab.texts(css(".cable")) == ["71 of 100 km"] and not readings(tab).0.has("off")
+}
+
 test "the engineer gives a hint, and makes the move herself once she's on duty" {
   set_time_limit(15m)
   tab = open_game()

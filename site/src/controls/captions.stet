@@ -1,7 +1,7 @@
 // The sentences that tell the player what's happening, and what would happen.
 import ../game/game { Game }
 import ../game/map { name_of }
-import ../game/orders { Order, Refusal }
+import ../game/orders { Order, Refusal, outcome }
 import ../grid/grid { Grid }
 
 pub type Tone = calm | good | bad
@@ -29,9 +29,24 @@ pub fn line_name(id: Size, grid: Grid) -> Text {
   name_of(grid.lines[id]) + (if map.is_bypass(id) { " bypass" } else { "" })
 }
 
+spec fn all_holds(grid: Grid) -> Bool {
+  (every district in grid.districts { district.is_lit }) and lines_hold(grid, grid.lines.size)
+}
+
+// None of the first `count` lines is overloaded. A rating of 0, which the fjord never has, counts
+// as 1.
+spec fn lines_hold(grid: Grid, count: Int) -> Bool {
+  every id in 0..count { grid.flows[id].abs() <= max(grid.lines[id].rating, 1) }
+}
+
 pub fn prediction(intentions: [Order], grid: Grid) -> Caption {
+  // The player is never told that all will hold, and then finds an overload or a dark district.
+  claim if result.tone == :good { all_holds(outcome(grid, intentions)) }
+
   var after = copy grid
-  for order in intentions {
+  for at, order in intentions {
+    invariant after == outcome(grid, intentions[..at])
+
     after = order.carried_out(after) catch refusal {
       return Caption { text: explain(refusal), tone: :bad }
     }
@@ -89,8 +104,12 @@ pub fn situation(game: Game) -> Caption {
 fn districts(count: Int) -> Text { count.with_noun("district", "districts") }
 
 fn worst_overload(grid: Grid) -> Size? {
+  claim (result is none) == lines_hold(grid, grid.lines.size)
+
   var worst: Size? = none, highest = 100
   for id in 0..grid.lines.size {
+    invariant (worst is none) == lines_hold(grid, id) and (worst is not none or highest == 100)
+
     if grid.load_percent(id) > highest { (worst, highest) = (id, grid.load_percent(id)) }
   }
 

@@ -1,3 +1,5 @@
+import random
+import ../game/drawn_play { drawn_games, drawn_order }
 import ../game/weather { ticks_per_hour }
 
 const trunk = 1
@@ -19,6 +21,55 @@ test "a forecast names the line that would be worst off, until enough is done fo
 test "a forecast says if the cable won't reach" {
   expect prediction([:string_bypass(:gannet_head, :timberly)], Game().grid).text
     == explain(:not_enough_cable)
+}
+
+// How a true forecast ends, given the grid that really came of the orders.
+fn ending_for(grid: Grid) -> Caption {
+  dark = grid.districts.count(district => not district.is_lit)
+  if dark == 1 {
+    return Caption { text: ", 1 district will be dark.", tone: :bad }
+  }
+
+  if dark > 1 {
+    return Caption { text: ", {dark} districts will be dark.", tone: :bad }
+  }
+
+  loads = List.filled_by(
+    grid.lines.size,
+    id => (grid.flows[id].abs() * 100).ceil_div(grid.lines[id].rating),
+  )
+  for id, load in loads {
+    if load > 100 and load == loads.max() {
+      return Caption { text: ", {line_name(id, grid)} will be at {load}%.", tone: :bad }
+    }
+  }
+
+  Caption { text: ", every line will hold.", tone: :good }
+}
+
+test "a forecast and its caption are what then happens" (seed: u32) {
+  var dice = random.new(seed)
+  for start in drawn_games(seed, 20) {
+    // As on the page, a switch comes last.
+    first = drawn_order(edit dice, start)
+    last = orders.flip(dice.below(start.grid.lines.size), start.grid)
+    intentions: List<Order> = if dice.below(2) == 0 { [first] } else { [first, last] }
+
+    var game = copy start, refusals = List<Refusal>()
+    for order in intentions {
+      game.obey(order) catch refusal { refusals.push(refusal) }
+    }
+
+    expect orders.forecast(start.grid, intentions) == game.grid
+
+    told = prediction(intentions, start.grid)
+    expected = match refusals.first() {
+      some(refusal) => Caption { text: explain(refusal), tone: :bad }
+      none => ending_for(game.grid)
+    }
+
+    expect told.text.ends_with(expected.text) and told.tone == expected.tone
+  }
 }
 
 test "each island is listed with its own balance" {

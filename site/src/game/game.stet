@@ -152,6 +152,9 @@ pub fn Game.obey(edit self, order: Order) {
   claim if fails { identical(self, old self) } else { orders.is_obeyed(order, old @grid, @grid) }
   claim orders.trips_nothing(old @grid.lines, @grid.lines)
 
+  // The grid is just as it was forecast, down to each flow.
+  claim @grid == orders.outcome(old @grid, [order])
+
   // No order mends a line, earns anything or takes any time.
   claim identical(@wear, old @wear) and @score == old @score
   claim @time == old @time and @past == old @past

@@ -118,8 +118,17 @@ pub fn Order.carried_out(self, grid: Grid) -> Grid {
   grid.with_lines(lines)
 }
 
+// What comes of giving these orders in turn. `forecast` and `Game.obey` both agree with this.
+pub spec fn outcome(grid: Grid, orders: [Order]) -> Grid {
+  last = orders.last() else return grid
+  before = outcome(grid, orders[..orders.size - 1])
+  if last.carried_out(before) returns after { after } else { before }
+}
+
 // The grid as it would be after these orders, leaving out any that would be refused.
 pub fn forecast(take grid: Grid, orders: [Order]) -> Grid {
+  claim result == outcome(old grid, orders)
+
   for order in orders {
     grid = order.carried_out(grid) catch Refusal(_) { continue }
   }
