@@ -194,6 +194,24 @@ test "a pause stops the clock, and a lever still shifts generation away from the
   expect tab.texts(css(".island")) == ["Highfell and 12 more 452 = 452 MW"]
 }
 
+test "the desk has a row for each island as the grid breaks up, even one that's dark" {
+  set_time_limit(15m)
+  tab = open_game()
+  tab.click("Pause")
+  for line in ["Raven Pass–Norwick", "Gannet Head–Skarvik", "Norwick–Ensom"] {
+    tab.click(line)
+    tab.click("Switch off")
+  }
+
+  // Of the 452 MW that the towns want, Norwick has 12 + 10 + 9 + 12, and Ensom 10 + 9.
+  expect tab.texts(css(".island"))
+    == ["Highfell and 9 more 390 = 390 MW", "Gannet Head and 1 more 43 = 43 MW", "Ensom 0 = 0 MW"]
+
+  tab.click("Raven Pass–Norwick")
+  tab.click("Switch on")
+  expect tab.texts(css(".island")) == ["Highfell and 11 more 433 = 433 MW", "Ensom 0 = 0 MW"]
+}
+
 test "an overload is forecast, then glows red, and then trips its line" {
   set_time_limit(15m)
   tab = open_game()

@@ -2,6 +2,7 @@
 import ../game/game { Game }
 import ../game/map { name_of }
 import ../game/orders { Order, Refusal, outcome }
+import ../grid/balances { Island }
 import ../grid/grid { Grid }
 
 pub type Tone = calm | good | bad
@@ -116,24 +117,8 @@ fn worst_overload(grid: Grid) -> Size? {
   worst
 }
 
-pub data Balance { name: Text, generated: Int, used: Int }
-
-pub fn island_balances(grid: Grid) -> List<Balance> {
-  var balances = Map<Size, Balance>()
-  for site, route in grid.routes {
-    if route.root != site { continue }
-    others = grid.routes.count(other => other.root == site) - 1
-    name = map.place_at(site).title + (if others > 0 { " and {others} more" } else { "" })
-    balances[site] = Balance { name, generated: 0, used: 0 }
-  }
-
-  for station in grid.stations {
-    balances[grid.routes[station.site].root].generated += station.output
-  }
-
-  for district in grid.districts {
-    balances[grid.routes[district.site].root].used += district.use()
-  }
-
-  balances.values()
+// An island is named after its first place.
+pub fn island_name(island: Island) -> Text {
+  others = island.site_count - 1
+  map.place_at(island.root).title + (if others > 0 { " and {others} more" } else { "" })
 }

@@ -1,6 +1,7 @@
 import random
 import ../game/drawn_play { drawn_games, drawn_order }
 import ../game/weather { ticks_per_hour }
+import ../grid/balances { list_islands }
 
 const trunk = 1
 
@@ -75,8 +76,6 @@ test "a forecast and its caption are what then happens" (seed: u32) {
 test "each island is listed with its own balance" {
   var game = Game(time: 18 * ticks_per_hour)
   for id in [3, 14] { game.obey(:switch_off(id)) }
-  expect island_balances(game.grid) == [
-    Balance { name: "Highfell and 9 more", generated: 408, used: 408 },
-    Balance { name: "Gannet Head and 2 more", generated: 65, used: 65 },
-  ]
+  expect list_islands(game.grid).map(row => (island_name(row), row.generated, row.used))
+    == [("Highfell and 9 more", 408, 408), ("Gannet Head and 2 more", 65, 65)]
 }

@@ -4,6 +4,7 @@ import ../game/crew { mending_ticks }
 import ../game/map { Plant }
 import ../game/orders { cable_left, reel_length }
 import ../game/weather
+import ../grid/balances { list_islands }
 import ../session
 import ./captions
 import ./hand
@@ -126,9 +127,9 @@ view Engineer() {
 view Islands() {
   <section>
     <h2>"Islands" <span>"made = used"</span></h2>
-    for i, island in captions.island_balances(session.game.grid) key i {
+    for island in list_islands(session.game.grid) key island.root {
       <p class="island">
-        <span>"{island.name} "</span><span>"{island.generated} = {island.used} MW"</span>
+        <span>"{captions.island_name(island)} "</span><span>"{island.generated} = {island.used} MW"</span>
       </p>
     }
   </section>

@@ -31,6 +31,16 @@ pub spec fn leads_to_root(site: Int, routes: [Route], lines: [Line]) -> Bool {
     and (next.root < route.root or (next.root == route.root and next.depth < route.depth))
 }
 
+pub proof fn root_is_its_own_root(site: Int, routes: [Route], lines: [Line]) {
+  require are_islands(routes, lines) and 0 <= site < routes.size
+  claim routes[site].root <= site and routes[routes[site].root].root == routes[site].root
+  decreases routes[site].depth
+
+  if routes[site].root != site {
+    root_is_its_own_root(lines[routes[site].link].far_end(site), routes, lines)
+  }
+}
+
 fn is_bridge(line: Line, routes: [Route]) -> Bool {
   line.is_closed() and routes[line.from].root != routes[line.to].root
 }
