@@ -99,8 +99,21 @@ pub fn light(districts: [District], stations: [Station], routes: [Route]) -> Lis
   decided
 }
 
-// Each station starts at its target. Then they make up their island's shortfall or surplus in turn,
-// so a station only leaves its target once those before it have done all that they can.
+// A station only leaves its target once those before it in its island have done all that they can.
+pub spec fn keep_to_targets(routes: [Route], stations: [Station]) -> Bool {
+  every at, station in stations {
+    (island, target) = (routes[station.site].root, min(station.target, station.available))
+    every before in 0..at {
+      earlier = stations[before]
+      if routes[earlier.site].root == island {
+        (station.output <= target or earlier.output == earlier.available)
+          and (station.output >= target or earlier.output == 0)
+      }
+    }
+  }
+}
+
+// Each station starts at its target. Then they make up their island's shortfall or surplus in turn.
 pub fn generate(stations: [Station], districts: [District], routes: [Route]) -> List<Station> {
   proved require stand_at_sites(stations, districts, routes.size)
   proved require every route in routes { route.root < routes.size }
@@ -111,6 +124,7 @@ pub fn generate(stations: [Station], districts: [District], routes: [Route]) -> 
   claim result.size == stations.size
   claim every i, station in result { station == Station { ..stations[i], output: station.output } }
   claim every station in result { station.output <= station.available }
+  claim keep_to_targets(routes, result)
   claim every island in 0..routes.size {
     generated(island, routes, result) == used(island, routes, districts)
       and supply(island, routes, result) == supply(island, routes, stations)
@@ -121,6 +135,12 @@ pub fn generate(stations: [Station], districts: [District], routes: [Route]) -> 
     invariant decided.size == at
     invariant every i, done in decided {
       done == Station { ..stations[i], output: done.output } and done.output <= done.available
+    }
+
+    invariant keep_to_targets(routes, decided)
+    invariant every done in decided {
+      lack = shortfall[routes[done.site].root]
+      (lack <= 0 or done.output == done.available) and (lack >= 0 or done.output == 0)
     }
 
     invariant every island in 0..routes.size {

@@ -21,6 +21,8 @@ pub type Grid {
   claim only_closed_lines_carry(@lines, @flows)
   // Districts are shed only when their island lacks the supply.
   claim dispatch.sheds_only_for_lack(@routes, @stations, @districts)
+  // A lever only gives way when it has to.
+  claim dispatch.keep_to_targets(@routes, @stations)
   // Power never comes from nowhere: no station gives more than it has, and whatever a site uses
   // was generated there or arrived by a line.
   claim every station in @stations { station.output <= station.available }
