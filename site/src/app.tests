@@ -233,6 +233,19 @@ test "an overload is forecast, then glows red, and then trips its line" {
   expect tab.is_visible("Raven Pass–Havnby has tripped.")
 }
 
+test "a bypass that trips isn't announced as the permanent line beside it" {
+  set_time_limit(15m)
+  tab = open_game()
+  for line in ["Highfell–Raven Pass", "Highfell–Elk Ford", "Highfell–Ostdal"] {
+    tab.click(line)
+    tab.click("Switch off")
+  }
+
+  for place in ["Highfell", "Elk Ford"] { tab.press_in(place, "enter") }
+  wait(4s)
+  expect tab.is_visible("Highfell–Elk Ford bypass has tripped.")
+}
+
 // What each line's label says now, and what it says the line will carry.
 fn readings(tab: BrowserTab) -> (List<Text>, List<Text>) {
   var now = List<Text>(), next = List<Text>()

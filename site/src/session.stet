@@ -3,7 +3,6 @@ import widgets/toasts
 import ./controls/captions
 import ./game/engineer
 import ./game/game { Game, News }
-import ./game/map { name_of }
 import ./game/orders { Order }
 import ./grid/line { ticks_per_second }
 
@@ -33,7 +32,7 @@ pub fn advance(seconds: F64) -> List<News> {
 }
 
 fn announce(news: News) {
-  name = name_of(news.line)
+  name = captions.full_name(news.line, news.is_bypass)
   match news.what {
     :tripped => toasts.show("{name} has tripped.")
     :worn => toasts.show("{name} is wearing out.")

@@ -4,6 +4,7 @@ import ../game/map { name_of }
 import ../game/orders { Order, Refusal, outcome }
 import ../grid/balances { Island }
 import ../grid/grid { Grid }
+import ../grid/line { Line }
 
 pub type Tone = calm | good | bad
 pub data Caption { text: Text, tone: Tone = :calm }
@@ -27,7 +28,12 @@ pub fn describe(order: Order, grid: Grid) -> Text {
 }
 
 pub fn line_name(id: Size, grid: Grid) -> Text {
-  name_of(grid.lines[id]) + (if map.is_bypass(id) { " bypass" } else { "" })
+  full_name(grid.lines[id], map.is_bypass(id))
+}
+
+// A bypass may join the same places as a permanent line.
+pub fn full_name(line: Line, is_bypass: Bool) -> Text {
+  name_of(line) + (if is_bypass { " bypass" } else { "" })
 }
 
 spec fn all_holds(grid: Grid) -> Bool {

@@ -15,7 +15,7 @@ const opening_time = 16 * ticks_per_hour
 
 // Something that happened to a line during a tick.
 pub type Happening = tripped | reclosed | worn | mended(fee: Int)
-pub data News { line: Line, what: Happening }
+pub data News { line: Line, what: Happening, is_bypass: Bool = false }
 
 pub type Game {
   pub readonly grid: Grid,
@@ -140,7 +140,8 @@ fn breaker_news(before: [Line], after: [Line]) -> List<News> {
   var news = List<News>()
   for id, line in after {
     if line.breaker == before[id].breaker { continue }
-    news.push(News { line, what: if line.is_closed() { :reclosed } else { :tripped } })
+    what: Happening = if line.is_closed() { :reclosed } else { :tripped }
+    news.push(News { line, what, is_bypass: map.is_bypass(id) })
   }
 
   news
