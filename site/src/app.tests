@@ -182,6 +182,17 @@ test "a repair is shown on the desk from start to finish" {
   expect caption(tab) == "Every line is sound."
 }
 
+// The proofs count ticks, so this is what makes their three seconds real ones.
+test "an hour takes ten seconds, whatever the frame rate" {
+  set_time_limit(15m)
+  tab = open_game()
+  tab.set_frame_rate(each(4, 12))
+  wait(9s)
+  expect tab.texts(css(".clock")) == ["Day 1, 16:50"]
+  wait(1s)
+  expect tab.texts(css(".clock")) == ["Day 1, 17:00"]
+}
+
 test "a pause stops the clock, and a lever still shifts generation away from the dam" {
   set_time_limit(15m)
   tab = open_game()

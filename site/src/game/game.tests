@@ -1,3 +1,4 @@
+import ./drawn_play { drawn_games }
 import ./orders { Refusal, cable_left }
 
 const trunk = 1
@@ -142,6 +143,12 @@ test "a blackout ends the streak, but the repairs still count" {
   expect (game.score.mended, game.score.streak) == (1, 0)
 }
 
+test "each repair in a streak pays more, up to the fifth" {
+  var tally = Score()
+  for fee in [500, 1000, 1500, 2000, 2500, 2500] { expect tally.add_repair() == fee }
+  expect tally.crowns() == 10_000
+}
+
 test "an hour earns what's sold, less the fuel and the fines" {
   var game = Game(), tally = Score()
   game.obey(:switch_off(spur_to_ensom))
@@ -184,4 +191,39 @@ test "a grid that nobody mends has three worn lines at most, and trips within th
   news = run(edit game, 720)
   expect game.wear.jobs.map(job => job.line) == [6, 4, 16]
   expect names(news, :tripped).size > 0 and names(news, :reclosed).size > 0
+}
+
+// The claims would allow a crew who never finish.
+test "once the worn lines are off, they're all mended within a minute" (seed: u32) {
+  set_time_limit(120s)
+  var game = copy drawn_games(seed, 150)[Int(seed) % 150]
+  (jobs, mended) = (copy game.wear.jobs, game.score.mended)
+  for job in jobs { game.obey(:switch_off(job.line)) }
+  _ = run(edit game, 60)
+  expect game.score.mended >= mended + jobs.size and game.wear.jobs.all(job => job.age < 600)
+}
+
+test "the news tells of each change to a line, and of nothing else" (seed: u32) {
+  var game = copy drawn_games(seed, 20)[19]
+  for _ in 0..400 {
+    before = copy game
+    news = game.tick()
+    for id, line in game.grid.lines {
+      var expected = List<Happening>()
+      match (before.grid.lines[id].breaker, line.breaker) {
+        (:on, :tripped) => expected.push(:tripped)
+        (:tripped, :on) => expected.push(:reclosed)
+        else => {}
+      }
+
+      match (before.wear.is_worn(id), game.wear.is_worn(id)) {
+        (true, false) => expected.push(:mended(500 * min(before.score.streak + 1, 5)))
+        (false, true) => expected.push(:worn)
+        else => {}
+      }
+
+      told = news.filter(item => item.line.joins(line.from, line.to) and item.is_bypass == (id >= first_bypass))
+      expect told.map(item => item.what) == expected
+    }
+  }
 }
