@@ -27,9 +27,7 @@ pub fn describe(order: Order, grid: Grid) -> Text {
   }
 }
 
-pub fn line_name(id: Size, grid: Grid) -> Text {
-  full_name(grid.lines[id], map.is_bypass(id))
-}
+pub fn line_name(id: Size, grid: Grid) -> Text { full_name(grid.lines[id], map.is_bypass(id)) }
 
 // A bypass may join the same places as a permanent line.
 pub fn full_name(line: Line, is_bypass: Bool) -> Text {

@@ -129,7 +129,8 @@ view Islands() {
     <h2>"Islands" <span>"made = used"</span></h2>
     for island in list_islands(session.game.grid) key island.root {
       <p class="island">
-        <span>"{captions.island_name(island)} "</span><span>"{island.generated} = {island.used} MW"</span>
+        <span>"{captions.island_name(island)} "</span>
+        <span>"{island.generated} = {island.used} MW"</span>
       </p>
     }
   </section>

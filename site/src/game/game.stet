@@ -126,6 +126,8 @@ pub fn Game.tick(edit self) -> List<News> {
   }
 
   if @wear.tick(@grid.flows) is some(id) { news.push(News { line: @grid.lines[id], what: :worn }) }
+
+  // Even if a line wore out again as it was mended, that would be a new job.
   prove if @score.mended != old @score.mended {
     old @crew.duty is :mending(id, _)
       and (old @wear).is_worn(id)

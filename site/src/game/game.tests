@@ -222,7 +222,9 @@ test "the news tells of each change to a line, and of nothing else" (seed: u32) 
         else => {}
       }
 
-      told = news.filter(item => item.line.joins(line.from, line.to) and item.is_bypass == (id >= first_bypass))
+      told = news.filter(
+        item => item.line.joins(line.from, line.to) and item.is_bypass == (id >= first_bypass)
+      )
       expect told.map(item => item.what) == expected
     }
   }

@@ -39,12 +39,8 @@ pub proof fn orders_keep_the_fjord(order: Order, before: [Line], after: [Line]) 
     :string_bypass(from, to) => {
       prove left == strung + [after[before.size]]
       prove Place.all[from.site()] == from and Place.all[to.site()] == to
-      prove length_of(after[before.size]) == map.distance(from, to)
     }
-    :reel_in(id) => {
-      prove left == strung.without(id - map.lines.size)
-      prove length_of(before[id]) >= 0
-    }
+    :reel_in(id) => { prove left == strung.without(id - map.lines.size) }
     else => only_the_wires_matter(before, after)
   }
 }

@@ -7,11 +7,16 @@ pub data Island { root: Size, site_count: Size, generated: Int, used: Int }
 
 pub fn list_islands(grid: Grid) -> List<Island> {
   // Each site's island is listed, none is listed twice, and the figures are the grid's own.
-  claim every route in grid.routes { any island in result { island.root == route.root } }
+  claim every route in grid.routes {
+    any island in result { island.root == route.root }
+  }
+
   claim every row in 1..result.size { result[row - 1].root < result[row].root }
   claim every island in result { is_true_of(grid, island) }
 
-  prove every site, route in grid.routes { route.root <= site and grid.routes[route.root].root == route.root } by {
+  prove every site, route in grid.routes {
+    route.root <= site and grid.routes[route.root].root == route.root
+  } by {
     islands.root_is_its_own_root(site, grid.routes, grid.lines)
   }
 

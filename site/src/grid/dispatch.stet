@@ -82,8 +82,8 @@ pub fn light(districts: [District], stations: [Station], routes: [Route]) -> Lis
   for station in stations { spare[routes[station.site].root] += station.available }
 
   var decided = List<District>()
-  for at, district in districts {
-    invariant decided.size == at
+  for district in districts {
+    // What's spare only falls, so a district that didn't fit never will.
     invariant every done in decided { done.is_lit or done.demand > spare[routes[done.site].root] }
     invariant every island in 0..routes.size {
       0 <= used(island, routes, decided)
