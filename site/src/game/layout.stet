@@ -2,10 +2,10 @@
 import ../grid/islands { end_at_sites }
 import ../grid/line { Line, is_same_wire }
 import ./map { Place }
-import ./orders { Order, lines_obey, objection, reel_length }
+import ./orders { Order, lines_obey, objection }
 
 // The permanent lines are all there, and come first. No two bypasses join the same places, and
-// together they don't overdraw the reel.
+// together they don't overdraw the reel's 100 km.
 pub spec fn are_fjord_lines(lines: [Line]) -> Bool {
   opaque
   lines.size >= map.lines.size
@@ -14,7 +14,7 @@ pub spec fn are_fjord_lines(lines: [Line]) -> Bool {
     and (every later in map.lines.size..lines.size {
       every id in map.lines.size..later { not lines[id].joins(lines[later].from, lines[later].to) }
     })
-    and cable_used(lines) <= reel_length
+    and cable_used(lines) <= 100
 }
 
 pub spec fn cable_used(lines: [Line]) -> Int { lines[map.lines.size..].sum(length_of) }

@@ -43,7 +43,7 @@ pub fn Wear.is_worn(self, line: Int) -> Bool { @jobs.any(job => job.line == line
 // What one of the permanent lines can carry now.
 pub fn Wear.rating(self, line: Size) -> u16 {
   spec full = map.lines[line].rating
-  claim if @is_worn(line) { full / 2 <= result <= full } else { result == full }
+  claim if @is_worn(line) { result <= full <= 2 * result } else { result == full }
 
   age = @jobs.first_where(job => job.line == line)?.age else 0
   percent = max(100 - age / ticks_per_percent, weakest_percent)

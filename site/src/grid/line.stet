@@ -67,7 +67,9 @@ pub spec fn obeys_relay(before: Line, flow: Int, after: Line) -> Bool {
 
 spec fn warms(before: Heat, after: Heat) -> Bool { after > before or after == tripping_heat }
 
-spec fn cools(before: Heat, after: Heat) -> Bool { after == max(before - cooling_per_tick, 0) }
+spec fn cools(before: Heat, after: Heat) -> Bool {
+  (after < before or after == 0) and after == max(before - cooling_per_tick, 0)
+}
 
 // Returns the line as it is after carrying `flow` for one tick.
 pub fn Line.after_carrying(self, flow: Int) -> Line {
