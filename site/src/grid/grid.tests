@@ -1,4 +1,5 @@
 import ../game/drawn_play { drawn_games }
+import ../game/game { Game }
 import ./line { Breaker }
 
 const site_count = 6
@@ -98,6 +99,23 @@ test "in twenty games, a line is seldom a megawatt off its share, and never thre
 
   expect errors.count(error => error >= 1.0) * 50 < errors.size
   expect errors.all(error => error < 3.0)
+}
+
+test "five equal lines carry 102 MW for ever, since each bears 21" {
+  lines = List.filled(5, Line { from: 0, to: 1, conductance: 1, rating: 21 })
+  var grid =
+    Grid(2, lines, [Station { site: 0, available: 500 }], [District { site: 1, demand: 102 }])
+  for _ in 0..200 { grid = grid.with_lines(grid.lines_after_tick()) }
+  expect grid.lines == lines and grid.flows.sorted() == [20, 20, 20, 21, 21]
+}
+
+test "on the fjord, a line whose share is just within its rating doesn't heat up" {
+  (time, off, id) = each((3740, 2, 6), (7020, 14, 4), (8780, 0, 9))
+  var game = Game(time: time)
+  game.obey(:switch_off(off))
+  expect 0.0 < F64(game.grid.lines[id].rating) - settled_flows(game.grid)[id] < 1.0
+  _ = game.tick()
+  expect game.grid.lines[id].heat == 0
 }
 
 test "losing one of three lines trips the others in turn, and the town is left with its own station" {
