@@ -44,31 +44,11 @@ fn settled_flows(grid: Grid) -> List<F64> {
   })
 }
 
-fn route_takes(id: Size, start: Size, grid: Grid) -> Bool {
-  route = grid.routes[start]
-  route.root != start
-    and (route.link == id or route_takes(id, grid.lines[route.link].far_end(start), grid))
-}
-
-// How far rounding can put a line off its share. One that's on no route to a root is only rounded.
-// Any other makes up for the rounding of the lines that offer a way round it, so a spur is exact.
-fn allowance(id: Size, grid: Grid, shares: [F64]) -> F64 {
-  roundings = shares.map(share => (share - share.round()).abs())
-  is_beyond = List.filled_by(grid.routes.size, site => route_takes(id, site, grid))
-  if not is_beyond.has(true) { return roundings[id] }
-
-  var total = 0.0
-  for other, line in grid.lines {
-    if other != id and is_beyond[line.from] != is_beyond[line.to] { total += roundings[other] }
-  }
-
-  total
-}
-
+// A flow is its share, rounded up or down. So it never runs the wrong way, and it's only over a
+// rating if its share is. The slack is for the model's own error.
 fn expect_fair_shares(grid: Grid) {
-  shares = settled_flows(grid)
-  for id, share in shares {
-    expect (F64(grid.flows[id]) - share).abs() <= allowance(id, grid, shares) + 0.001
+  for id, share in settled_flows(grid) {
+    expect (share + 0.001).floor() <= F64(grid.flows[id]) <= (share - 0.001).ceil()
   }
 }
 
@@ -85,20 +65,11 @@ test "the fjord's flows match the slow model, through trips, islands and bypasse
   for game in drawn_games(seed, 20) { expect_fair_shares(game.grid) }
 }
 
-// This doesn't go by the routes, so it would notice if leftovers took a worse way.
-test "in twenty games, a line is seldom a megawatt off its share, and never three" {
+test "in twenty longer games, no line is ever a megawatt off its share" {
   set_time_limit(120s)
-  var errors = List<F64>()
   for seed in 0..20 {
-    for game in drawn_games(seed, 30) {
-      for id, share in settled_flows(game.grid) {
-        if game.grid.lines[id].is_closed() { errors.push((F64(game.grid.flows[id]) - share).abs()) }
-      }
-    }
+    for game in drawn_games(seed, 30) { expect_fair_shares(game.grid) }
   }
-
-  expect errors.count(error => error >= 1.0) * 50 < errors.size
-  expect errors.all(error => error < 3.0)
 }
 
 test "five equal lines carry 102 MW for ever, since each bears 21" {
