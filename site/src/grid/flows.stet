@@ -1,9 +1,10 @@
 // What each line carries, in whole megawatts. The physics is worked out in floats and rounded,
-// which can leave a site a megawatt or two out. This module carries those leftovers along closed
-// lines until they cancel, so the books balance exactly whatever the floats did.
+// which can leave a site a megawatt or two out. This module passes those leftovers on to the sites
+// that are short, so the books balance exactly whatever the floats did.
 import ./islands { Route, are_islands }
 import ./line { Line }
 import ./potentials
+import ./rounding { Way, find_way, lead_back_to }
 
 // What the lines take away from a site, less what they bring to it.
 pub spec fn outflow(site: Int, lines: [Line], flows: [Int]) -> Int {
@@ -45,24 +46,37 @@ pub fn find_flows(lines: [Line], routes: [Route], injections: [Int]) -> List<Int
   proved require are_islands(routes, lines) and is_balanced(routes, injections)
   claim only_closed_lines_carry(lines, result)
   claim every site in 0..routes.size { outflow(site, lines, result) == injections[site] }
+  claim terminates
 
+  shares = potentials.shares(lines, routes, injections)
   var ledger = Ledger { flows: List.filled(lines.size, 0), leftovers: injections }
-  for id, flow in potentials.rounded_flows(lines, routes, injections) {
+  for id, share in shares {
+    flow = share.round().to_int() else panic("a flow isn't a finite number")
     if lines[id].is_closed() { ledger.send(flow, id, lines, routes) }
   }
 
   for site in 0..routes.size {
     invariant accounts_for(ledger, injections, lines, routes)
+    invariant every done in 0..site { ledger.leftovers[done] <= 0 }
 
-    // A site that has been cleared stays clear, since later leftovers only pass through it.
-    invariant every done in 0..site { routes[done].root == done or ledger.leftovers[done] == 0 }
+    while ledger.leftovers[site] > 0 {
+      invariant accounts_for(ledger, injections, lines, routes)
+      invariant every done in 0..site { ledger.leftovers[done] <= 0 }
+      decreases ledger.leftovers[site]
 
-    ledger.carry_to_root(site, lines, routes)
+      shortfalls = List.filled_by(lines.size, id => shares[id] - F64(ledger.flows[id]))
+      ledger.pass_on(
+        site,
+        find_way(site, ledger.leftovers, shortfalls, lines, routes),
+        lines,
+        routes,
+      )
+    }
   }
 
-  // Only the roots can have anything left, and each island's leftovers add up to nothing.
+  // No site has power left over, and each island's leftovers add up to nothing, so none is short.
   prove every site in 0..routes.size { ledger.leftovers[site] == 0 } by {
-    root_has_the_total(site, routes, ledger.leftovers)
+    nothing_to_cancel(site, -1, routes, ledger.leftovers)
   }
 
   ledger.flows
@@ -106,8 +120,10 @@ pub fn add_at(site: Size, amount: Int, edit amounts: List<Int>, routes: [Route])
   amounts[site] += amount
 }
 
-fn Ledger.carry_to_root(edit self, start: Size, lines: [Line], routes: [Route]) {
-  proved require are_islands(routes, lines) and start < routes.size
+// Sends one megawatt from `start` to the end of the way.
+fn Ledger.pass_on(edit self, start: Size, way: Way, lines: [Line], routes: [Route]) {
+  proved require are_islands(routes, lines) and lead_back_to(start, way.steps, lines)
+  proved require way.end < routes.size == way.steps.size and way.steps[way.end] is not none
   proved require only_closed_lines_carry(lines, @flows) and is_balanced(routes, @leftovers)
   claim only_closed_lines_carry(lines, @flows) and is_balanced(routes, @leftovers)
   claim every site in 0..routes.size {
@@ -115,32 +131,45 @@ fn Ledger.carry_to_root(edit self, start: Size, lines: [Line], routes: [Route]) 
       == (old @leftovers)[site] + outflow(site, lines, old @flows)
   }
 
-  claim every site in 0..routes.size {
-    routes[site].root == site
-      or @leftovers[site] == (if site == start { 0 } else { (old @leftovers)[site] })
-  }
+  claim has_moved_one(start, way.end, old @leftovers, @leftovers)
 
-  amount = @leftovers[start]
-  var here = start
-  while routes[here].root != here {
-    invariant every site in 0..routes.size {
-      @leftovers[site]
-        == (if site == start { 0 } else { (old @leftovers)[site] })
-          + (if site == here { amount } else { 0 })
-    }
+  var here = way.end
+  while here != start {
+    invariant here < routes.size and way.steps[here] is not none
+    invariant has_moved_one(here, way.end, old @leftovers, @leftovers)
+    decreases way.steps[here]?.depth else 0
 
-    decreases routes[here].depth
-
-    link = routes[here].link
-    @send(if lines[link].from == here { amount } else { -amount }, link, lines, routes)
+    link = way.steps[here]?.link else panic("a way leads back to its start")
+    @send(if lines[link].from == here { -1 } else { 1 }, link, lines, routes)
     here = lines[link].far_end(here)
   }
 }
 
-proof fn root_has_the_total(root: Int, routes: [Route], amounts: [Int]) {
-  require 0 <= root < routes.size == amounts.size
-  require every site in 0..routes.size { routes[site].root == site or amounts[site] == 0 }
-  claim if routes[root].root == root { island_total(root, routes, amounts) == amounts[root] }
+spec fn has_moved_one(from: Int, to: Int, before: [Int], after: [Int]) -> Bool {
+  after.size == before.size
+    and (every site in 0..before.size {
+      after[site]
+        == before[site] - (if site == from { 1 } else { 0 }) + (if site == to { 1 } else { 0 })
+    })
+}
+
+// If an island's amounts all have the same sign, they can only add up to nothing by being nothing.
+pub proof fn nothing_to_cancel(site: Int, sign: Int, routes: [Route], amounts: [Int]) {
+  require 0 <= site < routes.size and routes[site].root < routes.size
+  require is_balanced(routes, amounts) and (sign == 1 or sign == -1)
+  require every other, route in routes {
+    route.root != routes[site].root or amounts[other] * sign >= 0
+  }
+
+  claim amounts[site] == 0
+
+  island = routes[site].root
+  prove island_total(island, routes, amounts) == 0
+  sum_without(range_list(0, routes.size), site, at => if routes[at].root == island {
+    amounts[at]
+  } else {
+    0
+  })
 }
 
 proof fn one_flow_differs(site: Int, lines: [Line], id: Int, before: [Int], after: [Int]) {

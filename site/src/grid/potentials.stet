@@ -4,15 +4,12 @@
 import ./islands { Route }
 import ./line { Line }
 
-// The flow on each line, to the nearest megawatt, when each site puts in `injections[site]`.
-pub fn rounded_flows(lines: [Line], routes: [Route], injections: [Int]) -> List<Int> {
+// What each line carries if it's closed, when each site puts in `injections[site]`.
+pub fn shares(lines: [Line], routes: [Route], injections: [Int]) -> List<F64> {
   claim result.size == lines.size
 
   potentials = solve(balance_equations(lines, routes), injections.map(amount => F64(amount)))
-  lines.map(line => {
-    drop = potentials[line.from] - potentials[line.to]
-    (drop * F64(line.conductance)).round().to_int() else panic("a flow isn't a finite number")
-  })
+  lines.map(line => (potentials[line.from] - potentials[line.to]) * F64(line.conductance))
 }
 
 // A site's row says how the flow out of it depends on each site's potential.
