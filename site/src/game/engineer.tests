@@ -29,6 +29,18 @@ test "the first three jobs need nothing, a lever and a bypass, in that order" {
   expect needs[..3] == ["nothing", "a lever", "a bypass"]
 }
 
+test "her advice overloads no line while another is still tripped" {
+  var game = Game()
+  trunk = each(1, 5)
+  game.obey(:switch_off(trunk))
+  while not game.tick().any(news => news.what == :tripped) {}
+  game.obey(:switch_on(trunk))
+  for _ in 0..4 {
+    if advice(game) is some(order) { game.obey(order) }
+    for id in 0..game.grid.lines.size { expect game.grid.load_percent(id) <= 100 }
+  }
+}
+
 test "the game can be played well, right into the depth of winter" {
   set_time_limit(120s)
   shift = play(each(1, 2, 3), 8 * ticks_per_day)
