@@ -3,7 +3,7 @@ import ../game/game { Game }
 import ../game/map { name_of }
 import ../game/orders { Order, Refusal, outcome }
 import ../grid/balances { Island }
-import ../grid/grid { Grid }
+import ../grid/grid { Grid, all_holds, lines_hold }
 import ../grid/line { Line }
 
 pub type Tone = calm | good | bad
@@ -32,16 +32,6 @@ pub fn line_name(id: Size, grid: Grid) -> Text { full_name(grid.lines[id], map.i
 // A bypass may join the same places as a permanent line.
 pub fn full_name(line: Line, is_bypass: Bool) -> Text {
   name_of(line) + (if is_bypass { " bypass" } else { "" })
-}
-
-spec fn all_holds(grid: Grid) -> Bool {
-  (every district in grid.districts { district.is_lit }) and lines_hold(grid, grid.lines.size)
-}
-
-// None of the first `count` lines is overloaded. A rating of 0, which the fjord never has, counts
-// as 1.
-spec fn lines_hold(grid: Grid, count: Int) -> Bool {
-  every id in 0..count { grid.flows[id].abs() <= max(grid.lines[id].rating, 1) }
 }
 
 pub fn prediction(intentions: [Order], grid: Grid) -> Caption {

@@ -1,9 +1,9 @@
 // An engineer who can suggest a move, or play by herself. She can't steer the power any more than
 // the player can, so she tries each move in a forecast and takes the one that looks best.
-import ../grid/grid { Grid }
+import ../grid/grid { Grid, all_holds }
 import ./game { Game }
 import ./map { Place, Plant }
-import ./orders { Order, flip, forecast }
+import ./orders { Order, forecast, outcome }
 
 // She acts on any load above the first of these, and only undoes a precaution if all stay below the
 // second. The gap keeps her from going back and forth.
@@ -15,6 +15,12 @@ const dark_district_strain = 2000
 const overload_weight = 200
 
 pub fn advice(game: Game) -> Order? {
+  // Her own move never leaves more districts dark, or overloads a line when all was well.
+  claim if result is some(order) {
+    after = outcome(game.grid, [order])
+    after.dark_count() <= game.grid.dark_count() and (all_holds(after) or not all_holds(game.grid))
+  }
+
   (grid, job) = (game.grid, game.crew.next_job(game.wear.jobs, game.grid.lines))
   for id, line in grid.lines {
     if line.breaker == :off and job != id { return :switch_on(id) }

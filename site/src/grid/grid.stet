@@ -121,6 +121,16 @@ pub fn Grid.lines_after_tick(self) -> List<Line> {
   List.filled_by(@lines.size, id => @lines[id].after_carrying(@flows[id]))
 }
 
+pub spec fn all_holds(grid: Grid) -> Bool {
+  (every district in grid.districts { district.is_lit }) and lines_hold(grid, grid.lines.size)
+}
+
+// None of the first `count` lines is overloaded. A rating of 0, which the fjord never has, counts
+// as 1.
+pub spec fn lines_hold(grid: Grid, count: Int) -> Bool {
+  every id in 0..count { grid.flows[id].abs() <= max(grid.lines[id].rating, 1) }
+}
+
 pub fn Grid.load_percent(self, id: Size) -> Int { @lines[id].load_percent(@flows[id]) }
 
 pub fn Grid.dark_count(self) -> Int { @districts.count(district => not district.is_lit) }
