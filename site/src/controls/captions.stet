@@ -3,7 +3,7 @@ import ../game/game { Game }
 import ../game/map { name_of }
 import ../game/orders { Order, Refusal, outcome }
 import ../grid/balances { Island }
-import ../grid/grid { Grid, all_holds, lines_hold }
+import ../grid/grid { Grid, all_holds }
 import ../grid/line { Line }
 
 pub type Tone = calm | good | bad
@@ -55,7 +55,7 @@ pub fn prediction(intentions: [Order], grid: Grid) -> Caption {
     }
   }
 
-  if worst_overload(after) is some(id) {
+  if after.worst_overload() is some(id) {
     return Caption {
       text: "{condition}, {line_name(id, after)} will be at {after.load_percent(id)}%.",
       tone: :bad,
@@ -68,7 +68,7 @@ pub fn prediction(intentions: [Order], grid: Grid) -> Caption {
 // The most pressing thing about the game as it stands.
 pub fn situation(game: Game) -> Caption {
   grid = game.grid
-  if worst_overload(grid) is some(id) {
+  if grid.worst_overload() is some(id) {
     return Caption { text: "{line_name(id, grid)} is overloaded, and heating up.", tone: :bad }
   }
 
@@ -97,19 +97,6 @@ pub fn situation(game: Game) -> Caption {
 }
 
 fn districts(count: Int) -> Text { count.with_noun("district", "districts") }
-
-fn worst_overload(grid: Grid) -> Size? {
-  claim (result is none) == lines_hold(grid, grid.lines.size)
-
-  var worst: Size? = none, highest = 100
-  for id in 0..grid.lines.size {
-    invariant (worst is none) == lines_hold(grid, id) and (worst is not none or highest == 100)
-
-    if grid.load_percent(id) > highest { (worst, highest) = (id, grid.load_percent(id)) }
-  }
-
-  worst
-}
 
 // An island is named after its first place.
 pub fn island_name(island: Island) -> Text {

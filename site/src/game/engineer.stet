@@ -14,25 +14,37 @@ const lever_step = 10
 const dark_district_strain = 2000
 const overload_weight = 200
 
-pub fn advice(game: Game) -> Order? {
-  // Her own move never leaves more districts dark, or overloads a line when all was well.
-  claim if result is some(order) {
-    after = outcome(game.grid, [order])
-    after.dark_count() <= game.grid.dark_count() and (all_holds(after) or not all_holds(game.grid))
-  }
+// The move leaves no more districts dark, and doesn't overload a line when all was well.
+spec fn does_no_harm(order: Order, grid: Grid) -> Bool {
+  after = outcome(grid, [order])
+  after.dark_count() <= grid.dark_count() and (all_holds(after) or not all_holds(grid))
+}
 
+pub fn advice(game: Game) -> Order? {
+  claim if result is some(order) { does_no_harm(order, game.grid) }
+
+  ideas(game).first_where(order => {
+    after = forecast(copy game.grid, [order])
+    if game.grid.is_well() { after.is_well() } else { after.dark_count() <= game.grid.dark_count() }
+  })
+}
+
+// The moves that would bring a repair nearer or save something, with the most pressing first.
+fn ideas(game: Game) -> List<Order> {
   (grid, job) = (game.grid, game.crew.next_job(game.wear.jobs, game.grid.lines))
+  var moves = List<Order>()
   for id, line in grid.lines {
-    if line.breaker == :off and job != id { return :switch_on(id) }
+    if line.breaker == :off and job != id { moves.push(:switch_on(id)) }
   }
 
   goal = grid_for_repair(grid, job)
-  if remedy(grid, goal) is some(order) { return order }
+  if remedy(grid, goal) is some(order) { moves.push(order) }
   if job is some(id) and grid.lines[id].breaker != :off and strain(goal, 100) == 0 {
-    return :switch_off(id)
+    moves.push(:switch_off(id))
   }
 
-  saving(grid, goal)
+  if saving(grid, goal) is some(order) { moves.push(order) }
+  moves
 }
 
 // The grid as it will be with the job's line off, once any tripped lines have closed again.

@@ -1,3 +1,4 @@
+import ./drawn_play { drawn_games }
 import ./weather { ticks_per_day }
 
 data Shift { game: Game, given: List<Order> = [], trips: Int = 0 }
@@ -39,6 +40,19 @@ test "her advice overloads no line while another is still tripped" {
     if advice(game) is some(order) { game.obey(order) }
     for id in 0..game.grid.lines.size { expect game.grid.load_percent(id) <= 100 }
   }
+}
+
+// Her claim would allow an engineer who never dares to move.
+test "she takes over from careless play, and gets the lines back on and the repairs going" {
+  set_time_limit(120s)
+  var game = copy drawn_games(each(0..12), 30)[29]
+  mended = copy game.score.mended
+  for tick in 1..=1800 {
+    _ = game.tick()
+    if tick % 20 == 0 and advice(game) is some(order) { game.obey(order) }
+  }
+
+  expect game.score.mended > mended and game.grid.lines.count(line => line.breaker == :off) <= 1
 }
 
 test "the game can be played well, right into the depth of winter" {

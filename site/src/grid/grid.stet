@@ -127,8 +127,27 @@ pub spec fn all_holds(grid: Grid) -> Bool {
 
 // None of the first `count` lines is overloaded. A rating of 0, which the fjord never has, counts
 // as 1.
-pub spec fn lines_hold(grid: Grid, count: Int) -> Bool {
+spec fn lines_hold(grid: Grid, count: Int) -> Bool {
   every id in 0..count { grid.flows[id].abs() <= max(grid.lines[id].rating, 1) }
+}
+
+pub fn Grid.is_well(self) -> Bool {
+  claim result == all_holds(self)
+
+  @dark_count() == 0 and @worst_overload() is none
+}
+
+pub fn Grid.worst_overload(self) -> Size? {
+  claim (result is none) == lines_hold(self, @lines.size)
+
+  var worst: Size? = none, highest = 100
+  for id in 0..@lines.size {
+    invariant (worst is none) == lines_hold(self, id) and (worst is not none or highest == 100)
+
+    if @load_percent(id) > highest { (worst, highest) = (id, @load_percent(id)) }
+  }
+
+  worst
 }
 
 pub fn Grid.load_percent(self, id: Size) -> Int { @lines[id].load_percent(@flows[id]) }
