@@ -4,6 +4,8 @@ import ../game/weather { ticks_per_hour }
 import ../grid/balances { list_islands }
 
 const trunk = 1
+const first_job = 6
+const havnby_to_sundby = 10
 
 test "a forecast names the line that would be worst off, until enough is done for it" {
   var game = Game(time: 18 * ticks_per_hour)
@@ -71,6 +73,39 @@ test "a forecast and its caption are what then happens" (seed: u32) {
 
     expect told.text.ends_with(expected.text) and told.tone == expected.tone
   }
+}
+
+test "the caption doesn't call every line sound as one wears out" {
+  var game = Game()
+  game.obey(:switch_off(first_job))
+  while game.wear.is_worn(first_job) { _ = game.tick() }
+  game.obey(:switch_on(first_job))
+  expect situation(game).text == "Every line is sound."
+
+  while game.wear.jobs.is_empty() { _ = game.tick() }
+  expect situation(game).text == "The crew are flying to Raven Pass–Havnby."
+}
+
+test "the caption stops asking for a line to be switched off once it is, even in a pause" {
+  var game = Game()
+  for _ in 0..50 { _ = game.tick() }
+  expect situation(game).text
+    == "The crew are waiting. Choose Elk Ford–Birkelund to see if it can be switched off."
+
+  game.obey(:switch_off(first_job))
+  expect situation(game).text.ends_with("Keep it off until they're done.")
+}
+
+test "the caption only says that a line can be switched back on if the grid would bear that" {
+  var game = Game()
+  game.obey(:switch_off(havnby_to_sundby))
+  expect situation(game)
+    == Caption { text: "Havnby–Sundby is sound, and can be switched back on.", tone: :good }
+
+  game.obey(:set_target(:wood, 100))
+  expect game.grid.is_well() and prediction([:switch_on(havnby_to_sundby)], game.grid).tone == :bad
+  expect situation(game)
+    == Caption { text: "Havnby–Sundby is sound, but it isn't safe to switch it back on yet." }
 }
 
 test "each island is listed with its own balance" {
