@@ -65,35 +65,74 @@ pub fn prediction(intentions: [Order], grid: Grid) -> Caption {
   Caption { text: "{condition}, every line will hold.", tone: :good }
 }
 
-// The most pressing thing about the game as it stands.
+// What the caption can say about the game as it stands.
+type Situation =
+  | overloaded(line: Size)
+  | dark(count: Int)
+  | safe_to_close(line: Size)
+  | all_sound
+  | flying(line: Size)
+  | waiting(line: Size)
+  | mending(line: Size)
+
+spec fn is_so(told: Situation, game: Game) -> Bool {
+  (grid, wear, duty) = (game.grid, game.wear, game.crew.duty)
+  match told {
+    :overloaded(id) => id < grid.lines.size and grid.flows[id].abs() > grid.lines[id].rating
+    :dark(count) => 0 < count == grid.districts.count(district => not district.is_lit)
+    :safe_to_close(id) =>
+      is_off(id, grid) and not wear.is_worn(id) and all_holds(outcome(grid, [:switch_on(id)]))
+    :all_sound => wear.jobs.is_empty()
+    :flying(id) => wear.is_worn(id) and duty != :waiting(id) and duty is not :mending(_, _)
+    :waiting(id) => wear.is_worn(id) and not is_off(id, grid) and duty == :waiting(id)
+    :mending(id) => wear.is_worn(id)
+      and is_off(id, grid)
+      and (duty == :waiting(id) or (duty is :mending(line, _) and line == id))
+  }
+}
+
+spec fn is_off(id: Size, grid: Grid) -> Bool { grid.lines.get(id)?.breaker == :off }
+
+fn most_pressing(game: Game) -> Situation {
+  claim is_so(result, game)
+  claim result is :overloaded(_) | :dark(_) or all_holds(game.grid)
+
+  grid = game.grid
+  if grid.worst_overload() is some(id) { return :overloaded(id) }
+  if grid.dark_count() > 0 { return :dark(grid.dark_count()) }
+  for id in 0..map.lines.size {
+    if grid.lines[id].breaker == :off and not game.wear.is_worn(id) { return :safe_to_close(id) }
+  }
+
+  match game.crew.duty {
+    :resting => :all_sound
+    :flying(id) => :flying(id)
+    :waiting(id) => :waiting(id)
+    :mending(id, _) => :mending(id)
+  }
+}
+
 pub fn situation(game: Game) -> Caption {
   grid = game.grid
-  if grid.worst_overload() is some(id) {
-    return Caption { text: "{line_name(id, grid)} is overloaded, and heating up.", tone: :bad }
-  }
-
-  if grid.dark_count() > 0 {
-    return Caption { text: "There's no supply for {districts(grid.dark_count())}.", tone: :bad }
-  }
-
-  for id in 0..map.lines.size {
-    if grid.lines[id].breaker == :off and not game.wear.is_worn(id) {
-      return Caption {
-        text: "{line_name(id, grid)} is sound, and can be switched back on.",
-        tone: :good,
-      }
+  match most_pressing(game) {
+    :overloaded(id) => Caption {
+      text: "{line_name(id, grid)} is overloaded, and heating up.",
+      tone: :bad,
+    }
+    :dark(count) => Caption { text: "There's no supply for {districts(count)}.", tone: :bad }
+    :safe_to_close(id) => Caption {
+      text: "{line_name(id, grid)} is sound, and can be switched back on.",
+      tone: :good,
+    }
+    :all_sound => Caption { text: "Every line is sound." }
+    :flying(id) => Caption { text: "The crew are flying to {line_name(id, grid)}." }
+    :waiting(id) => Caption {
+      text: "The crew are waiting. Choose {line_name(id, grid)} to see if it can be switched off.",
+    }
+    :mending(id) => Caption {
+      text: "The crew are mending {line_name(id, grid)}. Keep it off until they're done.",
     }
   }
-
-  text = match game.crew.duty {
-    :resting => "Every line is sound."
-    :flying(id) => "The crew are flying to {line_name(id, grid)}."
-    :waiting(id) =>
-      "The crew are waiting. Choose {line_name(id, grid)} to see if it can be switched off."
-    :mending(id, _) => "The crew are mending {line_name(id, grid)}. Keep it off until they're done."
-  }
-
-  Caption { text }
 }
 
 fn districts(count: Int) -> Text { count.with_noun("district", "districts") }
