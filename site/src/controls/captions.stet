@@ -70,6 +70,7 @@ type Situation =
   | overloaded(line: Size)
   | dark(count: Int)
   | safe_to_close(line: Size)
+  | unsafe_to_close(line: Size)
   | all_sound
   | flying(line: Size)
   | waiting(line: Size)
@@ -80,8 +81,9 @@ spec fn is_so(told: Situation, game: Game) -> Bool {
   match told {
     :overloaded(id) => id < grid.lines.size and grid.flows[id].abs() > grid.lines[id].rating
     :dark(count) => 0 < count == grid.districts.count(district => not district.is_lit)
-    :safe_to_close(id) =>
-      is_off(id, grid) and not wear.is_worn(id) and all_holds(outcome(grid, [:switch_on(id)]))
+    :safe_to_close(id) | :unsafe_to_close(id) => is_off(id, grid)
+      and not wear.is_worn(id)
+      and all_holds(outcome(grid, [:switch_on(id)])) == (told is :safe_to_close(_))
     :all_sound => wear.jobs.is_empty()
     :flying(id) => wear.is_worn(id) and duty != :waiting(id) and duty is not :mending(_, _)
     :waiting(id) => wear.is_worn(id) and not is_off(id, grid) and duty == :waiting(id)
@@ -101,15 +103,16 @@ fn most_pressing(game: Game) -> Situation {
   if grid.worst_overload() is some(id) { return :overloaded(id) }
   if grid.dark_count() > 0 { return :dark(grid.dark_count()) }
   for id in 0..map.lines.size {
-    if grid.lines[id].breaker == :off and not game.wear.is_worn(id) { return :safe_to_close(id) }
+    if grid.lines[id].breaker != :off or game.wear.is_worn(id) { continue }
+    is_safe = orders.forecast(copy grid, [:switch_on(id)]).is_well()
+    return if is_safe { :safe_to_close(id) } else { :unsafe_to_close(id) }
   }
 
-  match game.crew.duty {
-    :resting => :all_sound
-    :flying(id) => :flying(id)
-    :waiting(id) => :waiting(id)
-    :mending(id, _) => :mending(id)
-  }
+  // The crew's duty only catches up with a new job or a switch at the next tick.
+  id = game.crew.next_job(game.wear.jobs, grid.lines) else return :all_sound
+  has_arrived = game.crew.duty == :waiting(id) or game.crew.duty is :mending(_, _)
+  if not has_arrived { return :flying(id) }
+  if grid.lines[id].breaker == :off { :mending(id) } else { :waiting(id) }
 }
 
 pub fn situation(game: Game) -> Caption {
@@ -123,6 +126,9 @@ pub fn situation(game: Game) -> Caption {
     :safe_to_close(id) => Caption {
       text: "{line_name(id, grid)} is sound, and can be switched back on.",
       tone: :good,
+    }
+    :unsafe_to_close(id) => Caption {
+      text: "{line_name(id, grid)} is sound, but it isn't safe to switch it back on yet.",
     }
     :all_sound => Caption { text: "Every line is sound." }
     :flying(id) => Caption { text: "The crew are flying to {line_name(id, grid)}." }

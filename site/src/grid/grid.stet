@@ -139,6 +139,7 @@ pub fn Grid.is_well(self) -> Bool {
 
 pub fn Grid.worst_overload(self) -> Size? {
   claim (result is none) == lines_hold(self, @lines.size)
+  claim if result is some(id) { id < @lines.size and @flows[id].abs() > @lines[id].rating }
 
   var worst: Size? = none, highest = 100
   for id in 0..@lines.size {
