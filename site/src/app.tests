@@ -1,13 +1,16 @@
-import test_tabs { BrowserTab, TestColor, css, open_blank_tab, wait }
+import test_tabs { BoundingBox, BrowserTab, TestColor, css, open_blank_tab, wait }
 import ./game/map
 import ./scene/cable
 
 with test_tabs
 
+const phone_width = 390
+
 // The GPU is drawn in software, so it only draws when a test looks.
 fn open_game(width: Int = 1100) -> BrowserTab {
   tab = open_blank_tab()
   tab.add_gpu()
+  if width == phone_width { tab.add_touch_screen() }
   tab.resize(width, 600)
   tab.set_frame_rate(5)
   tab.set_gpu_drawing(false)
@@ -343,7 +346,7 @@ test "two taps string a bypass, which is still there when a lost GPU comes back"
 
 test "a phone shows the first job, and only the map scrolls sideways" {
   set_time_limit(15m)
-  tab = open_game(width: 390)
+  tab = open_game(width: phone_width)
   expect 0.0 < tab.bounding_box(css(".worn")).x < 340.0
   expect not tab.overflows_horizontally(css("html"))
 }
@@ -355,4 +358,20 @@ test "labels lie over the things that they name, in a wide window and in a tall 
     (box, (left, top)) = (tab.bounding_box(label), pixel_of(tab, x, y))
     expect (box.x + box.width / 2.0 - left).abs() < 3.0 and (box.y - top).abs() < 3.0
   }
+}
+
+fn is_within(inner: BoundingBox, outer: BoundingBox) -> Bool {
+  outer.x <= inner.x <= outer.x + outer.width - inner.width
+    and outer.y <= inner.y <= outer.y + outer.height - inner.height
+}
+
+test "on a phone, a bypass along the south shore can be reeled in" {
+  set_time_limit(15m)
+  tab = open_game(width: phone_width)
+  tap(tab, 92.0, 81.0)
+  tap(tab, 124.0, 85.0)
+  tab.tap("Birkelund–Timberly bypass")
+  expect is_within(tab.bounding_box("Reel in"), tab.bounding_box(css(".stage")))
+  tab.tap("Reel in")
+  expect tab.texts(css(".cable")) == ["100 of 100 km"]
 }
