@@ -1,5 +1,6 @@
 import test_tabs { BoundingBox, BrowserTab, TestColor, css, open_blank_tab, wait }
-import ./game/map
+import ./game/map { Place }
+import ./game/orders { reel_length }
 import ./scene/cable
 
 with test_tabs
@@ -374,4 +375,31 @@ test "on a phone, a bypass along the south shore can be reeled in" {
   expect is_within(tab.bounding_box("Reel in"), tab.bounding_box(css(".stage")))
   tab.tap("Reel in")
   expect tab.texts(css(".cable")) == ["100 of 100 km"]
+}
+
+fn expect_buttons_in_view(tab: BrowserTab) {
+  (stage, bar) = (tab.bounding_box(css(".stage")), tab.bounding_box(css(".caption")))
+  for button in tab.bounding_boxes(css(".chosen button")) {
+    expect is_within(button, stage) and not button.overlaps(bar)
+  }
+}
+
+test "the buttons of every line and of every possible bypass are in full view" {
+  set_time_limit(15m)
+  tab = open_game(width: each(phone_width, 1100))
+  for line in map.lines {
+    tab.press_in(map.name_of(line), "enter")
+    expect_buttons_in_view(tab)
+  }
+
+  for from in Place.all {
+    for to in Place.all {
+      if from == to or map.distance(from, to) > reel_length { continue }
+      tab.press_in(from.title, "enter")
+      tab.press_in(to.title, "enter")
+      tab.press_in("{from.title}–{to.title} bypass", "enter")
+      expect_buttons_in_view(tab)
+      tab.press_in("Reel in", "enter")
+    }
+  }
 }
