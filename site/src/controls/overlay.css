@@ -28,8 +28,11 @@
 
 .place em { font-style: normal; color: #ff8f80; }
 
-.tag { translate: -50% 0; display: grid; justify-items: center; gap: 4px; }
+.tag { translate: -50% 0; }
 .tag.chosen { z-index: 1; }
+
+.orders { position: absolute; left: 50%; translate: -50% 0; display: grid; justify-items: center; gap: 4px; margin: 4px 0; }
+.orders.above { bottom: 100%; }
 
 .reading {
   display: flex;

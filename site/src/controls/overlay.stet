@@ -76,12 +76,15 @@ view LineTag(id: Size, at: Vec2) {
       if now == next { {now} } else { <span>"{now} → " <b>{next}</b></span> }
     </button>
     if is_chosen {
-      <button class="primary small" on.click={hand.finish(orders.flip(id, session.game.grid))}>
-        if line.breaker == :off { "Switch on" } else { "Switch off" }
-      </button>
-      if map.is_bypass(id) {
-        <button class="small" on.click={hand.finish(:reel_in(id))}>"Reel in"</button>
-      }
+      // In the south, the caption and the map's edge leave no room below the label.
+      <div class="orders" class.above={at.y > F32(map.height) * 0.7}>
+        <button class="primary small" on.click={hand.finish(orders.flip(id, session.game.grid))}>
+          if line.breaker == :off { "Switch on" } else { "Switch off" }
+        </button>
+        if map.is_bypass(id) {
+          <button class="small" on.click={hand.finish(:reel_in(id))}>"Reel in"</button>
+        }
+      </div>
     }
   </div>
 }
