@@ -403,3 +403,13 @@ test "the buttons of every line and of every possible bypass are in full view" {
     }
   }
 }
+
+test "the keyboard gets a bypass's forecast before it's strung" {
+  set_time_limit(15m)
+  tab = open_game()
+  tab.press_in("Raven Pass", "enter")
+  tab.press("tab")
+  expect caption(tab) == "If you string 28 km from Raven Pass to Ensom, every line will hold."
+  tab.press("tab")
+  expect caption(tab) == "Take the cable from Raven Pass to another town or station."
+}
