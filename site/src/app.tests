@@ -1,4 +1,4 @@
-import test_tabs { BoundingBox, BrowserTab, TestColor, css, open_blank_tab, wait }
+import test_tabs { BoundingBox, BrowserTab, TestColor, css, open_blank_tab, role, wait }
 import ./game/map { Place }
 import ./game/orders { reel_length }
 import ./scene/cable
@@ -412,4 +412,34 @@ test "the keyboard gets a bypass's forecast before it's strung" {
   expect caption(tab) == "If you string 28 km from Raven Pass to Ensom, every line will hold."
   tab.press("tab")
   expect caption(tab) == "Take the cable from Raven Pass to another town or station."
+}
+
+test "whatever the pointer finds out by resting on a place, the focus does too" {
+  set_time_limit(15m)
+  tab = open_game()
+  tab.click("Pause")
+  tab.click("Highfell–Elk Ford")
+  tab.press_in("Highfell", "enter")
+  by_keyboard = Place.all.map(place => {
+    tab.focus(place.title)
+    (caption(tab), readings(tab))
+  })
+
+  for site, place in Place.all {
+    point_at(tab, F64(place.x), F64(place.y))
+    expect by_keyboard[site] == (caption(tab), readings(tab))
+  }
+}
+
+test "whatever the pointer finds out from a tooltip, the Tab key does too" {
+  set_time_limit(15m)
+  tab = open_game()
+  var tips = Set<Text>()
+  while not tab.is_focused("Let her play") {
+    tab.press("tab")
+    wait(400ms)
+    for tip in tab.texts(role(:tooltip)) { tips.add(tip) }
+  }
+
+  expect tips.size == tab.count(css("[data-tip]")) > map.lines.size
 }
