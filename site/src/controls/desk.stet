@@ -46,10 +46,10 @@ view Scoreboard() {
 
   <dl>
     <div><dt>"Mended"</dt><dd>"{score.mended}"</dd></div>
-    <div data-tip="Repairs since the last trip or blackout. A streak raises the fee.">
+    <div tabindex="0" data-tip="Repairs since the last trip or blackout. A streak raises the fee.">
       <dt>"Streak"</dt><dd>"{score.streak}"</dd>
     </div>
-    <div data-tip="Fees and sales, less fuel and fines for dark districts">
+    <div tabindex="0" data-tip="Fees and sales, less fuel and fines for dark districts">
       <dt>"Crowns"</dt><dd>{score.crowns().with_commas()}</dd>
     </div>
   </dl>

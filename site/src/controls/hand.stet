@@ -24,6 +24,8 @@ var choice: Choice? = none
 pub live chosen_line: Size? = choices(session.game.grid.lines).find_where(line => line == @choice)
 
 pub var bypass_start: Place? = none
+
+// The keyboard moves this too, by giving the focus to a place's name.
 pub var pointer: Vec2? = none
 
 // True during the press that picked up the cable, so that lifting it doesn't put the cable down.

@@ -40,6 +40,8 @@ view PlaceName(place: Place) {
     aria-pressed={hand.bypass_start == place}
     style.left="{place.at().x * 100 / map.width}%"
     style.top="{(place.at().y + picking.radius_of(place)) * 100 / map.height}%"
+    on.focus={hand.move_to(place.at())}
+    on.blur={hand.move_to(none)}
     on.click={hand.pick(place)}
   >
     {place.title}
