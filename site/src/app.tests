@@ -443,3 +443,44 @@ test "whatever the pointer finds out from a tooltip, the Tab key does too" {
 
   expect tips.size == tab.count(css("[data-tip]")) > map.lines.size
 }
+
+fn has_empty_hand(tab: BrowserTab) -> Bool { tab.count(css(".map [aria-pressed=true]")) == 0 }
+
+fn put_finger(tab: BrowserTab, finger: Int, x: F64, y: F64) {
+  box = tab.bounding_box(css(".surface"))
+  tab.finger_down(css(".surface"), x / 140.0 * box.width, y / 100.0 * box.height, finger: finger)
+}
+
+test "a pinch that starts on a town doesn't leave the cable in hand" {
+  set_time_limit(15m)
+  tab = open_game(width: phone_width)
+  put_finger(tab, 1, 100.0, 47.0)
+  expect not has_empty_hand(tab)
+  put_finger(tab, 2, 112.0, 60.0)
+  tab.finger_move(css(".surface"), 600.0, 380.0, finger: 2)
+  for finger in [1, 2] { tab.finger_up(finger: finger) }
+  expect has_empty_hand(tab)
+}
+
+test "a drag that Escape has called off doesn't choose the line where it ends" {
+  set_time_limit(15m)
+  tab = open_game()
+  point_at(tab, 77.0, 21.0)
+  tab.pointer_down()
+  point_at(tab, 52.0, 33.0)
+  tab.press("escape")
+  tab.pointer_up()
+  expect has_empty_hand(tab)
+}
+
+test "a chosen bypass that the engineer reels in isn't chosen when it's strung again" {
+  set_time_limit(15m)
+  tab = open_game()
+  for place in ["Ensom", "Havnby"] { tab.press_in(place, "enter") }
+  tab.click("Ensom–Havnby bypass")
+  tab.click("Let her play")
+  wait(6s)
+  expect tab.texts(css(".cable")) == ["100 of 100 km"]
+  for place in ["Ensom", "Havnby"] { tab.press_in(place, "enter") }
+  expect tab.is_visible("Ensom–Havnby bypass") and has_empty_hand(tab)
+}
