@@ -484,3 +484,41 @@ test "a chosen bypass that the engineer reels in isn't chosen when it's strung a
   for place in ["Ensom", "Havnby"] { tab.press_in(place, "enter") }
   expect tab.is_visible("Ensom–Havnby bypass") and has_empty_hand(tab)
 }
+
+type Interruption = escape | browser | second_finger | second_finger_stays
+
+test "a press that's interrupted does nothing, wherever it starts and ends" {
+  set_time_limit(15m)
+  tab = open_game()
+  box = tab.bounding_box(css(".surface"))
+
+  // It starts on a town, a line or the snow, and ends on a town or a line.
+  for (x, y) in [(77.0, 21.0), (48.9, 21.0), (62.0, 45.0)] {
+    for (end_x, end_y) in [(100.0, 47.0), (88.0, 17.0)] {
+      for interruption in Interruption.all {
+        put_finger(tab, 1, x, y)
+        tab.finger_move(css(".surface"), end_x / 140.0 * box.width, end_y / 100.0 * box.height)
+        match interruption {
+          :escape => {
+            tab.press("escape")
+            tab.finger_up()
+          }
+          :browser => tab.cancel_touch()
+          :second_finger | :second_finger_stays => {
+            put_finger(tab, 2, 71.0, 56.0)
+            first = if interruption == :second_finger { 2 } else { 1 }
+            for finger in [first, 3 - first] { tab.finger_up(finger: finger) }
+          }
+        }
+
+        expect has_empty_hand(tab) and tab.texts(css(".cable")) == ["100 of 100 km"]
+      }
+    }
+  }
+
+  // The same drag still works when it's left alone.
+  put_finger(tab, 1, 77.0, 21.0)
+  tab.finger_move(css(".surface"), 100.0 / 140.0 * box.width, 0.47 * box.height)
+  tab.finger_up()
+  expect tab.is_visible("Raven Pass–Elk Ford bypass")
+}
