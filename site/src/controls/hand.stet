@@ -23,13 +23,23 @@ fn choices(lines: [Line]) -> List<Choice> {
 var choice: Choice? = none
 pub live chosen_line: Size? = choices(session.game.grid.lines).find_where(line => line == @choice)
 
+// The engineer may reel in the chosen bypass, and a later one may have the same ends.
+task forget_lost_choice {
+  run while @choice is not none and @chosen_line is none
+
+  @choice = none
+}
+
 pub var bypass_start: Place? = none
 
 // The keyboard moves this too, by giving the focus to a place's name.
 pub var pointer: Vec2? = none
 
-// True during the press that picked up the cable, so that lifting it doesn't put the cable down.
-var has_just_started = false
+// `picked_up` is true of the press that picked up the cable, so lifting it doesn't put that down.
+data Press { pointer_id: Int, picked_up: Bool }
+
+// The press that's under way on the map. Only its own lift does anything.
+var held: Press? = none
 
 pub live bypass_end: Place? = if @bypass_start is some(start) and @pointer is some(point) {
   if place_near(point) == start { none } else { place_near(point) }
@@ -67,7 +77,10 @@ pub fn choose(line: Size?) {
   @bypass_start = none
 }
 
-pub fn let_go() { choose(none) }
+pub fn let_go() {
+  @held = none
+  choose(none)
+}
 
 // Carries out an order about a line, which is then no longer in hand.
 pub fn finish(order: Order) {
@@ -89,22 +102,29 @@ pub fn pick(place: Place) {
 pub fn move_to(point: Vec2?) { @pointer = point }
 
 // A bypass can be strung by a drag from one place to another, or by a tap on each.
-pub fn press(point: Vec2) {
+pub fn press(pointer_id: Int, point: Vec2) {
+  // A second finger makes it a pinch.
+  if @held is some(first) and first.pointer_id != pointer_id { return cancel_press() }
+
   @pointer = point
-  @has_just_started = @bypass_start is none
-  if @has_just_started { @bypass_start = place_near(point) }
+  @held = Press { pointer_id, picked_up: @bypass_start is none }
+  if @bypass_start is none { @bypass_start = place_near(point) }
 }
 
-pub fn lift(point: Vec2) {
+pub fn lift(pointer_id: Int, point: Vec2) {
+  ended = @held else return
+  if ended.pointer_id != pointer_id { return }
+  @held = none
+
   start = @bypass_start else return choose(line_near(point, session.game.grid.lines))
   match place_near(point) {
-    some(place) => if place != start or not @has_just_started { pick(place) }
+    some(place) => if place != start or not ended.picked_up { pick(place) }
     none => @bypass_start = none
   }
 }
 
-// The browser has taken the press over, to scroll the map.
+// The press has turned out to be part of a scroll or a pinch.
 pub fn cancel_press() {
-  if @has_just_started { @bypass_start = none }
-  @pointer = none
+  if @held?.picked_up == true { @bypass_start = none }
+  (@held, @pointer) = (none, none)
 }

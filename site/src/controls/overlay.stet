@@ -15,9 +15,9 @@ pub view Overlay() {
     <div
       class="surface"
       class.over-place={hand.pointer is some(point) and picking.place_near(point) is not none}
-      on.pointerdown={if event.button == 0 { hand.press(point_of(event)) }}
+      on.pointerdown={if event.button == 0 { hand.press(event.id, point_of(event)) }}
       on.pointermove={hand.move_to(point_of(event))}
-      on.pointerup={if event.button == 0 { hand.lift(point_of(event)) }}
+      on.pointerup={if event.button == 0 { hand.lift(event.id, point_of(event)) }}
       on.pointercancel={hand.cancel_press()}
       on.pointerleave={hand.move_to(none)}
     ></div>
