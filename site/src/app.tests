@@ -522,3 +522,23 @@ test "a press that's interrupted does nothing, wherever it starts and ends" {
   tab.finger_up()
   expect tab.is_visible("Raven Pass–Elk Ford bypass")
 }
+
+// `across` runs from 0 at the name's left end to 1 at its right.
+fn point_at_name(tab: BrowserTab, place: Place, across: F64) {
+  (name, surface) = (tab.bounding_box(place.title), tab.bounding_box(css(".surface")))
+  tab.point_at(
+    css(".surface"),
+    name.x + name.width * across - surface.x,
+    name.y + name.height / 2.0 - surface.y,
+  )
+}
+
+test "a drag from the end of one name to the end of another strings a bypass" {
+  set_time_limit(15m)
+  tab = open_game()
+  point_at_name(tab, :gannet_head, 0.9)
+  tab.pointer_down()
+  point_at_name(tab, :raven_pass, 0.1)
+  tab.pointer_up()
+  expect tab.texts(css(".cable")) == ["39 of 100 km"]
+}
