@@ -542,3 +542,17 @@ test "a drag from the end of one name to the end of another strings a bypass" {
   tab.pointer_up()
   expect tab.texts(css(".cable")) == ["39 of 100 km"]
 }
+
+test "every name stands for its place, from one end to the other" {
+  set_time_limit(15m)
+  tab = open_game(width: each(900, 1400))
+  for place in Place.all {
+    for across in [0.05, 0.5, 0.95] {
+      point_at_name(tab, place, across)
+      tab.pointer_down()
+      tab.pointer_up()
+      expect caption(tab) == "Take the cable from {place.title} to another town or station."
+      tab.press("escape")
+    }
+  }
+}
