@@ -18,9 +18,9 @@
 .place {
   translate: -50% -15%;
   pointer-events: none;
-  font: 600 0.92em var(--font-sans);
-  letter-spacing: 0.12em;
-  text-transform: uppercase;
+  font: 600 1.3em/1 var(--font-sans);
+  font-variant-caps: all-small-caps;
+  letter-spacing: 0.085em;
   color: #f3e7d3;
   background: none;
   text-shadow: 0 0 3px #000, 0 1px 2px #000, 0 0 10px #000;

@@ -1,5 +1,6 @@
 // The labels and buttons that lie over the map.
 import icons { Icon }
+import page
 import shading { Vec2, vec2 }
 import ../game/map { Place }
 import ../game/orders
@@ -28,7 +29,14 @@ pub view Overlay() {
   </div>
 }
 
+// A name stands for its place. Its size on the map depends on the font and the window.
 fn point_of(event: PointerEvent) -> Vec2 {
+  for place in Place.all {
+    name = page.rect("#name-{place.name}") else panic("every place has its name on the map")
+    (x, y) = (event.client_x - name.x, event.client_y - name.y)
+    if 0.0 <= x <= name.width and 0.0 <= y <= name.height { return place.at() }
+  }
+
   vec2(F32(event.x / event.width * map.width), F32(event.y / event.height * map.height))
 }
 
@@ -36,6 +44,7 @@ view PlaceName(place: Place) {
   live dark = session.game.grid.districts.count(it => it.site == place.site() and not it.is_lit)
 
   <button
+    id="name-{place.name}"
     class="plain place"
     aria-pressed={hand.bypass_start == place}
     style.left="{place.at().x * 100 / map.width}%"
