@@ -1,0 +1,13 @@
+import ../game/map
+import ./cable
+
+test "a bypass that trips throws its own sparks, and the line beside it doesn't" {
+  lines = map.lines + [map.bypass(:highfell, :elk_ford)]
+  var sparks = Sparks()
+  sparks.announce(News { line: lines[17], what: :tripped, is_bypass: true })
+  expect fly_from(cable.cables(lines)[17], sparks)
+}
+
+fn fly_from(wire: cable.Cable, sparks: Sparks) -> Bool {
+  sparks.flying.size > 0 and sparks.flying.all(spark => (spark.at - wire.point(0.5)).length() < 0.1)
+}
