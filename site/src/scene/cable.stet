@@ -18,15 +18,11 @@ pub fn Cable.new(from: Vec2, to: Vec2, is_bypass: Bool, heat: F32 = 0) -> Cable 
 }
 
 pub fn cables(lines: [Line]) -> List<Cable> {
-  List.filled_by(lines.size, id => {
-    line = lines[id]
-    Cable(
-      place_at(line.from).at(),
-      place_at(line.to).at(),
-      map.is_bypass(id),
-      F32(line.heat) / tripping_heat,
-    )
-  })
+  List.filled_by(lines.size, id => Cable.of(lines[id], map.is_bypass(id)))
+}
+
+pub fn Cable.of(line: Line, is_bypass: Bool) -> Cable {
+  Cable(place_at(line.from).at(), place_at(line.to).at(), is_bypass, F32(line.heat) / tripping_heat)
 }
 
 pub fn Cable.length(self) -> F32 { (@to - @from).length() }

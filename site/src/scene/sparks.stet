@@ -1,9 +1,8 @@
 // Sparks, from worn lines, from the crew's torch, and from whatever has just happened to a line.
 import math { tau }
 import shading { Rgb, Vec2, direction, random, rgb, saturate, vec2 }
-import ../game/crew { work_site }
 import ../game/game { Game, Happening, News }
-import ../grid/line { Line }
+import ./cable { Cable }
 import ./sketch { Sketch, above, shine }
 
 const ember = rgb(4, 1.4, 0.2)
@@ -16,11 +15,12 @@ pub type Sparks { flying: List<Spark> = [], seed: Int = 0 }
 pub fn Sparks.new() -> Sparks { Sparks {} }
 
 pub fn Sparks.announce(edit self, news: News) {
+  wire = Cable.of(news.line, news.is_bypass)
   match news.what {
-    :tripped => @burst(news.line, 90, 22, ember * 2)
-    :mended(_) => @burst(news.line, 60, 14, rgb(0.6, 5, 1.6))
-    :worn => @burst(news.line, 30, 10, ember)
-    :reclosed => @burst(news.line, 15, 7, torch)
+    :tripped => @burst(wire, 90, 22, ember * 2)
+    :mended(_) => @burst(wire, 60, 14, rgb(0.6, 5, 1.6))
+    :worn => @burst(wire, 30, 10, ember)
+    :reclosed => @burst(wire, 15, 7, torch)
   }
 }
 
@@ -32,21 +32,23 @@ pub fn Sparks.step(edit self, game: Game, seconds: F32) {
   }
 
   @flying.retain(spark => spark.seconds_left > 0)
+  wires = cable.cables(game.grid.lines)
   for job in game.wear.jobs {
-    line = game.grid.lines[job.line]
-    if game.grid.flows[job.line] != 0 and @roll() < seconds * 2 { @burst(line, 9, 7, ember) }
+    if game.grid.flows[job.line] != 0 and @roll() < seconds * 2 {
+      @burst(wires[job.line], 9, 7, ember)
+    }
   }
 
   if game.crew.duty is :mending(id, ticks) and ticks > 8 and @roll() < seconds * 14 {
-    @burst(game.grid.lines[id], 3, 8, torch)
+    @burst(wires[id], 3, 8, torch)
   }
 }
 
-fn Sparks.burst(edit self, line: Line, count: Int, speed: F32, color: Rgb) {
+fn Sparks.burst(edit self, wire: Cable, count: Int, speed: F32, color: Rgb) {
   for _ in 0..count {
     velocity = direction(@roll() * tau) * (@roll() * speed)
     seconds_left = 0.4 + @roll() * (0.4 + speed * 0.05)
-    @flying.push(Spark { at: above(work_site(line), 2.4), velocity, color, seconds_left })
+    @flying.push(Spark { at: above(wire.ground(0.5), 2.4), velocity, color, seconds_left })
   }
 }
 
