@@ -556,3 +556,12 @@ test "every name stands for its place, from one end to the other" {
     }
   }
 }
+
+test "a bypass's label doesn't hide the forecast for the line beside it" {
+  set_time_limit(15m)
+  tab = open_game(width: each(phone_width, 900))
+  for place in ["Havnby", "Raven Pass"] { tab.press_in(place, "enter") }
+  tab.press_in("Highfell–Elk Ford", "enter")
+  expect not tab.bounding_box("Havnby–Raven Pass bypass")
+    .overlaps(tab.bounding_box("Raven Pass–Havnby"))
+}
