@@ -5,10 +5,10 @@ import shading { Vec2, vec2 }
 import ../game/map { Place }
 import ../game/orders
 import ../grid/grid { Grid }
-import ../scene/cable
 import ../session
 import ./captions { Caption, line_name }
 import ./hand
+import ./labels
 import ./picking
 
 pub view Overlay() {
@@ -23,8 +23,8 @@ pub view Overlay() {
       on.pointerleave={hand.move_to(none)}
     ></div>
     for place in Place.all { <PlaceName place={place}/> }
-    for id, wire in cable.cables(session.game.grid.lines) key id {
-      <LineTag id={id} at={wire.ground(0.5)}/>
+    for id, spot in labels.spots(session.game.grid.lines) key id {
+      <LineTag id={id} at={spot}/>
     }
   </div>
 }
