@@ -1,7 +1,43 @@
 // Where the lines' labels lie on the map.
-import shading { Vec2 }
+import shading { Vec2, vec2 }
+import ../game/map { Place }
 import ../grid/line { Line }
-import ../scene/cable
+import ../scene/cable { Cable }
 
-// Each label hangs from its spot by the middle of its top edge.
-pub fn spots(lines: [Line]) -> List<Vec2> { cable.cables(lines).map(wire => wire.ground(0.5)) }
+// The kilometers that a label with a forecast takes up, when the map is small.
+const label_size = vec2(17.5, 4.4)
+
+// If there's no room anywhere along its line, a label tries each of these distances farther south.
+const drops: List<F32> = [0, 0.8, -4.5, -9, 4.5]
+
+// Each label hangs from its spot by the middle of its top edge. It keeps clear of those before it,
+// so stringing a bypass moves no other label.
+pub fn spots(lines: [Line]) -> List<Vec2> {
+  var placed = List<Vec2>()
+  for wire in cable.cables(lines) { placed.push(find_room(wire, placed) else wire.ground(0.5)) }
+  placed
+}
+
+// Looks along the line from its middle outward.
+fn find_room(wire: Cable, placed: [Vec2]) -> Vec2? {
+  for drop in drops {
+    for step in 0..15 {
+      for along in [0.5 + F32(step) / 40, 0.5 - F32(step) / 40] {
+        spot = wire.ground(along) + vec2(0, drop)
+        if is_clear(spot, placed) { return spot }
+      }
+    }
+  }
+
+  none
+}
+
+fn is_clear(spot: Vec2, placed: [Vec2]) -> Bool {
+  middle = spot + vec2(0, label_size.y / 2)
+  not placed.any(other => is_within(other - spot, label_size))
+    and not Place.all.any(place => is_within(place.at() - middle, label_size / 2))
+}
+
+fn is_within(offset: Vec2, reach: Vec2) -> Bool {
+  offset.x.abs() < reach.x and offset.y.abs() < reach.y
+}
