@@ -64,13 +64,9 @@ pub fn find_flows(lines: [Line], routes: [Route], injections: [Int]) -> List<Int
       invariant every done in 0..site { ledger.leftovers[done] <= 0 }
       decreases ledger.leftovers[site]
 
-      shortfalls = List.filled_by(lines.size, id => shares[id] - F64(ledger.flows[id]))
-      ledger.pass_on(
-        site,
-        find_way(site, ledger.leftovers, shortfalls, lines, routes),
-        lines,
-        routes,
-      )
+      remainders = List.filled_by(lines.size, id => shares[id] - F64(ledger.flows[id]))
+      way = find_way(site, ledger.leftovers, remainders, lines, routes)
+      ledger.pass_on(site, way, lines, routes)
     }
   }
 

@@ -22,18 +22,18 @@ pub spec fn lead_back_to(start: Int, steps: [Step?], lines: [Line]) -> Bool {
   }
 }
 
-// `shortfalls` has each line's share less its flow. The search spreads from `start` until it comes
+// `remainders` has each line's share less its flow. The search spreads from `start` until it comes
 // to a site that's short. Till then the sites that it has reached have power left over, so some
 // line out of them carries less than its share, and can take a megawatt more.
 pub fn find_way(
   start: Size,
   leftovers: [Int],
-  shortfalls: [F64],
+  remainders: [F64],
   lines: [Line],
   routes: [Route],
 ) -> Way {
   proved require are_islands(routes, lines) and is_balanced(routes, leftovers)
-  proved require start < routes.size and leftovers[start] > 0 and shortfalls.size == lines.size
+  proved require start < routes.size and leftovers[start] > 0 and remainders.size == lines.size
   claim result.end < routes.size == result.steps.size and lead_back_to(start, result.steps, lines)
   claim result.steps[result.end] is not none and leftovers[result.end] < 0
   claim never panics
@@ -51,7 +51,7 @@ pub fn find_way(
 
     decreases steps.count(step => step is none)
 
-    link = best_way_out(steps, shortfalls, lines) else {
+    link = best_way_out(steps, remainders, lines) else {
       proof some_line_leads_out(start, steps, leftovers, lines, routes)
       panic("an island in balance has a site that's short")
     }
@@ -69,8 +69,8 @@ fn leads_out(line: Line, steps: [Step?]) -> Bool {
 }
 
 // Of the lines out of the sites that have been reached, the one that's furthest below its share.
-fn best_way_out(steps: [Step?], shortfalls: [F64], lines: [Line]) -> Size? {
-  proved require islands.end_at_sites(lines, steps.size) and shortfalls.size == lines.size
+fn best_way_out(steps: [Step?], remainders: [F64], lines: [Line]) -> Size? {
+  proved require islands.end_at_sites(lines, steps.size) and remainders.size == lines.size
   claim if result is some(id) {
     id < lines.size and leads_out(lines[id], steps)
   } else {
@@ -80,7 +80,7 @@ fn best_way_out(steps: [Step?], shortfalls: [F64], lines: [Line]) -> Size? {
   var best: Size? = none, most = 0.0
   for id, line in lines {
     if not leads_out(line, steps) { continue }
-    outward = if steps[line.to] is none { shortfalls[id] } else { -shortfalls[id] }
+    outward = if steps[line.to] is none { remainders[id] } else { -remainders[id] }
     if best is none or outward > most { (best, most) = (id, outward) }
   }
 
