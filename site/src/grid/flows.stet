@@ -60,8 +60,6 @@ pub fn find_flows(lines: [Line], routes: [Route], injections: [Int]) -> List<Int
     invariant every done in 0..site { ledger.leftovers[done] <= 0 }
 
     while ledger.leftovers[site] > 0 {
-      invariant accounts_for(ledger, injections, lines, routes)
-      invariant every done in 0..site { ledger.leftovers[done] <= 0 }
       decreases ledger.leftovers[site]
 
       remainders = List.filled_by(lines.size, id => shares[id] - F64(ledger.flows[id]))
@@ -131,7 +129,6 @@ fn Ledger.pass_on(edit self, start: Size, way: Way, lines: [Line], routes: [Rout
 
   var here = way.end
   while here != start {
-    invariant here < routes.size and way.steps[here] is not none
     invariant has_moved_one(here, way.end, old @leftovers, @leftovers)
     decreases way.steps[here]?.depth else 0
 

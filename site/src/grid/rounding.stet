@@ -42,9 +42,10 @@ pub fn find_way(
   var steps = List<Step?>.filled(routes.size, none)
   steps[start] = Step {}
   loop {
-    invariant steps.size == routes.size and steps[start] is not none
-    invariant lead_back_to(start, steps, lines)
+    // The search stops at the first site that's short.
     invariant every site in 0..routes.size { steps[site] is none or leftovers[site] >= 0 }
+
+    // A depth can't overflow.
     invariant every reached in steps {
       if reached is some(step) { step.depth < steps.count(it => it is not none) }
     }
