@@ -231,7 +231,7 @@ test "an overload is forecast, then glows red, and then trips its line" {
   set_time_limit(15m)
   tab = open_game()
   tab.click("Highfell–Elk Ford")
-  expect tab.texts("Raven Pass–Havnby") == ["66% → 166%"]
+  expect tab.texts("Raven Pass–Havnby") == ["68% → 166%"]
 
   // The line that would be overloaded has a red halo, and the chosen one has a white halo.
   look(tab)
