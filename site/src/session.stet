@@ -46,7 +46,7 @@ pub fn toggle_pause() { @is_paused = not @is_paused }
 pub fn give(order: Order) {
   // Any hint was about the grid as it was before.
   @engineer_says = greeting
-  @game.obey(order) catch refusal { toasts.show(captions.explain(refusal)) }
+  @game.obey(order) catch refusal { toasts.show(captions.explain(refusal, @game.grid)) }
 }
 
 pub fn toggle_engineer() { @is_engineer_on_duty = not @is_engineer_on_duty }

@@ -9,13 +9,26 @@ import ../grid/line { Line }
 pub type Tone = calm | good | bad
 pub data Caption { text: Text, tone: Tone = :calm }
 
-pub table explain(refusal: Refusal) -> Str {
-  :same_place       => "A bypass has to join two different places."
-  :already_strung   => "There's already a bypass between those places."
-  :not_enough_cable => "There isn't enough cable left on the reel for that."
-  :permanent_line   => "Only a bypass can be reeled in."
-  :no_such_line     => "That line has gone."
+pub fn explain(refusal: Refusal, grid: Grid) -> Text {
+  match refusal {
+    :same_place => "A bypass has to join two different places."
+    :already_strung => "There's already a bypass between those places."
+    :not_enough_cable => "There isn't enough cable left on the reel for that."
+    :permanent_line => "Only a bypass can be reeled in."
+    :no_such_line => "That line has gone."
+    :too_hot_to_switch_on(id) => too_hot_to("switch on", id, grid)
+    :too_hot_to_reel_in(id) => too_hot_to("reel in", id, grid)
+  }
 }
+
+// There's no telling when a line that's on will be cold, since it may go on heating.
+fn too_hot_to(verb: Str, id: Size, grid: Grid) -> Text {
+  line = grid.lines[id]
+  wait = if line.is_closed() { "has to cool first" } else { "will be cold in {cooling_time(line)}" }
+  "{line_name(id, grid)} is too hot to {verb}. It {wait}."
+}
+
+fn cooling_time(line: Line) -> Text { line.seconds_to_cool().with_noun("second", "seconds") }
 
 pub fn describe(order: Order, grid: Grid) -> Text {
   match order {
@@ -43,7 +56,7 @@ pub fn prediction(intentions: [Order], grid: Grid) -> Caption {
     invariant after == outcome(grid, intentions[..at])
 
     after = order.carried_out(after) catch refusal {
-      return Caption { text: explain(refusal), tone: :bad }
+      return Caption { text: explain(refusal, after), tone: :bad }
     }
   }
 

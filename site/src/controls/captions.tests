@@ -4,8 +4,10 @@ import ../game/weather { ticks_per_hour }
 import ../grid/balances { list_islands }
 
 const trunk = 1
+const raven_pass_to_havnby = 4
 const first_job = 6
 const havnby_to_sundby = 10
+const first_bypass = 17
 
 test "a forecast names the line that would be worst off, until enough is done for it" {
   var game = Game(time: 18 * ticks_per_hour)
@@ -23,7 +25,7 @@ test "a forecast names the line that would be worst off, until enough is done fo
 
 test "a forecast says if the cable won't reach" {
   expect prediction([:string_bypass(:gannet_head, :timberly)], Game().grid).text
-    == explain(:not_enough_cable)
+    == explain(:not_enough_cable, Game().grid)
 }
 
 // How a true forecast ends, given the grid that really came of the orders.
@@ -58,16 +60,16 @@ test "a forecast and its caption are what then happens" (seed: u32) {
     last = orders.flip(dice.below(start.grid.lines.size), start.grid)
     intentions: List<Order> = if dice.below(2) == 0 { [first] } else { [first, last] }
 
-    var game = copy start, refusals = List<Refusal>()
+    var game = copy start, refusals = List<Text>()
     for order in intentions {
-      game.obey(order) catch refusal { refusals.push(refusal) }
+      game.obey(order) catch refusal { refusals.push(explain(refusal, game.grid)) }
     }
 
     expect orders.forecast(start.grid, intentions) == game.grid
 
     told = prediction(intentions, start.grid)
     expected = match refusals.first() {
-      some(refusal) => Caption { text: explain(refusal), tone: :bad }
+      some(text) => Caption { text, tone: :bad }
       none => ending_for(game.grid)
     }
 
@@ -113,4 +115,69 @@ test "each island is listed with its own balance" {
   for id in [3, 14] { game.obey(:switch_off(id)) }
   expect list_islands(game.grid).map(row => (island_name(row), row.generated, row.used))
     == [("Highfell and 9 more", 408, 408), ("Gannet Head and 2 more", 65, 65)]
+}
+
+fn run(edit game: Game, ticks: Int) {
+  for _ in 0..ticks { _ = game.tick() }
+}
+
+// The forecast and the refusal both have these words, and nothing changes.
+fn expect_refused(edit game: Game, order: Order, words: Str) {
+  before = copy game.grid
+  expect prediction([order], before) == Caption { text: words, tone: :bad }
+
+  var told = ""
+  game.obey(order) catch refusal { told = explain(refusal, game.grid) }
+  expect told == words and game.grid == before
+}
+
+test "a tripped line that's switched off can't be switched on until it's cold" {
+  var game = Game()
+  game.obey(:switch_off(trunk))
+  run(edit game, 42)
+  expect game.grid.lines[raven_pass_to_havnby].breaker == :on
+  run(edit game, 1)
+  expect game.grid.lines[raven_pass_to_havnby].breaker == :tripped
+
+  close = Order.switch_on(raven_pass_to_havnby)
+  too_hot = "Raven Pass–Havnby is too hot to switch on."
+  expect_refused(edit game, close, "{too_hot} It will be cold in 13 seconds.")
+  game.obey(:switch_off(raven_pass_to_havnby))
+  expect_refused(edit game, close, "{too_hot} It will be cold in 13 seconds.")
+  run(edit game, 124)
+  expect_refused(edit game, close, "{too_hot} It will be cold in 1 second.")
+  run(edit game, 1)
+  game.obey(close)
+  expect game.grid.lines[raven_pass_to_havnby].breaker == :on
+}
+
+fn with_hot_bypass() -> Game {
+  var game = Game()
+  game.obey(:string_bypass(:highfell, :elk_ford))
+  game.obey(:switch_off(trunk))
+  run(edit game, 50)
+  game
+}
+
+test "a bypass that's on can't be reeled in until it's cold" {
+  var game = with_hot_bypass()
+  words = "Highfell–Elk Ford bypass is too hot to reel in. It has to cool first."
+  expect_refused(edit game, :reel_in(first_bypass), words)
+  expect orders.cable_left(game.grid.lines) == 68
+
+  game.obey(:switch_on(trunk))
+  run(edit game, 33)
+  expect_refused(edit game, :reel_in(first_bypass), words)
+  run(edit game, 1)
+  game.obey(:reel_in(first_bypass))
+  expect orders.cable_left(game.grid.lines) == 100
+}
+
+test "a hot bypass that's tripped or off can't be reeled in either, and the wait is given" {
+  var game = with_hot_bypass()
+  while game.grid.lines[first_bypass].is_closed() { run(edit game, 1) }
+  words = "Highfell–Elk Ford bypass is too hot to reel in. It will be cold in 13 seconds."
+  expect_refused(edit game, :reel_in(first_bypass), words)
+  game.obey(:switch_off(first_bypass))
+  expect_refused(edit game, :reel_in(first_bypass), words)
 }

@@ -3,7 +3,7 @@
 import ../grid/grid { Grid, all_holds }
 import ./game { Game }
 import ./map { Place, Plant }
-import ./orders { Order, forecast, outcome }
+import ./orders { Order, Refusal, forecast, objection, outcome }
 
 // She acts on any load above the first of these, and only undoes a precaution if all stay below the
 // second. The gap keeps her from going back and forth.
@@ -21,12 +21,15 @@ spec fn does_no_harm(order: Order, grid: Grid) -> Bool {
 }
 
 pub fn advice(game: Game) -> Order? {
+  claim if result is some(order) { objection(order, game.grid.lines) is none }
   claim if result is some(order) { does_no_harm(order, game.grid) }
 
-  ideas(game).first_where(order => {
-    after = forecast(copy game.grid, [order])
-    if game.grid.is_well() { after.is_well() } else { after.dark_count() <= game.grid.dark_count() }
-  })
+  ideas(game).first_where(order => is_advisable(order, game.grid))
+}
+
+fn is_advisable(order: Order, grid: Grid) -> Bool {
+  after = order.carried_out(grid) catch Refusal(_) { return false }
+  if grid.is_well() { after.is_well() } else { after.dark_count() <= grid.dark_count() }
 }
 
 // The moves that would bring a repair nearer or save something, with the most pressing first.
@@ -113,7 +116,10 @@ fn bypass_moves() -> List<Order> {
 // A bypass or a lever that's no longer doing any good.
 fn saving(grid: Grid, goal: Grid) -> Order? {
   var moves = List<Order>()
-  for id in map.lines.size..grid.lines.size { moves.push(:reel_in(id)) }
+  for id in map.lines.size..grid.lines.size {
+    if not grid.lines[id].is_hot() { moves.push(:reel_in(id)) }
+  }
+
   for id, plant in Plant.all {
     if grid.stations[id].target != plant.usual_target {
       moves.push(:set_target(plant, plant.usual_target))

@@ -42,6 +42,31 @@ test "her advice overloads no line while another is still tripped" {
   }
 }
 
+test "she doesn't advise switching a line back on until it's cold" {
+  var game = Game()
+  (trunk, heated) = (1, 4)
+  game.obey(:switch_off(trunk))
+  for _ in 0..20 { _ = game.tick() }
+  game.obey(:switch_on(trunk))
+  game.obey(:switch_off(heated))
+  for _ in 0..57 {
+    expect advice(game) != :switch_on(heated)
+    _ = game.tick()
+  }
+
+  expect advice(game) == :switch_on(heated)
+}
+
+test "a bypass that's too hot to reel in doesn't keep her from another saving" {
+  var game = Game()
+  game.obey(:string_bypass(:highfell, :elk_ford))
+  game.obey(:switch_off(1))
+  for _ in 0..50 { _ = game.tick() }
+  game.obey(:switch_on(1))
+  game.obey(:set_target(:gas, 65))
+  expect saving(game.grid, game.grid) == :set_target(:gas, 60)
+}
+
 // Her claim would allow an engineer who never dares to move.
 test "she takes over from careless play, and gets the lines back on and the repairs going" {
   set_time_limit(120s)

@@ -155,6 +155,9 @@ pub fn Game.obey(edit self, order: Order) {
   claim if fails { identical(self, old self) } else { orders.is_obeyed(order, old @grid, @grid) }
   claim orders.trips_nothing(old @grid.lines, @grid.lines)
 
+  // No order closes a hot line or takes one away.
+  claim history.hot_lines_stay(old @grid.lines, @grid.lines)
+
   // The grid is just as it was forecast, down to each flow.
   claim @grid == orders.outcome(old @grid, [order])
 

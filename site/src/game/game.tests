@@ -48,17 +48,24 @@ test "the chosen bypass is the one that's reeled in, and the others keep their o
     == left
 }
 
-test "flicking an overloaded line's switch between ticks doesn't put off its trip" {
+test "switching on a hot line that's already on is obeyed, and doesn't put off its trip" {
   var left_alone = Game(time: 18 * ticks_per_hour)
   left_alone.obey(:switch_off(trunk))
-  var flicked = copy left_alone
+  var pressed = copy left_alone
   for _ in 0..39 {
-    flicked.obey(:switch_off(second_job))
-    flicked.obey(:switch_on(second_job))
-    expect flicked.tick() == left_alone.tick() and flicked.grid == left_alone.grid
+    pressed.obey(:switch_on(second_job))
+    expect pressed.tick() == left_alone.tick() and pressed.grid == left_alone.grid
   }
 
-  expect flicked.grid.lines[second_job].breaker == :tripped
+  expect pressed.grid.lines[second_job].breaker == :tripped
+}
+
+test "an overloaded line's switch can't be flicked, from its first tick until it trips" {
+  var game = Game(time: 18 * ticks_per_hour)
+  game.obey(:switch_off(trunk))
+  for _ in 0..each(1..=39) { _ = game.tick() }
+  game.obey(:switch_off(second_job))
+  expect game.obey(:switch_on(second_job)) fails Refusal.too_hot_to_switch_on(second_job)
 }
 
 test "an overloaded bypass trips after exactly three seconds, though it's renumbered meanwhile" {

@@ -41,6 +41,18 @@ pub spec fn trips_are_deserved(before: [Line], after: [Line], past: [Grid]) -> B
   }
 }
 
+// Each hot line is still there and just as hot, and if it was open, it still is.
+pub spec fn hot_lines_stay(before: [Line], after: [Line]) -> Bool {
+  every id, was in before {
+    was.heat == 0
+      or (any at, line in after {
+        identity(at, line) == identity(id, was)
+          and line.heat == was.heat
+          and (line.breaker != :on or was.breaker == :on)
+      })
+  }
+}
+
 // No relay has counted an overload that its own line didn't have.
 pub spec fn counts_are_true(lines: [Line], past: [Grid]) -> Bool {
   every id, line in lines {

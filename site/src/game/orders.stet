@@ -15,7 +15,14 @@ pub type Order =
   | reel_in(line: Size)
   | set_target(plant: Plant, megawatts: u16)
 
-pub type Refusal = same_place | already_strung | not_enough_cable | permanent_line | no_such_line
+pub type Refusal =
+  | same_place
+  | already_strung
+  | not_enough_cable
+  | permanent_line
+  | no_such_line
+  | too_hot_to_switch_on(line: Size)
+  | too_hot_to_reel_in(line: Size)
 
 pub fn cable_left(lines: [Line]) -> Int {
   claim result == reel_length - cable_used(lines)
@@ -87,6 +94,8 @@ pub spec fn objection(order: Order, lines: [Line]) -> Refusal? {
   match order {
     :switch_off(id) | :switch_on(id) | :reel_in(id) if id >= lines.size => :no_such_line
     :reel_in(id) if id < map.lines.size => :permanent_line
+    :reel_in(id) if lines[id].heat > 0 => :too_hot_to_reel_in(id)
+    :switch_on(id) if lines[id].heat > 0 and lines[id].breaker != :on => :too_hot_to_switch_on(id)
     :string_bypass(from, to) if from == to => :same_place
     :string_bypass(from, to) if has_bypass(from.site(), to.site(), lines) => :already_strung
     :string_bypass(from, to) if map.distance(from, to) > cable_left(lines) => :not_enough_cable
@@ -108,8 +117,12 @@ pub fn Order.carried_out(self, grid: Grid) -> Grid {
   match self {
     :switch_off(id) | :switch_on(id) | :reel_in(id) if id >= lines.size => fail Refusal.no_such_line
     :switch_off(id) => lines[id].breaker = :off
+    :switch_on(id) if lines[id].is_hot() and not lines[id].is_closed() => {
+      fail Refusal.too_hot_to_switch_on(id)
+    }
     :switch_on(id) => lines[id].breaker = :on
     :reel_in(id) if not map.is_bypass(id) => fail Refusal.permanent_line
+    :reel_in(id) if lines[id].is_hot() => fail Refusal.too_hot_to_reel_in(id)
     :reel_in(id) => _ = lines.remove(id)
     :string_bypass(from, to) => lines.push(new_bypass(from, to, grid.lines))
     :set_target(plant, megawatts) => return grid.with_target(Int(plant), megawatts)

@@ -28,6 +28,11 @@ pub data Line {
 
 pub fn Line.is_closed(self) -> Bool { @breaker == :on }
 
+pub fn Line.is_hot(self) -> Bool { @heat > 0 }
+
+// How long it takes to go cold if it isn't overloaded meanwhile, rounded up.
+pub fn Line.seconds_to_cool(self) -> Int { @heat.ceil_div(cooling_per_tick * ticks_per_second) }
+
 pub fn Line.joins(self, a: Int, b: Int) -> Bool {
   (@from == a and @to == b) or (@from == b and @to == a)
 }
