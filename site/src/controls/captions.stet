@@ -51,37 +51,40 @@ pub fn prediction(intentions: [Order], grid: Grid) -> Caption {
   // The player is never told that all will hold, and then finds an overload or a dark district.
   claim if result.tone == :good { all_holds(outcome(grid, intentions)) }
 
-  var after = copy grid
+  var after = copy grid, warning = ""
   for at, order in intentions {
     invariant after == outcome(grid, intentions[..at])
 
     after = order.carried_out(after) catch refusal {
       return Caption { text: explain(refusal, after), tone: :bad }
     }
+
+    if order is :switch_off(id) and after.lines[id].is_hot() {
+      wait = cooling_time(after.lines[id])
+      warning += " {line_name(id, after)} is hot, so it must then stay off for {wait}."
+    }
   }
 
   condition = "If you {intentions.map(order => describe(order, grid)).join(" and ")}"
+  ending = verdict(after)
+  Caption { text: "{condition}, {ending.text}.{warning}", tone: ending.tone }
+}
+
+fn verdict(after: Grid) -> Caption {
   if after.dark_count() > 0 {
-    return Caption {
-      text: "{condition}, {districts(after.dark_count())} will be dark.",
-      tone: :bad,
-    }
+    Caption { text: "{districts(after.dark_count())} will be dark", tone: :bad }
+  } else if after.worst_overload() is some(id) {
+    Caption { text: "{line_name(id, after)} will be at {after.load_percent(id)}%", tone: :bad }
+  } else {
+    Caption { text: "every line will hold", tone: :good }
   }
-
-  if after.worst_overload() is some(id) {
-    return Caption {
-      text: "{condition}, {line_name(id, after)} will be at {after.load_percent(id)}%.",
-      tone: :bad,
-    }
-  }
-
-  Caption { text: "{condition}, every line will hold.", tone: :good }
 }
 
 // What the caption can say about the game as it stands.
 type Situation =
   | overloaded(line: Size)
   | dark(count: Int)
+  | cooling(line: Size)
   | safe_to_close(line: Size)
   | unsafe_to_close(line: Size)
   | all_sound
@@ -94,8 +97,10 @@ spec fn is_so(told: Situation, game: Game) -> Bool {
   match told {
     :overloaded(id) => id < grid.lines.size and grid.flows[id].abs() > grid.lines[id].rating
     :dark(count) => 0 < count == grid.districts.count(district => not district.is_lit)
+    :cooling(id) => is_off(id, grid) and not wear.is_worn(id) and grid.lines[id].heat > 0
     :safe_to_close(id) | :unsafe_to_close(id) => is_off(id, grid)
       and not wear.is_worn(id)
+      and grid.lines[id].heat == 0
       and all_holds(outcome(grid, [:switch_on(id)])) == (told is :safe_to_close(_))
     :all_sound => wear.jobs.is_empty()
     :flying(id) => wear.is_worn(id) and duty != :waiting(id) and duty is not :mending(_, _)
@@ -117,6 +122,7 @@ fn most_pressing(game: Game) -> Situation {
   if grid.dark_count() > 0 { return :dark(grid.dark_count()) }
   for id in 0..map.lines.size {
     if grid.lines[id].breaker != :off or game.wear.is_worn(id) { continue }
+    if grid.lines[id].is_hot() { return :cooling(id) }
     is_safe = orders.forecast(copy grid, [:switch_on(id)]).is_well()
     return if is_safe { :safe_to_close(id) } else { :unsafe_to_close(id) }
   }
@@ -136,6 +142,7 @@ pub fn situation(game: Game) -> Caption {
       tone: :bad,
     }
     :dark(count) => Caption { text: "There's no supply for {districts(count)}.", tone: :bad }
+    :cooling(id) => Caption { text: too_hot_to("switch on", id, grid) }
     :safe_to_close(id) => Caption {
       text: "{line_name(id, grid)} is sound, and can be switched back on.",
       tone: :good,

@@ -52,6 +52,24 @@ fn ending_for(grid: Grid) -> Caption {
   Caption { text: ", every line will hold.", tone: :good }
 }
 
+// The warning that's due for a line that has just been switched off, found by waiting for it.
+fn warning_for(id: Size, take game: Game) -> Text {
+  var ticks = 0
+  loop {
+    game.obey(:switch_on(id)) catch Refusal(_) {
+      _ = game.tick()
+      ticks += 1
+      continue
+    }
+
+    break
+  }
+
+  if ticks == 0 { return "" }
+  wait = ticks.ceil_div(10).with_noun("second", "seconds")
+  " {line_name(id, game.grid)} is hot, so it must then stay off for {wait}."
+}
+
 test "a forecast and its caption are what then happens" (seed: u32) {
   var dice = random.new(seed)
   for start in drawn_games(seed, 20) {
@@ -60,9 +78,10 @@ test "a forecast and its caption are what then happens" (seed: u32) {
     last = orders.flip(dice.below(start.grid.lines.size), start.grid)
     intentions: List<Order> = if dice.below(2) == 0 { [first] } else { [first, last] }
 
-    var game = copy start, refusals = List<Text>()
+    var game = copy start, refusals = List<Text>(), warnings = ""
     for order in intentions {
       game.obey(order) catch refusal { refusals.push(explain(refusal, game.grid)) }
+      if refusals.is_empty() and order is :switch_off(id) { warnings += warning_for(id, game) }
     }
 
     expect orders.forecast(start.grid, intentions) == game.grid
@@ -70,7 +89,10 @@ test "a forecast and its caption are what then happens" (seed: u32) {
     told = prediction(intentions, start.grid)
     expected = match refusals.first() {
       some(text) => Caption { text, tone: :bad }
-      none => ending_for(game.grid)
+      none => {
+        ending = ending_for(game.grid)
+        Caption { text: ending.text + warnings, tone: ending.tone }
+      }
     }
 
     expect told.text.ends_with(expected.text) and told.tone == expected.tone
@@ -180,4 +202,33 @@ test "a hot bypass that's tripped or off can't be reeled in either, and the wait
   expect_refused(edit game, :reel_in(first_bypass), words)
   game.obey(:switch_off(first_bypass))
   expect_refused(edit game, :reel_in(first_bypass), words)
+}
+
+test "switching off a hot line comes with a warning, and the caption waits until it's cold" {
+  var game = Game()
+  game.obey(:switch_off(trunk))
+  run(edit game, 20)
+  game.obey(:switch_on(trunk))
+  expect prediction([:switch_off(raven_pass_to_havnby)], game.grid).text
+    == "If you switch off Raven Pass–Havnby, every line will hold. "
+      + "Raven Pass–Havnby is hot, so it must then stay off for 6 seconds."
+
+  game.obey(:switch_off(raven_pass_to_havnby))
+  expect situation(game)
+    == Caption { text: "Raven Pass–Havnby is too hot to switch on. It will be cold in 6 seconds." }
+
+  // The evening's demand soon overloads another line, which is more pressing.
+  for _ in 0..57 {
+    news = if game.grid.is_well() {
+      "Raven Pass–Havnby is too hot"
+    } else {
+      "Elk Ford–Havnby is overloaded"
+    }
+
+    expect situation(game).text.starts_with(news)
+    expect game.obey(:switch_on(raven_pass_to_havnby)) fails Refusal.too_hot_to_switch_on(_)
+    run(edit game, 1)
+  }
+
+  game.obey(:switch_on(raven_pass_to_havnby))
 }
