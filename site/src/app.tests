@@ -565,3 +565,36 @@ test "a bypass's label doesn't hide the forecast for the line beside it" {
   expect not tab.bounding_box("Havnby–Raven Pass bypass")
     .overlaps(tab.bounding_box("Raven Pass–Havnby"))
 }
+
+fn switch_off(tab: BrowserTab, line: Str) {
+  for button in [line, "Switch off"] { tab.press_in(button, "enter") }
+}
+
+test "a hot bypass's refusals are forecast and then given, and the help explains them" {
+  set_time_limit(15m)
+  tab = open_game()
+  for place in ["Highfell", "Elk Ford"] { tab.press_in(place, "enter") }
+  switch_off(tab, "Highfell–Elk Ford")
+  wait(5s)
+  tab.click("Pause")
+
+  bypass = "Highfell–Elk Ford bypass"
+  too_hot = "{bypass} is too hot to reel in. It has to cool first."
+  tab.click(bypass)
+  if each(true, false) { tab.hover("Reel in") } else { tab.focus("Reel in") }
+  expect caption(tab) == too_hot
+  tab.click("Reel in")
+  expect tab.has_text(css(".toast"), too_hot) and tab.texts(css(".cable")) == ["68 of 100 km"]
+
+  tab.click(bypass)
+  expect caption(tab).ends_with("{bypass} is hot, so it must then stay off for 4 seconds.")
+  tab.click("Switch off")
+  tab.click(bypass)
+  not_yet = "{bypass} is too hot to switch on. It will be cold in 4 seconds."
+  expect caption(tab) == not_yet
+  tab.click("Switch on")
+  expect tab.has_text(css(".toast"), not_yet) and tab.texts(bypass) == ["off"]
+
+  tab.click("Help")
+  expect tab.has_text(role(:dialog), "Let a hot line cool.")
+}

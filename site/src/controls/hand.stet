@@ -30,6 +30,9 @@ task forget_lost_choice {
   @choice = none
 }
 
+// Whether the pointer or the focus is on the chosen bypass's "Reel in".
+var is_at_reel = false
+
 pub var bypass_start: Place? = none
 
 // The keyboard moves this too, by giving the focus to a place's name.
@@ -56,14 +59,19 @@ pub live loose_end: Vec2? = if @bypass_end is some(end) {
 
 // The orders that the player is considering. The forecast is of all of them together.
 pub live intentions: List<Order> =
-  intended(session.game.grid, @chosen_line, @bypass_start, @bypass_end)
+  intended(session.game.grid, @chosen_line, @is_at_reel, @bypass_start, @bypass_end)
 
 pub live forecast: Grid = orders.forecast(session.game.grid, @intentions)
 
-fn intended(grid: Grid, line: Size?, start: Place?, end: Place?) -> List<Order> {
+fn intended(grid: Grid, line: Size?, would_reel: Bool, start: Place?, end: Place?) -> List<Order> {
   var all = List<Order>()
   if start is some(from) and end is some(to) { all.push(:string_bypass(from, to)) }
-  if line is some(id) { all.push(orders.flip(id, grid)) }
+  if line is some(id) {
+    // Reeling in only gets a forecast of its own when it would be refused.
+    is_too_hot = would_reel and grid.lines[id].is_hot()
+    all.push(if is_too_hot { :reel_in(id) } else { orders.flip(id, grid) })
+  }
+
   all
 }
 
@@ -74,8 +82,10 @@ pub fn choose(line: Size?) {
     none
   }
 
-  @bypass_start = none
+  (@bypass_start, @is_at_reel) = (none, false)
 }
+
+pub fn reach_for_reel(is_there: Bool) { @is_at_reel = is_there }
 
 pub fn let_go() {
   @held = none

@@ -42,6 +42,10 @@ pub view Help() {
           " to see what every other would carry without it. One that stays over 100% heats up and trips, and then its load falls on the rest."
         </p>
         <p>
+          <b>"Let a hot line cool."</b>
+          " You can always switch a line off. But while it has any heat from an overload, you can't switch it back on, or reel it in."
+        </p>
+        <p>
           <b>"Shift generation"</b>
           " so that power is made nearer to where it's used. Gas and wood cost money."
         </p>

@@ -93,7 +93,16 @@ view LineTag(id: Size, at: Vec2) {
           if line.breaker == :off { "Switch on" } else { "Switch off" }
         </button>
         if map.is_bypass(id) {
-          <button class="small" on.click={hand.finish(:reel_in(id))}>"Reel in"</button>
+          <button
+            class="small"
+            on.pointerenter={hand.reach_for_reel(true)}
+            on.pointerleave={hand.reach_for_reel(false)}
+            on.focus={hand.reach_for_reel(true)}
+            on.blur={hand.reach_for_reel(false)}
+            on.click={hand.finish(:reel_in(id))}
+          >
+            "Reel in"
+          </button>
         }
       </div>
     }
