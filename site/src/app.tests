@@ -598,3 +598,14 @@ test "a hot bypass's refusals are forecast and then given, and the help explains
   tab.click("Help")
   expect tab.has_text(role(:dialog), "Let a hot line cool.")
 }
+
+test "a hint gives way to the greeting once its move would overload a line" {
+  set_time_limit(15m)
+  tab = open_game()
+  tab.type("Gas", "30")
+  tab.click("Ask for a hint")
+  wait(11s)
+  expect tab.texts(css(".speech")) == ["I'd switch off Elk Ford–Birkelund."]
+  wait(1s)
+  expect tab.texts(css(".speech")) == ["I'm here if you need me."]
+}
