@@ -1,6 +1,7 @@
 // The game that's being played. It's kept apart from the picture, so it outlives a lost GPU.
 import widgets/toasts
 import ./controls/captions
+import ./game/control_room { ControlRoom }
 import ./game/engineer
 import ./game/game { Game, News }
 import ./game/orders { Order }
@@ -9,13 +10,19 @@ import ./grid/line { ticks_per_second }
 // The engineer takes her time, so that someone who's watching can follow her.
 const ticks_per_move = 2 * ticks_per_second
 
-const greeting = "I'm here if you need me."
-
-pub var game = Game(seed: Random.below(1_000_000))
+var room = ControlRoom(Game(seed: Random.below(1_000_000)))
 pub var is_paused = false
 pub var is_engineer_on_duty = false
-pub var engineer_says: Text = greeting
 var unspent_ticks = 0.0
+
+pub live game: Game = @room.game
+
+pub live engineer_says: Text = match @room.remark {
+  :greeting => "I'm here if you need me."
+  :hint(order) => "I'd {captions.describe(order, @room.game.grid)}."
+  :no_hint => "I'd wait for now."
+  :own_move(words) => "Let's {words}."
+}
 
 // Ticks are all the same length, whatever the screen's frame rate.
 pub fn advance(seconds: F64) -> List<News> {
@@ -23,7 +30,7 @@ pub fn advance(seconds: F64) -> List<News> {
   @unspent_ticks += seconds * ticks_per_second
   while @unspent_ticks >= 1.0 {
     @unspent_ticks -= 1.0
-    news.append(@game.tick())
+    news.append(@room.tick())
     if @is_engineer_on_duty and @game.time % ticks_per_move == 0 { let_engineer_move() }
   }
 
@@ -44,23 +51,16 @@ fn announce(news: News) {
 pub fn toggle_pause() { @is_paused = not @is_paused }
 
 pub fn give(order: Order) {
-  // Any hint was about the grid as it was before.
-  @engineer_says = greeting
-  @game.obey(order) catch refusal { toasts.show(captions.explain(refusal, @game.grid)) }
+  @room.obey(order) catch refusal { toasts.show(captions.explain(refusal, @game.grid)) }
 }
 
 pub fn toggle_engineer() { @is_engineer_on_duty = not @is_engineer_on_duty }
 
-pub fn ask_for_hint() {
-  @engineer_says = match engineer.advice(@game) {
-    some(order) => "I'd {captions.describe(order, @game.grid)}."
-    none => "I'd wait for now."
-  }
-}
+pub fn ask_for_hint() { @room.ask_for_hint() }
 
 fn let_engineer_move() {
   order = engineer.advice(@game) else return
-  words = "Let's {captions.describe(order, @game.grid)}."
+  words = captions.describe(order, @game.grid)
   give(order)
-  @engineer_says = words
+  @room.tell_of_move(words)
 }

@@ -15,7 +15,7 @@ const dark_district_strain = 2000
 const overload_weight = 200
 
 // The move leaves no more districts dark, and doesn't overload a line when all was well.
-spec fn does_no_harm(order: Order, grid: Grid) -> Bool {
+pub spec fn does_no_harm(order: Order, grid: Grid) -> Bool {
   after = outcome(grid, [order])
   after.dark_count() <= grid.dark_count() and (all_holds(after) or not all_holds(grid))
 }
