@@ -15,19 +15,24 @@ const dark_district_strain = 2000
 const overload_weight = 200
 
 // The move leaves no more districts dark, and doesn't overload a line when all was well.
-pub spec fn does_no_harm(order: Order, grid: Grid) -> Bool {
+spec fn does_no_harm(order: Order, grid: Grid) -> Bool {
   after = outcome(grid, [order])
   after.dark_count() <= grid.dark_count() and (all_holds(after) or not all_holds(grid))
 }
 
+pub spec fn is_good_advice(order: Order, grid: Grid) -> Bool {
+  objection(order, grid.lines) is none and does_no_harm(order, grid)
+}
+
 pub fn advice(game: Game) -> Order? {
-  claim if result is some(order) { objection(order, game.grid.lines) is none }
-  claim if result is some(order) { does_no_harm(order, game.grid) }
+  claim if result is some(order) { is_good_advice(order, game.grid) }
 
   ideas(game).first_where(order => is_advisable(order, game.grid))
 }
 
-fn is_advisable(order: Order, grid: Grid) -> Bool {
+pub fn is_advisable(order: Order, grid: Grid) -> Bool {
+  claim result == is_good_advice(order, grid)
+
   after = order.carried_out(grid) catch Refusal(_) { return false }
   if grid.is_well() { after.is_well() } else { after.dark_count() <= grid.dark_count() }
 }

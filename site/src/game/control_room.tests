@@ -1,0 +1,38 @@
+import ./orders { Refusal }
+
+const switch_off_first_job = Order.switch_off(6)
+
+fn with_hint() -> ControlRoom {
+  var room = ControlRoom(Game())
+  room.obey(:set_target(:gas, 30))
+  room.ask_for_hint()
+  room
+}
+
+test "a hint goes at the first tick when its move would overload a line" {
+  var room = with_hint()
+  for _ in 0..118 { _ = room.tick() }
+  expect room.remark == :hint(switch_off_first_job)
+
+  _ = room.tick()
+  expect room.remark == :greeting
+  elk_ford_to_havnby = 5
+  expect orders.forecast(room.game.grid, [switch_off_first_job]).flows[elk_ford_to_havnby] == 111
+}
+
+test "a hint stays gone until it's asked for, even if its move is safe again" {
+  var room = with_hint()
+  for _ in 0..119 { _ = room.tick() }
+  while not engineer.is_advisable(switch_off_first_job, room.game.grid) { _ = room.tick() }
+  expect room.remark == :greeting
+  room.ask_for_hint()
+  expect room.remark is :hint(_)
+}
+
+test "a refused order leaves the hint, and one that's obeyed takes it away" {
+  var room = with_hint()
+  expect room.obey(:reel_in(0)) fails Refusal.permanent_line
+  expect room.remark == :hint(switch_off_first_job)
+  room.obey(:set_target(:gas, 35))
+  expect room.remark == :greeting
+}
