@@ -166,7 +166,7 @@ pub fn Game.obey(edit self, order: Order) {
   claim @time == old @time and @past == old @past
 
   // The crew carry on, unless it's their line that's switched on.
-  claim if old @crew.duty is :mending(id, _) and order == :switch_on(id) {
+  claim if succeeds and old @crew.duty is :mending(id, _) and order == :switch_on(id) {
     @crew.duty == :waiting(id)
   } else {
     @crew.duty == old @crew.duty

@@ -141,6 +141,17 @@ test "switching a line on in the middle of a repair loses the work" {
   expect game.crew.duty == :mending(first_job, 10)
 }
 
+test "the crew carry on if their line is too hot to be switched on" {
+  var game = Game()
+  _ = run(edit game, 5)
+  game.obey(:switch_off(5))
+  _ = run(edit game, 2)
+  game.obey(:switch_off(first_job))
+  _ = run(edit game, 1)
+  expect game.obey(:switch_on(first_job)) fails Refusal.too_hot_to_switch_on(first_job)
+  expect game.crew.duty == :mending(first_job, 10)
+}
+
 test "a blackout ends the streak, but the repairs still count" {
   var game = Game()
   game.obey(:switch_off(first_job))
