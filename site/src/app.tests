@@ -1,4 +1,6 @@
-import test_tabs { BoundingBox, BrowserTab, TestColor, css, open_blank_tab, role, wait }
+import test_tabs {
+  BoundingBox, BrowserTab, TestColor, becomes_true, css, open_blank_tab, role, wait,
+}
 import ./game/map { Place }
 import ./game/orders { reel_length }
 import ./scene/cable
@@ -608,4 +610,22 @@ test "a hint gives way to the greeting once its move would overload a line" {
   expect tab.texts(css(".speech")) == ["I'd switch off Elk Ford–Birkelund."]
   wait(1s)
   expect tab.texts(css(".speech")) == ["I'm here if you need me."]
+}
+
+const waiting_for_gpu = "Waiting for the graphics to come back. Your game is paused."
+
+test "a lost GPU isn't blamed on the browser, and the game goes on from where it stopped" {
+  set_time_limit(15m)
+  tab = open_game()
+  for place in ["Ensom", "Havnby"] { tab.press_in(place, "enter") }
+  wait(2s)
+  expect tab.texts(css(".clock")) == ["Day 1, 16:10"]
+
+  tab.lose_gpu(8s)
+  wait(4s)
+  expect tab.texts(css(".no-gpu")) == [waiting_for_gpu]
+  expect becomes_true(7s, () => tab.is_visible(css(".clock")))
+  expect tab.texts(css(".clock, .cable, .no-gpu")) == ["Day 1, 16:10", "71 of 100 km"]
+  wait(2s)
+  expect tab.texts(css(".clock")) == ["Day 1, 16:20"]
 }
