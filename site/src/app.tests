@@ -629,3 +629,27 @@ test "a lost GPU isn't blamed on the browser, and the game goes on from where it
   wait(2s)
   expect tab.texts(css(".clock")) == ["Day 1, 16:20"]
 }
+
+fn whole_window(width: Int, height: Int = 600) -> BoundingBox {
+  BoundingBox { x: 0.0, y: 0.0, width: F64(width), height: F64(height) }
+}
+
+test "however long and often the GPU is away, the player can read why, and no tick passes" {
+  set_time_limit(15m)
+  width = each(phone_width, 1100)
+  tab = open_game(width)
+  for away in [0s, 3s, 30s] {
+    // The crowns change at almost every tick.
+    before = tab.texts(css("aside"))
+    tab.lose_gpu(away)
+    while not tab.is_visible(css("aside")) {
+      expect tab.texts(css(".no-gpu")) == [waiting_for_gpu]
+      expect is_within(tab.bounding_box(css(".no-gpu")), whole_window(width))
+      wait(200ms)
+    }
+
+    expect tab.texts(css("aside, .no-gpu")) == before
+    wait(1s)
+    expect tab.texts(css("aside")) != before
+  }
+}
