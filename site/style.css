@@ -14,7 +14,7 @@ main {
 .window { grid-area: stage; overflow: auto hidden; }
 .stage { position: relative; height: 100%; container-type: size; overflow: hidden; }
 canvas { position: absolute; inset: 0; width: 100%; height: 100%; }
-.no-gpu { position: absolute; inset: 0; align-content: center; max-width: 100vw; text-align: center; }
+.no-gpu { grid-area: stage; z-index: 1; place-self: center; padding: 1rem; text-align: center; background: #080e20; }
 
 dialog, .toast, .floating-panel { background: #151f3d; }
 .toasts { --toasts-inset: auto 0.6rem 0.6rem auto; width: 290px; font-size: 0.8rem; }

@@ -12,16 +12,21 @@ import ./scene/marks { Marks }
 import ./scene/scene { Scene }
 import ./session
 
+// A GPU is `missing` if the browser has never had one, and `lost` if it had one and took it away.
+type GpuState = unknown | missing | ready | lost
+
 var screen: HTMLCanvasElement? = none
-var has_gpu: Bool? = none
+var gpu_state = GpuState.unknown
 
 // A browser may take its GPU away, as after a long sleep, and then have none for a while.
 task find_gpu {
   loop {
-    @has_gpu = await gpu.start()
-    if @has_gpu == true {
+    if await gpu.start() {
+      @gpu_state = :ready
       await gpu.lost()
-      @has_gpu = none
+      @gpu_state = :lost
+    } else if @gpu_state == :unknown {
+      @gpu_state = :missing
     }
 
     await sleep(2s)
@@ -29,7 +34,7 @@ task find_gpu {
 }
 
 task play {
-  run while @has_gpu == true and @screen is some(canvas)
+  run while @gpu_state == :ready and @screen is some(canvas)
 
   var scene = Scene(session.game)
   var last_frame = await Window.next_frame()
@@ -64,13 +69,19 @@ view Page() {
           aria-label="A power grid in a snowy fjord"
           on.mount={@screen = element}
         ></canvas>
-        if @has_gpu == true { <Overlay/> }
-        if @has_gpu == false {
-          <p class="no-gpu" role="alert">"This page needs a browser with WebGPU."</p>
-        }
+        if @gpu_state == :ready { <Overlay/> }
       </div>
     </div>
-    if @has_gpu == true { <CaptionBar/> <Desk/> }
+    match @gpu_state {
+      :unknown => {}
+      :missing => <p class="no-gpu" role="alert">"This page needs a browser with WebGPU."</p>
+      :ready => { <CaptionBar/> <Desk/> }
+      :lost => {
+        <p class="no-gpu" role="alert">
+          "Waiting for the graphics to come back. Your game is paused."
+        </p>
+      }
+    }
     <Help/>
     <toasts.ToastList/>
     <tooltips.Tooltips/>
