@@ -10,11 +10,11 @@ with test_tabs
 const phone_width = 390
 
 // The GPU is drawn in software, so it only draws when a test looks.
-fn open_game(width: Int = 1100) -> BrowserTab {
+fn open_game(width: Int = 1100, height: Int = 600) -> BrowserTab {
   tab = open_blank_tab()
   tab.add_gpu()
   if width == phone_width { tab.add_touch_screen() }
-  tab.resize(width, 600)
+  tab.resize(width, height)
   tab.set_frame_rate(5)
   tab.set_gpu_drawing(false)
   tab.visit("/")
@@ -652,4 +652,20 @@ test "however long and often the GPU is away, the player can read why, and no ti
     wait(1s)
     expect tab.texts(css("aside")) != before
   }
+}
+
+test "a line's button doesn't hide the forecast for its own bypass" {
+  set_time_limit(15m)
+  tab = open_game(width: 1366, height: 768)
+  (from, to) = each(
+    ("Highfell", "Ostdal"),
+    ("Gannet Head", "Skarvik"),
+    ("Gannet Head", "Norwick"),
+    ("Norwick", "Ensom"),
+  )
+  for place in [from, to] { tab.press_in(place, "enter") }
+  tab.click("{from}–{to}")
+  expect_buttons_in_view(tab)
+  button = tab.bounding_box("Switch off")
+  expect not tab.bounding_boxes(css(".reading")).any(label => label.overlaps(button))
 }
