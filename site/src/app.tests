@@ -1,6 +1,7 @@
 import test_tabs {
   BoundingBox, BrowserTab, TestColor, becomes_true, css, open_blank_tab, role, wait,
 }
+import ./controls/labels
 import ./game/map { Place }
 import ./game/orders { reel_length }
 import ./scene/cable
@@ -384,9 +385,12 @@ fn expect_buttons_in_view(tab: BrowserTab) {
   for button in tab.bounding_boxes(css(".chosen button")) {
     expect is_within(button, stage) and not button.overlaps(bar)
   }
+
+  buttons = tab.bounding_box(css(".orders"))
+  expect not tab.bounding_boxes(css(".reading")).any(label => label.overlaps(buttons))
 }
 
-test "the buttons of every line and of every possible bypass are in full view" {
+test "the buttons of every line and of every possible bypass are in full view, and cover no label" {
   set_time_limit(15m)
   tab = open_game(width: each(phone_width, 1100))
   for line in map.lines {
@@ -668,4 +672,21 @@ test "a line's button doesn't hide the forecast for its own bypass" {
   expect_buttons_in_view(tab)
   button = tab.bounding_box("Switch off")
   expect not tab.bounding_boxes(css(".reading")).any(label => label.overlaps(button))
+}
+
+test "labels and buttons are no larger than the room that's left for them" {
+  set_time_limit(15m)
+  (width, height) = each((phone_width, 844), (900, 600), (1366, 768), (1920, 1080))
+  tab = open_game(width, height)
+  for line in ["Highfell–Raven Pass", "Elk Ford–Havnby"] { switch_off(tab, line) }
+  tab.press_in("Highfell–Ostdal", "enter")
+
+  // This label has a wrench and two figures of three digits. Two more would add a seventh.
+  expect tab.texts(css(".worn")).map(text => text.char_count()) == [11]
+  label = tab.bounding_box(css(".worn"))
+  room = labels.widest_label(F32(tab.bounding_box(css(".map")).width / 140.0))
+  expect label.width * 8.0 / 7.0 <= room.x and label.height <= room.y
+
+  button = tab.bounding_box("Switch off")
+  expect (button.width, button.height) == (84.0, 26.0)
 }

@@ -41,3 +41,23 @@ fn is_clear(spot: Vec2, placed: [Vec2]) -> Bool {
 fn is_within(offset: Vec2, reach: Vec2) -> Bool {
   offset.x.abs() < reach.x and offset.y.abs() < reach.y
 }
+
+// In pixels, as overlay.css draws them. A permanent line has one button, and a bypass has two.
+const one_button = vec2(84, 26)
+const two_buttons = vec2(84, 56)
+const button_gap = 4
+
+// The pixels that the widest label takes up, with a wrench and two figures of four digits. Its
+// font follows the map's size, as in overlay.css.
+pub fn widest_label(pixels_per_km: F32) -> Vec2 {
+  vec2(11, 1.85) * (pixels_per_km * 1.54).clamp(10, 15)
+}
+
+// How many pixels the middle of a chosen line's buttons lies from the middle of its label.
+pub fn buttons_offset(chosen: Size, placed: [Vec2], pixels_per_km: F32) -> Vec2 {
+  size = if map.is_bypass(chosen) { two_buttons } else { one_button }
+  reach = (widest_label(pixels_per_km) + size) / 2 + button_gap
+
+  // In the south, the caption and the map's edge leave no room below the label.
+  vec2(0, if placed[chosen].y > F32(map.height) * 0.7 { -reach.y } else { reach.y })
+}

@@ -40,3 +40,48 @@ test "whatever bypasses are strung, each label is by its line, and covers no oth
   for id in 0..map.lines.size { expect_legible(id, map.lines, spots(map.lines)) }
   expect try_more_bypasses(map.lines) > 60_000
 }
+
+// In pixels, from the map's top left corner.
+data Patch { low: Vec2, high: Vec2 }
+
+fn Patch.overlaps(self, other: Patch) -> Bool {
+  @low.x < other.high.x
+    and other.low.x < @high.x
+    and @low.y < other.high.y
+    and other.low.y < @high.y
+}
+
+fn expect_room_for_buttons(lines: [Line], pixels_per_km: F32) {
+  (placed, widest) = (spots(lines), widest_label(pixels_per_km))
+  drawn = placed.map(spot => {
+    low = spot * pixels_per_km - vec2(widest.x / 2, 0)
+    Patch { low, high: low + widest }
+  })
+
+  for id, own in drawn {
+    middle = (own.low + own.high) / 2 + buttons_offset(id, placed, pixels_per_km)
+    half = vec2(42, if id < map.lines.size { 13 } else { 28 })
+    buttons = Patch { low: middle - half, high: middle + half }
+    expect not drawn.any(label => label.overlaps(buttons))
+    expect buttons.overlaps(Patch { low: own.low - 5, high: own.high + 5 })
+
+    expect buttons.low.x >= 0 and buttons.high.x <= 140 * pixels_per_km
+
+    // A caption of three lines may take the last 86 pixels.
+    expect buttons.low.y >= 0 and buttons.high.y <= max(100 * pixels_per_km - 86, own.high.y)
+  }
+}
+
+test "with at most one bypass, any line's buttons are beside its label, and cover no label" {
+  set_time_limit(120s)
+
+  // The narrowest window that has the desk beside the map leaves it 551 pixels.
+  pixels_per_km = F32(550 + each(0..=30) * 50) / 140
+  expect_room_for_buttons(map.lines, pixels_per_km)
+  for from in Place.all {
+    for to in Place.all {
+      if from == to or map.distance(from, to) > cable_left(map.lines) { continue }
+      expect_room_for_buttons(map.lines + [map.bypass(from, to)], pixels_per_km)
+    }
+  }
+}

@@ -31,8 +31,9 @@
 .tag { translate: -50% 0; }
 .tag.chosen { z-index: 1; }
 
-.orders { position: absolute; left: 50%; translate: -50% 0; display: grid; justify-items: center; gap: 4px; margin: 4px 0; }
-.orders.above { bottom: 100%; }
+/* labels.stet finds room for the buttons by these sizes, and by the map's font size. */
+.orders { position: absolute; left: 50%; top: 50%; translate: -50% -50%; display: grid; gap: 4px; }
+.orders button { width: 84px; height: 26px; min-height: 0; padding: 0; font-size: 13px; }
 
 .reading {
   display: flex;

@@ -12,6 +12,16 @@ import ./labels
 import ./picking
 
 pub view Overlay() {
+  var pixels_per_km: F32 = 5
+  live spots = labels.spots(session.game.grid.lines)
+  live buttons_offset = hand.chosen_line.map(id => labels.buttons_offset(id, @spots, @pixels_per_km))
+
+  task measure {
+    await page.watch_rect(".map", found => {
+      if found is some(box) { @pixels_per_km = F32(box.width / map.width) }
+    })
+  }
+
   <div class="map">
     <div
       class="surface"
@@ -23,8 +33,8 @@ pub view Overlay() {
       on.pointerleave={hand.move_to(none)}
     ></div>
     for place in Place.all { <PlaceName place={place}/> }
-    for id, spot in labels.spots(session.game.grid.lines) key id {
-      <LineTag id={id} at={spot}/>
+    for id, spot in @spots key id {
+      <LineTag id={id} at={spot} buttons_at={if hand.chosen_line == id { @buttons_offset } else { none }}/>
     }
   </div>
 }
@@ -58,7 +68,7 @@ view PlaceName(place: Place) {
   </button>
 }
 
-view LineTag(id: Size, at: Vec2) {
+view LineTag(id: Size, at: Vec2, buttons_at: Vec2?) {
   grid = session.game.grid
   line = grid.lines.get(id) else return
   (now, next) = (reading(id, grid), reading(id, hand.forecast))
@@ -86,9 +96,8 @@ view LineTag(id: Size, at: Vec2) {
       if is_worn { <Icon name={icons.wrench}/> }
       if now == next { {now} } else { <span>"{now} → " <b>{next}</b></span> }
     </button>
-    if is_chosen {
-      // In the south, the caption and the map's edge leave no room below the label.
-      <div class="orders" class.above={at.y > F32(map.height) * 0.7}>
+    if buttons_at is some(offset) {
+      <div class="orders" style.margin-left="{offset.x}px" style.margin-top="{offset.y}px">
         <button class="primary small" on.click={hand.finish(orders.flip(id, session.game.grid))}>
           if line.breaker == :off { "Switch on" } else { "Switch off" }
         </button>
