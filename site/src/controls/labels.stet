@@ -1,4 +1,4 @@
-// Where the lines' labels lie on the map.
+// Where the lines' labels lie on the map, and a chosen line's buttons.
 import shading { Vec2, vec2 }
 import ../game/map { Place }
 import ../grid/line { Line }
@@ -45,7 +45,10 @@ fn is_within(offset: Vec2, reach: Vec2) -> Bool {
 // In pixels, as overlay.css draws them. A permanent line has one button, and a bypass has two.
 const one_button = vec2(84, 26)
 const two_buttons = vec2(84, 56)
-const button_gap = 4
+const caption_height = 86
+
+// If there's no room right beside their label, the buttons may go this far from it.
+const widest_gap = 120
 
 // The pixels that the widest label takes up, with a wrench and two figures of four digits. Its
 // font follows the map's size, as in overlay.css.
@@ -53,11 +56,40 @@ pub fn widest_label(pixels_per_km: F32) -> Vec2 {
   vec2(11, 1.85) * (pixels_per_km * 1.54).clamp(10, 15)
 }
 
-// How many pixels the middle of a chosen line's buttons lies from the middle of its label.
+// How many pixels the middle of a chosen line's buttons lies from the middle of its label. They
+// leave every label room to grow, so they don't move as its figures change.
 pub fn buttons_offset(chosen: Size, placed: [Vec2], pixels_per_km: F32) -> Vec2 {
+  label = widest_label(pixels_per_km)
   size = if map.is_bypass(chosen) { two_buttons } else { one_button }
-  reach = (widest_label(pixels_per_km) + size) / 2 + button_gap
+  middles = placed.map(spot => spot * pixels_per_km + vec2(0, label.y / 2))
+  (own, clearance) = (middles[chosen], (label + size) / 2)
 
   // In the south, the caption and the map's edge leave no room below the label.
-  vec2(0, if placed[chosen].y > F32(map.height) * 0.7 { -reach.y } else { reach.y })
+  corner = vec2(map.width, map.height) * pixels_per_km
+  room = vec2(corner.x, max(corner.y - caption_height, own.y + label.y / 2))
+  for gap in 4..=widest_gap by 8 {
+    for offset in around(clearance + F32(gap)) {
+      is_in_view = is_within(own + offset - room / 2, (room - size) / 2)
+      if is_in_view and not middles.any(other => is_within(own + offset - other, clearance)) {
+        return offset
+      }
+    }
+  }
+
+  // They'll have to cover a label, but they can still be in view.
+  vec2(0, if own.y > corner.y / 2 { -clearance.y } else { clearance.y })
+}
+
+// Points round a rectangle: first the middle of each side, and then on toward the corners.
+fn around(reach: Vec2) -> List<Vec2> {
+  var points = List<Vec2>()
+  for step in 0..=16 {
+    for along in [F32(step) / 16, F32(-step) / 16] {
+      for point in [vec2(along, 1), vec2(along, -1), vec2(1, along), vec2(-1, along)] {
+        points.push(point * reach)
+      }
+    }
+  }
+
+  points
 }

@@ -44,6 +44,7 @@
   border: 1px solid #ffffff1f;
   border-radius: 1em;
   font-size: 1em;
+  white-space: nowrap;
   font-variant-numeric: tabular-nums;
   color: #b4c6e4;
   background: #070d1fc4;
