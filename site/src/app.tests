@@ -690,3 +690,24 @@ test "labels and buttons are no larger than the room that's left for them" {
   button = tab.bounding_box("Switch off")
   expect (button.width, button.height) == (84.0, 26.0)
 }
+
+test "each trip of a cascade is announced, clear of the desk, the caption and the labels" {
+  set_time_limit(15m)
+  tab = open_game(width: 1366, height: 768)
+  switch_off(tab, "Highfell–Elk Ford")
+
+  var announced = Set<Text>()
+  for _ in 0..70 {
+    wait(200ms)
+    if not tab.is_visible(css(".toast")) { continue }
+    for text in tab.texts(css(".toast")) { announced.add(text.cut_text(" has tripped.").0) }
+    others = tab.bounding_boxes(css("aside, .caption, .reading"))
+    for toast in tab.bounding_boxes(css(".toast")) {
+      expect is_within(toast, whole_window(1366, 768))
+      expect not others.any(other => other.overlaps(toast))
+    }
+  }
+
+  tripped = map.lines.map(map.name_of).filter(name => tab.texts(name) == ["tripped"])
+  expect announced == Set.of(tripped) and tripped.size == 8
+}
