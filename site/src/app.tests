@@ -711,3 +711,23 @@ test "each trip of a cascade is announced, clear of the desk, the caption and th
   tripped = map.lines.map(map.name_of).filter(name => tab.texts(name) == ["tripped"])
   expect announced == Set.of(tripped) and tripped.size == 8
 }
+
+test "a lever shows its setting too, whenever its station gives less or more than that" {
+  set_time_limit(15m)
+  tab = open_game(width: 1366, height: 768)
+  tab.click("Pause")
+  expect tab.texts(css(".figures")) == ["260 MW", "gives 92 MW set to 130 MW", "60 MW", "40 MW"]
+
+  // The lever mustn't move under the player's hand as the words come and go.
+  lever = tab.bounding_box("Wind")
+  tab.type("Wind", "90")
+  expect tab.texts(css(".plant-wind .figures")) == ["90 MW"] and tab.bounding_box("Wind") == lever
+
+  // Skarvik's six districts want 8 + 11 + 10 + 12 + 11 + 9, and now have only the gas.
+  for line in ["Seal Point–Sundby", "Skarvik–Havnby", "Gannet Head–Skarvik"] {
+    switch_off(tab, line)
+  }
+
+  tab.type("Gas", "20")
+  expect tab.texts(css(".plant-gas .figures")) == ["gives 61 MW set to 20 MW"]
+}

@@ -32,8 +32,9 @@ button.job { color: #ffc93c; background: #ffc93c18; cursor: pointer; }
 
 .speech { min-height: 2.7rem; font: italic 0.95rem/1.4 Georgia, serif; }
 
-.lever { display: grid; grid-template-columns: 2.8rem minmax(0, 1fr) 3.9rem; align-items: center; gap: 0.4rem; min-height: 1.6rem; }
-.megawatts { text-align: right; white-space: nowrap; }
+.lever { display: grid; grid-template-columns: 2.8rem minmax(0, 1fr) 5.6rem; align-items: center; align-content: center; gap: 0.4rem; height: 1.6rem; }
+.figures { line-height: 0.95; text-align: right; white-space: nowrap; }
+.figures small { font-size: 0.72rem; line-height: inherit; }
 
 /* These are the colors of each station's pulses. */
 .plant-dam { color: #6fd3ff; }

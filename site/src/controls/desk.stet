@@ -76,6 +76,7 @@ view WornLines() {
 
 view Lever(plant: Plant) {
   station = session.game.grid.stations[Int(plant)]
+  is_off_target = plant != :dam and station.output != station.target
 
   <div class="lever plant-{plant.name}">
     <span>{plant.title}</span>
@@ -92,7 +93,11 @@ view Lever(plant: Plant) {
         on.input={session.give(:set_target(plant, value))}
       />
     }
-    <span class="megawatts">"{station.output} MW"</span>
+    <div class="figures">
+      if is_off_target { <small>"gives "</small> }
+      <span class="megawatts">"{station.output} MW"</span>
+      if is_off_target { <p><small>"set to {station.target} MW"</small></p> }
+    </div>
   </div>
 }
 
