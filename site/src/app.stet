@@ -7,6 +7,7 @@ import widgets/tooltips
 import ./controls/desk { Desk }
 import ./controls/hand
 import ./controls/help { Help }
+import ./controls/markers { Markers }
 import ./controls/overlay { CaptionBar, Overlay }
 import ./scene/marks { Marks }
 import ./scene/scene { Scene }
@@ -75,7 +76,7 @@ view Page() {
     match @gpu_state {
       :unknown => {}
       :missing => <p class="no-gpu" role="alert">"This page needs a browser with WebGPU."</p>
-      :ready => { <CaptionBar/> <Desk/> }
+      :ready => { <Markers/> <CaptionBar/> <Desk/> }
       :lost => {
         <p class="no-gpu" role="alert">
           "Waiting for the graphics to come back. Your game is paused."

@@ -49,6 +49,9 @@
   color: #b4c6e4;
   background: #070d1fc4;
   cursor: pointer;
+
+  /* A marker brings some of the line into view too. */
+  scroll-margin: 80px 120px;
 }
 
 .reading b { color: white; }

@@ -82,6 +82,7 @@ view LineTag(id: Size, at: Vec2, buttons_at: Vec2?) {
     style.top="{at.y * 100 / map.height}%"
   >
     <button
+      id="label-{id}"
       class="plain reading"
       class.worn={is_worn}
       class.open={not line.is_closed()}
@@ -118,7 +119,7 @@ view LineTag(id: Size, at: Vec2, buttons_at: Vec2?) {
   </div>
 }
 
-fn reading(id: Size, grid: Grid) -> Text {
+pub fn reading(id: Size, grid: Grid) -> Text {
   if grid.lines[id].is_closed() { "{grid.load_percent(id)}%" } else { grid.lines[id].breaker.name }
 }
 
