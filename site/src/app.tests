@@ -688,7 +688,7 @@ test "labels and buttons are no larger than the room that's left for them" {
   expect label.width * 8.0 / 7.0 <= room.x and label.height <= room.y
 
   button = tab.bounding_box("Switch off")
-  expect (button.width, button.height) == (84.0, 26.0)
+  expect (button.width, button.height) == (84.0, if width == phone_width { 36.0 } else { 26.0 })
 }
 
 test "each trip of a cascade is announced, clear of the desk, the caption and the labels" {

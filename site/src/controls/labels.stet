@@ -42,9 +42,7 @@ fn is_within(offset: Vec2, reach: Vec2) -> Bool {
   offset.x.abs() < reach.x and offset.y.abs() < reach.y
 }
 
-// In pixels, as overlay.css draws them. A permanent line has one button, and a bypass has two.
-const one_button = vec2(84, 26)
-const two_buttons = vec2(84, 56)
+// These are in pixels. A caption of three lines covers this much of the map's south.
 const caption_height = 86
 
 // If there's no room right beside their label, the buttons may go this far from it.
@@ -56,11 +54,22 @@ pub fn widest_label(pixels_per_km: F32) -> Vec2 {
   vec2(11, 1.85) * (pixels_per_km * 1.54).clamp(10, 15)
 }
 
+// In pixels, as overlay.css draws them. A permanent line has one button, and a bypass has two.
+fn buttons_size(id: Size, is_for_touch: Bool) -> Vec2 {
+  height: F32 = if is_for_touch { 36 } else { 26 }
+  vec2(84, if map.is_bypass(id) { 2 * height + 4 } else { height })
+}
+
 // How many pixels the middle of a chosen line's buttons lies from the middle of its label. They
 // leave every label room to grow, so they don't move as its figures change.
-pub fn buttons_offset(chosen: Size, placed: [Vec2], pixels_per_km: F32) -> Vec2 {
+pub fn buttons_offset(
+  chosen: Size,
+  placed: [Vec2],
+  pixels_per_km: F32,
+  is_for_touch: Bool,
+) -> Vec2 {
   label = widest_label(pixels_per_km)
-  size = if map.is_bypass(chosen) { two_buttons } else { one_button }
+  size = buttons_size(chosen, is_for_touch)
   middles = placed.map(spot => spot * pixels_per_km + vec2(0, label.y / 2))
   (own, clearance) = (middles[chosen], (label + size) / 2)
 

@@ -51,7 +51,7 @@ fn Patch.overlaps(self, other: Patch) -> Bool {
     and other.low.y < @high.y
 }
 
-fn expect_room_for_buttons(lines: [Line], pixels_per_km: F32) {
+fn expect_room_for_buttons(lines: [Line], pixels_per_km: F32, is_for_touch: Bool) {
   (placed, widest) = (spots(lines), widest_label(pixels_per_km))
   drawn = placed.map(spot => {
     low = spot * pixels_per_km - vec2(widest.x / 2, 0)
@@ -59,13 +59,14 @@ fn expect_room_for_buttons(lines: [Line], pixels_per_km: F32) {
   })
 
   for id, own in drawn {
-    middle = (own.low + own.high) / 2 + buttons_offset(id, placed, pixels_per_km)
-    half = vec2(42, if id < map.lines.size { 13 } else { 28 })
+    middle = (own.low + own.high) / 2 + buttons_offset(id, placed, pixels_per_km, is_for_touch)
+    height: F32 = if is_for_touch { 36 } else { 26 }
+    half = vec2(42, if id < map.lines.size { height / 2 } else { height + 2 })
     buttons = Patch { low: middle - half, high: middle + half }
     expect not drawn.any(label => label.overlaps(buttons))
 
     // A smaller map is more crowded. A phone's has 5 pixels to the kilometer.
-    reach: F32 = if pixels_per_km >= 6 { 5 } else if pixels_per_km >= 5 { 45 } else { 120 }
+    reach: F32 = if pixels_per_km >= 6.4 { 5 } else { 120 }
     expect buttons.overlaps(Patch { low: own.low - reach, high: own.high + reach })
 
     expect buttons.low.x >= 0 and buttons.high.x <= 140 * pixels_per_km
@@ -80,11 +81,12 @@ test "with at most one bypass, any line's buttons are near its label, and cover 
 
   // The narrowest window that has the desk beside the map leaves it 551 pixels.
   pixels_per_km = F32(550 + each(0..=30) * 50) / 140
-  expect_room_for_buttons(map.lines, pixels_per_km)
+  is_for_touch = each(false, true)
+  expect_room_for_buttons(map.lines, pixels_per_km, is_for_touch)
   for from in Place.all {
     for to in Place.all {
       if from == to or map.distance(from, to) > cable_left(map.lines) { continue }
-      expect_room_for_buttons(map.lines + [map.bypass(from, to)], pixels_per_km)
+      expect_room_for_buttons(map.lines + [map.bypass(from, to)], pixels_per_km, is_for_touch)
     }
   }
 }

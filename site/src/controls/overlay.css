@@ -34,6 +34,7 @@
 /* labels.stet finds room for the buttons by these sizes, and by the map's font size. */
 .orders { position: absolute; left: 50%; top: 50%; translate: -50% -50%; display: grid; gap: 4px; }
 .orders button { width: 84px; height: 26px; min-height: 0; padding: 0; font-size: 13px; }
+.for-touch .orders button { height: 36px; font-size: 14px; }
 
 .reading {
   display: flex;

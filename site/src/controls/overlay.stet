@@ -13,8 +13,10 @@ import ./picking
 
 pub view Overlay() {
   var pixels_per_km: F32 = 5
+  var is_for_touch = Window.matches_media("(pointer: coarse)")
   live spots = labels.spots(session.game.grid.lines)
-  live buttons_offset = hand.chosen_line.map(id => labels.buttons_offset(id, @spots, @pixels_per_km))
+  live buttons_offset =
+    hand.chosen_line.map(id => labels.buttons_offset(id, @spots, @pixels_per_km, @is_for_touch))
 
   task measure {
     await page.watch_rect(".map", found => {
@@ -22,7 +24,7 @@ pub view Overlay() {
     })
   }
 
-  <div class="map">
+  <div class="map" class.for-touch={@is_for_touch}>
     <div
       class="surface"
       class.over-place={hand.pointer is some(point) and picking.place_near(point) is not none}
@@ -34,7 +36,11 @@ pub view Overlay() {
     ></div>
     for place in Place.all { <PlaceName place={place}/> }
     for id, spot in @spots key id {
-      <LineTag id={id} at={spot} buttons_at={if hand.chosen_line == id { @buttons_offset } else { none }}/>
+      <LineTag
+        id={id}
+        at={spot}
+        buttons_at={if hand.chosen_line == id { @buttons_offset } else { none }}
+      />
     }
   </div>
 }
