@@ -1,4 +1,4 @@
-/* These are fixed, so they stay in view while the page scrolls. There are no labels this far north. */
+/* These are fixed, so they stay in view while the page scrolls. */
 .marker {
   position: fixed;
   top: 0.4rem;

@@ -16,10 +16,11 @@ const spare_pixels = 5.0
 pub view Markers() {
   var markers = List<Marker>()
 
+  // A label moves with any scroll or resize, and grows with its forecast, even in a pause.
   task follow_labels {
     loop {
-      _ = await Window.next_frame()
       @markers = find_markers(session.game.grid)
+      await sleep(100ms)
     }
   }
 
