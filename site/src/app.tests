@@ -3,7 +3,7 @@ import test_tabs {
 }
 import ./controls/labels
 import ./game/map { Place }
-import ./game/orders { reel_length }
+import ./game/orders { free_play }
 import ./scene/cable
 
 with test_tabs
@@ -400,7 +400,7 @@ test "the buttons of every line and of every possible bypass are in full view, a
 
   for from in Place.all {
     for to in Place.all {
-      if from == to or map.distance(from, to) > reel_length { continue }
+      if from == to or map.distance(from, to) > free_play.cable { continue }
       tab.press_in(from.title, "enter")
       tab.press_in(to.title, "enter")
       tab.press_in("{from.title}–{to.title} bypass", "enter")

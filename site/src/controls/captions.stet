@@ -1,7 +1,7 @@
 // The sentences that tell the player what's happening, and what would happen.
 import ../game/game { Game }
 import ../game/map { name_of }
-import ../game/orders { Order, Refusal, outcome }
+import ../game/orders { Limits, Order, Refusal, outcome }
 import ../grid/balances { Island }
 import ../grid/grid { Grid, all_holds }
 import ../grid/line { Line }
@@ -11,7 +11,10 @@ pub data Caption { text: Text, tone: Tone = :calm }
 
 pub fn explain(refusal: Refusal, grid: Grid) -> Text {
   match refusal {
+    :shift_is_over => "The shift is over, so no more orders can be given."
     :same_place => "A bypass has to join two different places."
+    :helicopter_needs_air =>
+      "A bypass can't run beside a permanent line. The helicopter needs that air."
     :already_strung => "There's already a bypass between those places."
     :not_enough_cable => "There isn't enough cable left on the reel for that."
     :permanent_line => "Only a bypass can be reeled in."
@@ -47,15 +50,15 @@ pub fn full_name(line: Line, is_bypass: Bool) -> Text {
   name_of(line) + (if is_bypass { " bypass" } else { "" })
 }
 
-pub fn prediction(intentions: [Order], grid: Grid) -> Caption {
+pub fn prediction(intentions: [Order], grid: Grid, limits: Limits) -> Caption {
   // The player is never told that all will hold, and then finds an overload or a dark district.
-  claim if result.tone == :good { all_holds(outcome(grid, intentions)) }
+  claim if result.tone == :good { all_holds(outcome(grid, intentions, limits)) }
 
   var after = copy grid, warning = ""
   for at, order in intentions {
-    invariant after == outcome(grid, intentions[..at])
+    invariant after == outcome(grid, intentions[..at], limits)
 
-    after = order.carried_out(after) catch refusal {
+    after = order.carried_out(after, limits) catch refusal {
       return Caption { text: explain(refusal, after), tone: :bad }
     }
 
@@ -101,7 +104,7 @@ spec fn is_so(told: Situation, game: Game) -> Bool {
     :safe_to_close(id) | :unsafe_to_close(id) => is_off(id, grid)
       and not wear.is_worn(id)
       and grid.lines[id].heat == 0
-      and all_holds(outcome(grid, [:switch_on(id)])) == (told is :safe_to_close(_))
+      and all_holds(outcome(grid, [:switch_on(id)], game.limits)) == (told is :safe_to_close(_))
     :all_sound => wear.jobs.is_empty()
     :flying(id) => wear.is_worn(id) and duty != :waiting(id) and duty is not :mending(_, _)
     :waiting(id) => wear.is_worn(id) and not is_off(id, grid) and duty == :waiting(id)
@@ -123,7 +126,7 @@ fn most_pressing(game: Game) -> Situation {
   for id in 0..map.lines.size {
     if grid.lines[id].breaker != :off or game.wear.is_worn(id) { continue }
     if grid.lines[id].is_hot() { return :cooling(id) }
-    is_safe = orders.forecast(copy grid, [:switch_on(id)]).is_well()
+    is_safe = orders.forecast(copy grid, [:switch_on(id)], game.limits).is_well()
     return if is_safe { :safe_to_close(id) } else { :unsafe_to_close(id) }
   }
 

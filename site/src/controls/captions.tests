@@ -11,20 +11,20 @@ const first_bypass = 17
 
 test "a forecast names the line that would be worst off, until enough is done for it" {
   var game = Game(time: 18 * ticks_per_hour)
-  expect prediction([:switch_off(trunk)], game.grid) == Caption {
+  expect prediction([:switch_off(trunk)], game.grid, game.limits) == Caption {
     text: "If you switch off Highfell–Elk Ford, Raven Pass–Havnby will be at 183%.",
     tone: :bad,
   }
 
   game.obey(:set_target(:gas, 80))
   game.obey(:set_target(:wood, 60))
-  expect prediction([:switch_off(trunk)], game.grid).tone == :bad
+  expect prediction([:switch_off(trunk)], game.grid, game.limits).tone == :bad
   game.obey(:string_bypass(:highfell, :elk_ford))
-  expect prediction([:switch_off(trunk)], game.grid).tone == :good
+  expect prediction([:switch_off(trunk)], game.grid, game.limits).tone == :good
 }
 
 test "a forecast says if the cable won't reach" {
-  expect prediction([:string_bypass(:gannet_head, :timberly)], Game().grid).text
+  expect prediction([:string_bypass(:gannet_head, :timberly)], Game().grid, orders.free_play).text
     == explain(:not_enough_cable, Game().grid)
 }
 
@@ -84,9 +84,9 @@ test "a forecast and its caption are what then happens" (seed: u32) {
       if refusals.is_empty() and order is :switch_off(id) { warnings += warning_for(id, game) }
     }
 
-    expect orders.forecast(start.grid, intentions) == game.grid
+    expect orders.forecast(start.grid, intentions, start.limits) == game.grid
 
-    told = prediction(intentions, start.grid)
+    told = prediction(intentions, start.grid, start.limits)
     expected = match refusals.first() {
       some(text) => Caption { text, tone: :bad }
       none => {
@@ -127,7 +127,8 @@ test "the caption only says that a line can be switched back on if the grid woul
     == Caption { text: "Havnby–Sundby is sound, and can be switched back on.", tone: :good }
 
   game.obey(:set_target(:wood, 100))
-  expect game.grid.is_well() and prediction([:switch_on(havnby_to_sundby)], game.grid).tone == :bad
+  expect game.grid.is_well()
+    and prediction([:switch_on(havnby_to_sundby)], game.grid, game.limits).tone == :bad
   expect situation(game)
     == Caption { text: "Havnby–Sundby is sound, but it isn't safe to switch it back on yet." }
 }
@@ -146,7 +147,7 @@ fn run(edit game: Game, ticks: Int) {
 // The forecast and the refusal both have these words, and nothing changes.
 fn expect_refused(edit game: Game, order: Order, words: Str) {
   before = copy game.grid
-  expect prediction([order], before) == Caption { text: words, tone: :bad }
+  expect prediction([order], before, game.limits) == Caption { text: words, tone: :bad }
 
   var told = ""
   game.obey(order) catch refusal { told = explain(refusal, game.grid) }
@@ -185,14 +186,14 @@ test "a bypass that's on can't be reeled in until it's cold" {
   var game = with_hot_bypass()
   words = "Highfell–Elk Ford bypass is too hot to reel in. It has to cool first."
   expect_refused(edit game, :reel_in(first_bypass), words)
-  expect orders.cable_left(game.grid.lines) == 68
+  expect orders.cable_left(game.grid.lines, game.limits) == 68
 
   game.obey(:switch_on(trunk))
   run(edit game, 33)
   expect_refused(edit game, :reel_in(first_bypass), words)
   run(edit game, 1)
   game.obey(:reel_in(first_bypass))
-  expect orders.cable_left(game.grid.lines) == 100
+  expect orders.cable_left(game.grid.lines, game.limits) == 100
 }
 
 test "a hot bypass that's tripped or off can't be reeled in either, and the wait is given" {
@@ -209,7 +210,7 @@ test "switching off a hot line comes with a warning, and the caption waits until
   game.obey(:switch_off(trunk))
   run(edit game, 20)
   game.obey(:switch_on(trunk))
-  expect prediction([:switch_off(raven_pass_to_havnby)], game.grid).text
+  expect prediction([:switch_off(raven_pass_to_havnby)], game.grid, game.limits).text
     == "If you switch off Raven Pass–Havnby, every line will hold. "
       + "Raven Pass–Havnby is hot, so it must then stay off for 6 seconds."
 
@@ -231,4 +232,20 @@ test "switching off a hot line comes with a warning, and the caption waits until
   }
 
   game.obey(:switch_on(raven_pass_to_havnby))
+}
+
+test "the helicopter's air comes before the cable, and the end of a shift before both" {
+  (grid, limits) = (Game().grid, Limits { cable: 0, keeps_air_clear: true })
+  line = map.lines[each(0..map.lines.size)]
+  (a, b) = (map.place_at(line.from), map.place_at(line.to))
+  beside: Order = if each(true, false) { :string_bypass(a, b) } else { :string_bypass(b, a) }
+  expect prediction([beside], grid, limits) == Caption {
+    text: "A bypass can't run beside a permanent line. The helicopter needs that air.",
+    tone: :bad,
+  }
+
+  expect prediction([:string_bypass(:raven_pass, :ensom)], grid, limits).text
+    == "There isn't enough cable left on the reel for that."
+  expect prediction([beside], grid, Limits { ..limits, is_over: true }).text
+    == "The shift is over, so no more orders can be given."
 }

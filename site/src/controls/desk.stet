@@ -2,7 +2,7 @@
 import icons { Icon }
 import ../game/crew { mending_ticks }
 import ../game/map { Plant }
-import ../game/orders { cable_left, reel_length }
+import ../game/orders { cable_left }
 import ../game/weather
 import ../grid/balances { list_islands }
 import ../session
@@ -102,10 +102,11 @@ view Lever(plant: Plant) {
 }
 
 view Reel() {
-  left = cable_left(session.game.grid.lines)
+  limits = session.game.limits
+  left = cable_left(session.game.grid.lines, limits)
 
   <section>
-    <h2>"Bypass cable" <span class="cable">"{left} of {reel_length} km"</span></h2>
+    <h2>"Bypass cable" <span class="cable">"{left} of {limits.cable} km"</span></h2>
     <small>"Drag from one town or station to another."</small>
   </section>
 }

@@ -61,7 +61,7 @@ pub live loose_end: Vec2? = if @bypass_end is some(end) {
 pub live intentions: List<Order> =
   intended(session.game.grid, @chosen_line, @is_at_reel, @bypass_start, @bypass_end)
 
-pub live forecast: Grid = orders.forecast(session.game.grid, @intentions)
+pub live forecast: Grid = orders.forecast(session.game.grid, @intentions, session.game.limits)
 
 fn intended(grid: Grid, line: Size?, would_reel: Bool, start: Place?, end: Place?) -> List<Order> {
   var all = List<Order>()

@@ -1,4 +1,4 @@
-import ../game/orders { cable_left }
+import ../game/orders { cable_left, free_play }
 
 // On a phone, a label such as "100% → 166%" is 17 km across and 4 km deep.
 fn expect_legible(id: Size, lines: [Line], placed: [Vec2]) {
@@ -19,7 +19,7 @@ fn expect_legible(id: Size, lines: [Line], placed: [Vec2]) {
 // Returns how many layouts it tried.
 fn try_more_bypasses(lines: [Line]) -> Int {
   var tried = 1
-  (before, left) = (spots(lines), cable_left(lines))
+  (before, left) = (spots(lines), cable_left(lines, free_play))
   for from in Place.all {
     for to in Place.all {
       if from == to or map.distance(from, to) > left { continue }
@@ -85,7 +85,7 @@ test "with at most one bypass, any line's buttons are near its label, and cover 
   expect_room_for_buttons(map.lines, pixels_per_km, is_for_touch)
   for from in Place.all {
     for to in Place.all {
-      if from == to or map.distance(from, to) > cable_left(map.lines) { continue }
+      if from == to or map.distance(from, to) > cable_left(map.lines, free_play) { continue }
       expect_room_for_buttons(map.lines + [map.bypass(from, to)], pixels_per_km, is_for_touch)
     }
   }

@@ -135,7 +135,7 @@ pub view CaptionBar() {
   } else if hand.intentions.is_empty() {
     captions.situation(session.game)
   } else {
-    captions.prediction(hand.intentions, session.game.grid)
+    captions.prediction(hand.intentions, session.game.grid, session.game.limits)
   }
 
   <p class="caption tone-{@caption.tone.name}">{@caption.text}</p>

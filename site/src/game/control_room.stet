@@ -8,20 +8,20 @@ pub type Remark = greeting | hint(Order) | no_hint | own_move(words: Text)
 
 pub type ControlRoom { pub readonly game: Game, pub readonly remark: Remark }
   // A hint that's showing would be obeyed, and would do no harm, on the grid as it stands.
-  claim if @remark is :hint(order) { is_good_advice(order, @game.grid) }
+  claim if @remark is :hint(order) { is_good_advice(order, @game.grid, @game.limits) }
 
 pub fn ControlRoom.new(take game: Game) -> ControlRoom { ControlRoom { game, remark: :greeting } }
 
 pub fn ControlRoom.tick(edit self) -> List<News> {
   // A hint stays until the first tick when it has gone bad, and no tick brings one back.
-  claim if old @remark is :hint(order) and not is_good_advice(order, @game.grid) {
+  claim if old @remark is :hint(order) and not is_good_advice(order, @game.grid, @game.limits) {
     @remark == :greeting
   } else {
     @remark == old @remark
   }
 
   news = @game.tick()
-  if @remark is :hint(order) and not engineer.is_advisable(order, @game.grid) {
+  if @remark is :hint(order) and not engineer.is_advisable(order, @game.grid, @game.limits) {
     @remark = :greeting
   }
 

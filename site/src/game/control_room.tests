@@ -17,13 +17,20 @@ test "a hint goes at the first tick when its move would overload a line" {
   _ = room.tick()
   expect room.remark == :greeting
   elk_ford_to_havnby = 5
-  expect orders.forecast(room.game.grid, [switch_off_first_job]).flows[elk_ford_to_havnby] == 111
+  expect orders.forecast(
+    room.game.grid,
+    [switch_off_first_job],
+    orders.free_play,
+  ).flows[elk_ford_to_havnby] == 111
 }
 
 test "a hint stays gone until it's asked for, even if its move is safe again" {
   var room = with_hint()
   for _ in 0..119 { _ = room.tick() }
-  while not engineer.is_advisable(switch_off_first_job, room.game.grid) { _ = room.tick() }
+  while not engineer.is_advisable(switch_off_first_job, room.game.grid, orders.free_play) {
+    _ = room.tick()
+  }
+
   expect room.remark == :greeting
   room.ask_for_hint()
   expect room.remark is :hint(_)

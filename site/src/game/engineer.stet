@@ -3,7 +3,7 @@
 import ../grid/grid { Grid, all_holds }
 import ./game { Game }
 import ./map { Place, Plant }
-import ./orders { Order, Refusal, forecast, objection, outcome }
+import ./orders { Limits, Order, Refusal, forecast, objection, outcome }
 
 // She acts on any load above the first of these, and only undoes a precaution if all stay below the
 // second. The gap keeps her from going back and forth.
@@ -15,25 +15,25 @@ const dark_district_strain = 2000
 const overload_weight = 200
 
 // The move leaves no more districts dark, and doesn't overload a line when all was well.
-spec fn does_no_harm(order: Order, grid: Grid) -> Bool {
-  after = outcome(grid, [order])
+spec fn does_no_harm(order: Order, grid: Grid, limits: Limits) -> Bool {
+  after = outcome(grid, [order], limits)
   after.dark_count() <= grid.dark_count() and (all_holds(after) or not all_holds(grid))
 }
 
-pub spec fn is_good_advice(order: Order, grid: Grid) -> Bool {
-  objection(order, grid.lines) is none and does_no_harm(order, grid)
+pub spec fn is_good_advice(order: Order, grid: Grid, limits: Limits) -> Bool {
+  objection(order, grid.lines, limits) is none and does_no_harm(order, grid, limits)
 }
 
 pub fn advice(game: Game) -> Order? {
-  claim if result is some(order) { is_good_advice(order, game.grid) }
+  claim if result is some(order) { is_good_advice(order, game.grid, game.limits) }
 
-  ideas(game).first_where(order => is_advisable(order, game.grid))
+  ideas(game).first_where(order => is_advisable(order, game.grid, game.limits))
 }
 
-pub fn is_advisable(order: Order, grid: Grid) -> Bool {
-  claim result == is_good_advice(order, grid)
+pub fn is_advisable(order: Order, grid: Grid, limits: Limits) -> Bool {
+  claim result == is_good_advice(order, grid, limits)
 
-  after = order.carried_out(grid) catch Refusal(_) { return false }
+  after = order.carried_out(grid, limits) catch Refusal(_) { return false }
   if grid.is_well() { after.is_well() } else { after.dark_count() <= grid.dark_count() }
 }
 
@@ -46,12 +46,12 @@ fn ideas(game: Game) -> List<Order> {
   }
 
   goal = grid_for_repair(grid, job)
-  if remedy(grid, goal) is some(order) { moves.push(order) }
+  if remedy(grid, goal, game.limits) is some(order) { moves.push(order) }
   if job is some(id) and grid.lines[id].breaker != :off and strain(goal, 100) == 0 {
     moves.push(:switch_off(id))
   }
 
-  if saving(grid, goal) is some(order) { moves.push(order) }
+  if saving(grid, goal, game.limits) is some(order) { moves.push(order) }
   moves
 }
 
@@ -65,19 +65,19 @@ fn grid_for_repair(grid: Grid, job: Size?) -> Grid {
   grid.with_lines(lines)
 }
 
-fn strain(grid: Grid, limit: Int) -> Int {
+fn strain(grid: Grid, percent: Int) -> Int {
   var total = grid.dark_count() * dark_district_strain
-  for id in 0..grid.lines.size { total += max(grid.load_percent(id) - limit, 0).pow(2) }
+  for id in 0..grid.lines.size { total += max(grid.load_percent(id) - percent, 0).pow(2) }
   total
 }
 
 // The move that takes away most strain. Cable is scarce, so a bypass has to do clearly better than
 // a lever.
-fn remedy(now: Grid, goal: Grid) -> Order? {
-  var best: Order? = none, least = worry(now, goal, [], worrying_percent)
+fn remedy(now: Grid, goal: Grid, limits: Limits) -> Order? {
+  var best: Order? = none, least = worry(now, goal, [], worrying_percent, limits)
   for order in lever_moves(now) + bypass_moves() {
     if least == 0 { break }
-    left = worry(now, goal, [order], worrying_percent)
+    left = worry(now, goal, [order], worrying_percent, limits)
     cost = if order is :string_bypass(_, _) { left * 5 / 4 + 10 } else { left }
     if cost < least { (best, least) = (order, cost) }
   }
@@ -86,11 +86,11 @@ fn remedy(now: Grid, goal: Grid) -> Order? {
 }
 
 // Getting ready for a repair mustn't overload the grid in the meantime, so both grids count.
-fn worry(now: Grid, goal: Grid, moves: [Order], limit: Int) -> Int {
-  meantime = forecast(copy now, moves)
+fn worry(now: Grid, goal: Grid, moves: [Order], percent: Int, limits: Limits) -> Int {
+  meantime = forecast(copy now, moves, limits)
   strain(meantime, 99) * overload_weight
-    + strain(meantime, limit)
-    + strain(forecast(copy goal, moves), limit)
+    + strain(meantime, percent)
+    + strain(forecast(copy goal, moves, limits), percent)
 }
 
 // The smallest changes come first.
@@ -119,7 +119,7 @@ fn bypass_moves() -> List<Order> {
 }
 
 // A bypass or a lever that's no longer doing any good.
-fn saving(grid: Grid, goal: Grid) -> Order? {
+fn saving(grid: Grid, goal: Grid, limits: Limits) -> Order? {
   var moves = List<Order>()
   for id in map.lines.size..grid.lines.size {
     if not grid.lines[id].is_hot() { moves.push(:reel_in(id)) }
@@ -131,6 +131,6 @@ fn saving(grid: Grid, goal: Grid) -> Order? {
     }
   }
 
-  before = worry(grid, goal, [], comfortable_percent)
-  moves.first_where(order => worry(grid, goal, [order], comfortable_percent) <= before)
+  before = worry(grid, goal, [], comfortable_percent, limits)
+  moves.first_where(order => worry(grid, goal, [order], comfortable_percent, limits) <= before)
 }

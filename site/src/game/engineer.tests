@@ -64,7 +64,7 @@ test "a bypass that's too hot to reel in doesn't keep her from another saving" {
   for _ in 0..50 { _ = game.tick() }
   game.obey(:switch_on(1))
   game.obey(:set_target(:gas, 65))
-  expect saving(game.grid, game.grid) == :set_target(:gas, 60)
+  expect saving(game.grid, game.grid, game.limits) == :set_target(:gas, 60)
 }
 
 // Her claim would allow an engineer who never dares to move.

@@ -6,7 +6,7 @@ import ./crew { Crew }
 import ./history { was_off_for }
 import ./layout
 import ./map { Place, Plant }
-import ./orders { Order }
+import ./orders { Limits, Order }
 import ./score { Score }
 import ./wear { Wear, still_waits }
 import ./weather { ticks_per_hour }
@@ -23,6 +23,7 @@ pub type Game {
   pub readonly wear: Wear,
   pub readonly crew: Crew,
   pub readonly score: Score,
+  pub readonly limits: Limits,
   // The grid as it stood during each tick so far. The running game doesn't store this.
   past: ProofOnly<List<Grid>> = proof_only([]),
 }
@@ -34,8 +35,8 @@ pub type Game {
   claim history.counts_are_true(@grid.lines, @past)
   // No district is shed because the grid was told of too little supply, or of too much demand.
   claim follows_weather(@grid, @time)
-  // No permanent line is ever lost, and the reel is never overdrawn.
-  claim layout.are_fjord_lines(@grid.lines)
+  // No permanent line is ever lost, the reel is never overdrawn, and the helicopter has its air.
+  claim layout.are_fjord_lines(@grid.lines, @limits.cable, @limits.keeps_air_clear)
 
 spec fn follows_weather(grid: Grid, time: Size) -> Bool {
   grid.routes.size == Place.all.size
@@ -52,6 +53,8 @@ spec fn are_plants(stations: [Station]) -> Bool {
 }
 
 pub fn Game.new(seed: Int = 0, time: Size = opening_time) -> Game {
+  claim result.limits == Limits { cable: 100, keeps_air_clear: false }
+
   stations = Plant.all.map(plant => Station {
     site: plant.place.site(),
     available: 0,
@@ -64,6 +67,7 @@ pub fn Game.new(seed: Int = 0, time: Size = opening_time) -> Game {
     wear: Wear(seed),
     crew: Crew(),
     score: Score(),
+    limits: orders.free_play,
   }
 }
 
@@ -77,7 +81,7 @@ fn grid_at(time: Size, take lines: List<Line>, take stations: List<Station>) -> 
 }
 
 pub fn Game.tick(edit self) -> List<News> {
-  claim @time == old @time + 1 and @past == old @past + [old @grid]
+  claim @time == old @time + 1 and @past == old @past + [old @grid] and @limits == old @limits
 
   // A line trips only after a sustained overload.
   claim history.trips_are_deserved(old @grid.lines, @grid.lines, @past)
@@ -115,7 +119,7 @@ pub fn Game.tick(edit self) -> List<News> {
   @time += 1
   var lines = @grid.lines_after_tick(), news = breaker_news(@grid.lines, lines)
   for id in 0..map.lines.size { lines[id].rating = @wear.rating(id) }
-  proof layout.only_the_wires_matter(@grid.lines, lines)
+  proof layout.only_the_wires_matter(@grid.lines, lines, @limits)
   proof history.ticks_keep_counts_true(@grid, lines, @past)
   @past = proof_only(@past + [@grid])
   @grid = grid_at(@time, lines, @grid.stations)
@@ -151,7 +155,7 @@ fn breaker_news(before: [Line], after: [Line]) -> List<News> {
 
 // Fails with an `orders.Refusal` if the order can't be carried out.
 pub fn Game.obey(edit self, order: Order) {
-  claim fails == (orders.objection(order, old @grid.lines) is not none)
+  claim fails == (orders.objection(order, old @grid.lines, old @limits) is not none)
   claim if fails { identical(self, old self) } else { orders.is_obeyed(order, old @grid, @grid) }
   claim orders.trips_nothing(old @grid.lines, @grid.lines)
 
@@ -159,11 +163,11 @@ pub fn Game.obey(edit self, order: Order) {
   claim history.hot_lines_stay(old @grid.lines, @grid.lines)
 
   // The grid is just as it was forecast, down to each flow.
-  claim @grid == orders.outcome(old @grid, [order])
+  claim @grid == orders.outcome(old @grid, [order], @limits)
 
   // No order mends a line, earns anything or takes any time.
   claim identical(@wear, old @wear) and @score == old @score
-  claim @time == old @time and @past == old @past
+  claim @time == old @time and @past == old @past and @limits == old @limits
 
   // The crew carry on, unless it's their line that's switched on.
   claim if succeeds and old @crew.duty is :mending(id, _) and order == :switch_on(id) {
@@ -172,8 +176,8 @@ pub fn Game.obey(edit self, order: Order) {
     @crew.duty == old @crew.duty
   }
 
-  @grid = order.carried_out(@grid)
-  proof layout.orders_keep_the_fjord(order, old @grid.lines, @grid.lines)
+  @grid = order.carried_out(@grid, @limits)
+  proof layout.orders_keep_the_fjord(order, old @grid.lines, @grid.lines, @limits)
   proof history.orders_keep_counts_true(order, old @grid.lines, @grid.lines, @past)
   @crew.stand_clear(@grid.lines)
 }

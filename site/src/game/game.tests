@@ -32,10 +32,10 @@ test "a bypass keeps a town lit while its only line is off, until it's reeled in
   var game = Game()
   game.obey(:string_bypass(:raven_pass, :ensom))
   game.obey(:switch_off(spur_to_ensom))
-  expect (game.grid.dark_count(), cable_left(game.grid.lines)) == (0, 72)
+  expect (game.grid.dark_count(), cable_left(game.grid.lines, game.limits)) == (0, 72)
 
   game.obey(:reel_in(first_bypass))
-  expect (game.grid.dark_count(), cable_left(game.grid.lines)) == (2, 100)
+  expect (game.grid.dark_count(), cable_left(game.grid.lines, game.limits)) == (2, 100)
 }
 
 test "the chosen bypass is the one that's reeled in, and the others keep their order" {
@@ -199,7 +199,7 @@ test "no run of orders overdraws the reel or loses a permanent line" (moves: [Mo
 
     game.obey(order) catch Refusal(_) { continue }
     _ = run(edit game, 1)
-    expect 0 <= cable_left(game.grid.lines) <= orders.reel_length
+    expect 0 <= cable_left(game.grid.lines, game.limits) <= 100
     for id, line in map.lines { expect game.grid.lines[id].joins(line.from, line.to) }
   }
 }

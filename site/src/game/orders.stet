@@ -2,11 +2,14 @@
 import ../grid/dispatch { Station, same_demands }
 import ../grid/grid { Grid }
 import ../grid/line { Breaker, Line }
-import ./layout { cable_used }
+import ./layout { cable_used, has_line }
 import ./map { Place, Plant, place_at }
 
-// All the bypasses share one reel of this many kilometers.
-pub const reel_length = 100
+// What a game allows. All the bypasses share one reel, which has `cable` kilometers. If the air is
+// kept clear for the helicopter, no bypass may run beside a permanent line.
+pub data Limits { cable: Size, keeps_air_clear: Bool, is_over: Bool = false }
+
+pub const free_play = Limits { cable: 100, keeps_air_clear: false }
 
 pub type Order =
   | switch_off(line: Size)
@@ -16,7 +19,9 @@ pub type Order =
   | set_target(plant: Plant, megawatts: u16)
 
 pub type Refusal =
+  | shift_is_over
   | same_place
+  | helicopter_needs_air
   | already_strung
   | not_enough_cable
   | permanent_line
@@ -24,10 +29,10 @@ pub type Refusal =
   | too_hot_to_switch_on(line: Size)
   | too_hot_to_reel_in(line: Size)
 
-pub fn cable_left(lines: [Line]) -> Int {
-  claim result == reel_length - cable_used(lines)
+pub fn cable_left(lines: [Line], limits: Limits) -> Int {
+  claim result == limits.cable - cable_used(lines)
 
-  reel_length - bypasses(lines).sum(line => map.distance(place_at(line.from), place_at(line.to)))
+  limits.cable - bypasses(lines).sum(line => map.distance(place_at(line.from), place_at(line.to)))
 }
 
 fn bypasses(lines: [Line]) -> [Line] { lines[map.lines.size..] }
@@ -90,15 +95,19 @@ spec fn levers_obey(order: Order, before: [Station], after: [Station]) -> Bool {
 }
 
 // These are the only reasons to refuse an order.
-pub spec fn objection(order: Order, lines: [Line]) -> Refusal? {
+pub spec fn objection(order: Order, lines: [Line], limits: Limits) -> Refusal? {
+  if limits.is_over { return :shift_is_over }
   match order {
     :switch_off(id) | :switch_on(id) | :reel_in(id) if id >= lines.size => :no_such_line
     :reel_in(id) if id < map.lines.size => :permanent_line
     :reel_in(id) if lines[id].heat > 0 => :too_hot_to_reel_in(id)
     :switch_on(id) if lines[id].heat > 0 and lines[id].breaker != :on => :too_hot_to_switch_on(id)
     :string_bypass(from, to) if from == to => :same_place
+    :string_bypass(from, to) if limits.keeps_air_clear and has_line(from.site(), to.site()) => {
+      :helicopter_needs_air
+    }
     :string_bypass(from, to) if has_bypass(from.site(), to.site(), lines) => :already_strung
-    :string_bypass(from, to) if map.distance(from, to) > cable_left(lines) => :not_enough_cable
+    :string_bypass(from, to) if map.distance(from, to) > cable_left(lines, limits) => :not_enough_cable
     else => none
   }
 }
@@ -108,11 +117,12 @@ spec fn has_bypass(a: Int, b: Int, lines: [Line]) -> Bool {
 }
 
 // The grid as it would be after this order.
-pub fn Order.carried_out(self, grid: Grid) -> Grid {
-  claim if objection(self, grid.lines) is some(reason) { fails reason } else { succeeds }
+pub fn Order.carried_out(self, grid: Grid, limits: Limits) -> Grid {
+  claim if objection(self, grid.lines, limits) is some(reason) { fails reason } else { succeeds }
   claim if succeeds { is_obeyed(self, grid, result) }
   claim if succeeds { trips_nothing(grid.lines, result.lines) }
 
+  if limits.is_over { fail Refusal.shift_is_over }
   var lines = copy grid.lines
   match self {
     :switch_off(id) | :switch_on(id) | :reel_in(id) if id >= lines.size => fail Refusal.no_such_line
@@ -124,7 +134,7 @@ pub fn Order.carried_out(self, grid: Grid) -> Grid {
     :reel_in(id) if not map.is_bypass(id) => fail Refusal.permanent_line
     :reel_in(id) if lines[id].is_hot() => fail Refusal.too_hot_to_reel_in(id)
     :reel_in(id) => _ = lines.remove(id)
-    :string_bypass(from, to) => lines.push(new_bypass(from, to, grid.lines))
+    :string_bypass(from, to) => lines.push(new_bypass(from, to, grid.lines, limits))
     :set_target(plant, megawatts) => return grid.with_target(Int(plant), megawatts)
   }
 
@@ -132,18 +142,18 @@ pub fn Order.carried_out(self, grid: Grid) -> Grid {
 }
 
 // What comes of giving these orders in turn. `forecast` and `Game.obey` both agree with this.
-pub spec fn outcome(grid: Grid, orders: [Order]) -> Grid {
+pub spec fn outcome(grid: Grid, orders: [Order], limits: Limits) -> Grid {
   last = orders.last() else return grid
-  before = outcome(grid, orders[..orders.size - 1])
-  if last.carried_out(before) returns after { after } else { before }
+  before = outcome(grid, orders[..orders.size - 1], limits)
+  if last.carried_out(before, limits) returns after { after } else { before }
 }
 
 // The grid as it would be after these orders, leaving out any that would be refused.
-pub fn forecast(take grid: Grid, orders: [Order]) -> Grid {
-  claim result == outcome(old grid, orders)
+pub fn forecast(take grid: Grid, orders: [Order], limits: Limits) -> Grid {
+  claim result == outcome(old grid, orders, limits)
 
   for order in orders {
-    grid = order.carried_out(grid) catch Refusal(_) { continue }
+    grid = order.carried_out(grid, limits) catch Refusal(_) { continue }
   }
 
   grid
@@ -154,9 +164,13 @@ pub fn flip(id: Size, grid: Grid) -> Order {
   if grid.lines[id].breaker == :off { :switch_on(id) } else { :switch_off(id) }
 }
 
-fn new_bypass(from: Place, to: Place, lines: [Line]) -> Line {
+fn new_bypass(from: Place, to: Place, lines: [Line], limits: Limits) -> Line {
   if from == to { fail Refusal.same_place }
+  if limits.keeps_air_clear and map.lines.any(line => line.joins(from.site(), to.site())) {
+    fail Refusal.helicopter_needs_air
+  }
+
   if bypasses(lines).any(line => line.joins(from.site(), to.site())) { fail Refusal.already_strung }
-  if map.distance(from, to) > cable_left(lines) { fail Refusal.not_enough_cable }
+  if map.distance(from, to) > cable_left(lines, limits) { fail Refusal.not_enough_cable }
   map.bypass(from, to)
 }
