@@ -1,19 +1,19 @@
 import ./drawn_play { drawn_games }
 import ./weather { ticks_per_day }
 
-data Shift { game: Game, given: List<Order> = [], trips: Int = 0 }
+data Played { game: Game, given: List<Order> = [], trips: Int = 0 }
 
-fn play(seed: Int, ticks: Int) -> Shift {
-  var shift = Shift { game: Game(seed) }
+fn play(seed: Int, ticks: Int) -> Played {
+  var played = Played { game: Game(seed) }
   for tick in 1..=ticks {
-    shift.trips += shift.game.tick().count(news => news.what == :tripped)
-    if tick % 20 == 0 and advice(shift.game) is some(order) {
-      shift.game.obey(order)
-      shift.given.push(order)
+    played.trips += played.game.tick().count(news => news.what == :tripped)
+    if tick % 20 == 0 and advice(played.game) is some(order) {
+      played.game.obey(order)
+      played.given.push(order)
     }
   }
 
-  shift
+  played
 }
 
 test "the first three jobs need nothing, a lever and a bypass, in that order" {
@@ -82,6 +82,6 @@ test "she takes over from careless play, and gets the lines back on and the repa
 
 test "the game can be played well, right into the depth of winter" {
   set_time_limit(120s)
-  shift = play(each(1, 2, 3), 8 * ticks_per_day)
-  expect shift.game.score.mended >= 80 and shift.trips == 0
+  played = play(each(1, 2, 3), 8 * ticks_per_day)
+  expect played.game.score.mended >= 80 and played.trips == 0
 }

@@ -1,4 +1,4 @@
-// A shift in the control room: the grid as time passes, and all that the player can do to it.
+// A game in the control room: the grid as time passes, and all that the player can do to it.
 import ../grid/dispatch { Station, same_demands }
 import ../grid/grid { Grid }
 import ../grid/line { Line, obeys_relay, ticks_per_second }
@@ -8,6 +8,7 @@ import ./layout
 import ./map { Place, Plant }
 import ./orders { Limits, Order }
 import ./score { Score }
+import ./shifts { Shift }
 import ./wear { Wear, still_waits }
 import ./weather { ticks_per_hour }
 
@@ -55,6 +56,17 @@ spec fn are_plants(stations: [Station]) -> Bool {
 pub fn Game.new(seed: Int = 0, time: Size = opening_time) -> Game {
   claim result.limits == Limits { cable: 100, keeps_air_clear: false }
 
+  begin(time, Wear(seed), orders.free_play)
+}
+
+pub fn Game.of_shift(shift: Shift) -> Game {
+  claim result.limits == Limits { cable: shift.cable, keeps_air_clear: true }
+  claim result.time == shift.start() and not result.wear.is_endless
+
+  begin(shift.start(), Wear.of_only(shift.worn), shift.limits())
+}
+
+fn begin(time: Size, take wear: Wear, limits: Limits) -> Game {
   stations = Plant.all.map(plant => Station {
     site: plant.place.site(),
     available: 0,
@@ -64,10 +76,10 @@ pub fn Game.new(seed: Int = 0, time: Size = opening_time) -> Game {
   Game {
     grid: grid_at(time, map.lines, stations),
     time,
-    wear: Wear(seed),
+    wear,
     crew: Crew(),
     score: Score(),
-    limits: orders.free_play,
+    limits,
   }
 }
 
@@ -108,6 +120,10 @@ pub fn Game.tick(edit self) -> List<News> {
   claim every job in old @wear.jobs {
     still_waits(job, @wear.jobs) or was_off_for(12 * ticks_per_second, job.line, @past)
   }
+
+  // In a shift, no other line wears out.
+  claim @wear.is_endless == old @wear.is_endless
+  claim every job in @wear.jobs { @wear.is_endless or (old @wear).is_worn(job.line) }
 
   // A repair is counted exactly when a job goes.
   claim if every job in old @wear.jobs { still_waits(job, @wear.jobs) } {

@@ -1,4 +1,4 @@
-// What the shift has earned. A repair pays more for each one before it that went without trouble.
+// What the game has earned. A repair pays more for each one before it that went without trouble.
 import ../grid/grid { Grid }
 import ./map { Plant }
 import ./weather { ticks_per_hour }

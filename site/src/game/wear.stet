@@ -26,6 +26,8 @@ pub spec fn still_waits(job: Job, jobs: [Job]) -> Bool {
 // The oldest job comes first.
 pub type Wear {
   pub readonly jobs: List<Job>,
+  // In a shift, no more lines wear out.
+  pub readonly is_endless: Bool = true,
   dice: random.Rng,
   reported: Size = 1,
   quiet_ticks: Size = 0,
@@ -36,6 +38,12 @@ pub type Wear {
 
 pub fn Wear.new(seed: Int) -> Wear {
   Wear { jobs: [Job { line: lessons[0] }], dice: random.new(seed) }
+}
+
+pub fn Wear.of_only(lines: [Size]) -> Wear {
+  require lines.all(line => line < map.lines.size)
+
+  Wear { jobs: lines.map(line => Job { line }), is_endless: false, dice: random.new(0) }
 }
 
 pub fn Wear.is_worn(self, line: Int) -> Bool { @jobs.any(job => job.line == line) }
@@ -64,7 +72,10 @@ pub fn Wear.tick(edit self, flows: [Int]) -> Size? {
     (old self).is_worn(job.line) or (job.age == 0 and result == job.line)
   }
 
+  claim @is_endless == old @is_endless and (@is_endless or result is none)
+
   for edit job in @jobs { job.age += 1 }
+  if not @is_endless { return none }
   @quiet_ticks += 1
   wait = if @jobs.is_empty() { idle_ticks } else { busy_ticks }
   if @quiet_ticks < wait or @jobs.size == most_jobs { return none }
