@@ -4,7 +4,7 @@ import ./controls/captions
 import ./game/control_room { ControlRoom }
 import ./game/engineer
 import ./game/game { Game, News }
-import ./game/orders { Order }
+import ./game/orders { Order, Refusal }
 import ./grid/line { ticks_per_second }
 
 // The engineer takes her time, so that someone who's watching can follow her.
@@ -61,6 +61,5 @@ pub fn ask_for_hint() { @room.ask_for_hint() }
 fn let_engineer_move() {
   order = engineer.advice(@game) else return
   words = captions.describe(order, @game.grid)
-  give(order)
-  @room.tell_of_move(words)
+  @room.obey_engineer(order, words) catch Refusal(_) { panic("her moves are never refused") }
 }

@@ -1,18 +1,53 @@
-// A game, and what the engineer is saying about it.
+// A game, how its shift is going if it has one, and what the engineer is saying about it.
+import ./attempt { Attempt, follows_tick }
+import ./chores { is_all_done }
 import ./engineer { is_good_advice }
 import ./game { Game, News }
-import ./orders { Order }
+import ./orders { Limits, Order }
+import ./shifts { Shift }
+import ./trips { TripLog }
 
 // A move that she has made is kept as words, since the line that it named may have gone.
 pub type Remark = greeting | hint(Order) | no_hint | own_move(words: Text)
 
-pub type ControlRoom { pub readonly game: Game, pub readonly remark: Remark }
+// In free play there's no attempt, and the log of trips stays empty.
+pub type ControlRoom {
+  pub readonly game: Game,
+  pub readonly attempt: Attempt? = none,
+  pub readonly trips: TripLog,
+  pub readonly remark: Remark = :greeting,
+}
   // A hint that's showing would be obeyed, and would do no harm, on the grid as it stands.
   claim if @remark is :hint(order) { is_good_advice(order, @game.grid, @game.limits) }
+  claim if @attempt is some(attempt) { is_game_of(attempt, @game) }
+  // Nothing changes a shift once it has ended.
+  claim every method {
+    not (old self).is_over() or (identical(@game, old @game) and identical(@attempt, old @attempt) and identical(@trips, old @trips))
+  }
 
-pub fn ControlRoom.new(take game: Game) -> ControlRoom { ControlRoom { game, remark: :greeting } }
+// The game keeps to the shift's limits and its clock, and one that's been won has nothing undone.
+spec fn is_game_of(attempt: Attempt, game: Game) -> Bool {
+  shift = attempt.shift
+  game.limits == Limits { cable: shift.cable, keeps_air_clear: true, is_over: attempt.is_over() }
+    and game.time == shift.start() + attempt.ticks
+    and not game.wear.is_endless
+    and (attempt.ending != :won or is_all_done(game))
+}
+
+pub fn ControlRoom.new(take game: Game) -> ControlRoom { ControlRoom { trips: TripLog(game.grid), game } }
+
+pub fn ControlRoom.of_shift(shift: Shift) -> ControlRoom {
+  game = Game.of_shift(shift)
+  ControlRoom { trips: TripLog(game.grid), game, attempt: Attempt(shift) }
+}
+
+pub fn ControlRoom.is_over(self) -> Bool { @attempt is some(attempt) and attempt.is_over() }
 
 pub fn ControlRoom.tick(edit self) -> List<News> {
+  claim if old @attempt is some(before) and not before.is_over() {
+    @attempt is some(after) and follows_tick(before, after, @game)
+  }
+
   // A hint stays until the first tick when it has gone bad, and no tick brings one back.
   claim if old @remark is :hint(order) and not is_good_advice(order, @game.grid, @game.limits) {
     @remark == :greeting
@@ -20,7 +55,14 @@ pub fn ControlRoom.tick(edit self) -> List<News> {
     @remark == old @remark
   }
 
+  if @is_over() { return [] }
   news = @game.tick()
+  if edit @attempt is some(attempt) {
+    attempt.note_tick(@game)
+    @trips.note_tick(@game, news)
+    if attempt.is_over() { @game.end() }
+  }
+
   if @remark is :hint(order) and not engineer.is_advisable(order, @game.grid, @game.limits) {
     @remark = :greeting
   }
@@ -31,15 +73,41 @@ pub fn ControlRoom.tick(edit self) -> List<News> {
 // Fails with an `orders.Refusal` if the order can't be carried out.
 pub fn ControlRoom.obey(edit self, order: Order) {
   claim if fails { identical(self, old self) } else { @remark == :greeting }
+  claim if (old self).is_over() { fails }
 
+  // No order wins or loses a shift, or costs a star.
+  claim identical(@attempt, old @attempt)
+
+  lines = copy @game.grid.lines
   @game.obey(order)
+  if @attempt is not none { @trips.note_order(order, lines, @game.grid) }
 
   // Any hint was about the grid as it was before.
   @remark = :greeting
 }
 
-pub fn ControlRoom.ask_for_hint(edit self) {
-  @remark = if engineer.advice(@game) is some(order) { :hint(order) } else { :no_hint }
+// The engineer's own move, which she tells of in these words.
+pub fn ControlRoom.obey_engineer(edit self, order: Order, take words: Text) {
+  claim if fails { identical(self, old self) }
+  claim if succeeds and @attempt is some(attempt) { attempt.was_helped }
+
+  @obey(order)
+  if edit @attempt is some(attempt) { attempt.note_help() }
+  @remark = :own_move(words)
 }
 
-pub fn ControlRoom.tell_of_move(edit self, take words: Text) { @remark = :own_move(words) }
+pub fn ControlRoom.give_up(edit self) {
+  claim if old @attempt is some(before) and not before.is_over() { @attempt?.ending == :gave_up }
+
+  if edit @attempt is some(attempt) and not attempt.is_over() {
+    attempt.give_up()
+    @game.end()
+    @remark = :greeting
+  }
+}
+
+pub fn ControlRoom.ask_for_hint(edit self) {
+  claim identical(@attempt, old @attempt)
+
+  @remark = if engineer.advice(@game) is some(order) { :hint(order) } else { :no_hint }
+}

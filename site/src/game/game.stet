@@ -197,3 +197,10 @@ pub fn Game.obey(edit self, order: Order) {
   proof history.orders_keep_counts_true(order, old @grid.lines, @grid.lines, @past)
   @crew.stand_clear(@grid.lines)
 }
+
+// From now on, every order is refused.
+pub fn Game.end(edit self) {
+  claim identical(self, Game { ..old self, limits: Limits { ..old @limits, is_over: true } })
+
+  @limits.is_over = true
+}
