@@ -45,6 +45,11 @@ fn ideas(game: Game) -> List<Order> {
     if line.breaker == :off and job != id { moves.push(:switch_on(id)) }
   }
 
+  // Once a shift's jobs are done, its bypasses have to come in, however much they help.
+  if job is none and not game.wear.is_endless and grid.is_well() {
+    for id in map.lines.size..grid.lines.size { moves.push(:reel_in(id)) }
+  }
+
   goal = grid_for_repair(grid, job)
   if remedy(grid, goal, game.limits) is some(order) { moves.push(order) }
   if job is some(id) and grid.lines[id].breaker != :off and strain(goal, 100) == 0 {

@@ -1,3 +1,5 @@
+import ./shifts { Shift }
+import ./control_room { ControlRoom }
 import ./drawn_play { drawn_games }
 import ./weather { ticks_per_day }
 
@@ -84,4 +86,37 @@ test "the game can be played well, right into the depth of winter" {
   set_time_limit(120s)
   played = play(each(1, 2, 3), 8 * ticks_per_day)
   expect played.game.score.mended >= 80 and played.trips == 0
+}
+
+test "she wins each shift that she plays from the start, and none of her moves is refused" {
+  var room = ControlRoom.of_shift(each(Shift.all))
+  while not room.is_over() {
+    _ = room.tick()
+    if room.game.time % 20 == 0 and advice(room.game) is some(order) {
+      room.obey_engineer(order, "")
+    }
+  }
+
+  expect room.attempt?.ending == :won and room.attempt?.was_helped == true
+}
+
+test "when only a bypass stands in the way of a win, she says to reel it in" {
+  var game = Game.of_shift(:big_three)
+  for order in [
+    Order.string_bypass(:highfell, :havnby), :set_target(:gas, 90), :set_target(:wood, 60),
+  ] {
+    game.obey(order)
+  }
+
+  for id in [5, 0, 1] {
+    game.obey(:switch_off(id))
+    while game.wear.is_worn(id) { _ = game.tick() }
+    game.obey(:switch_on(id))
+  }
+
+  // Without the bypass, this leaves a line fuller than she'd like in free play.
+  game.obey(:set_target(:gas, 15))
+  game.obey(:set_target(:wood, 40))
+  expect strain(forecast(game.grid, [:reel_in(17)], game.limits), comfortable_percent) > 0
+  expect advice(game) == :reel_in(17)
 }
