@@ -9,6 +9,7 @@ import ./controls/hand
 import ./controls/help { Help }
 import ./controls/markers { Markers }
 import ./controls/overlay { CaptionBar, Overlay }
+import ./controls/shift_dialogs { ShiftDialogs }
 import ./scene/marks { Marks }
 import ./scene/scene { Scene }
 import ./session
@@ -36,6 +37,7 @@ task find_gpu {
 
 task play {
   run while @gpu_state == :ready and @screen is some(canvas)
+  restart on session.games_started
 
   var scene = Scene(session.game)
   var last_frame = await Window.next_frame()
@@ -47,7 +49,8 @@ task play {
     last_frame = now
 
     // The pulses keep running during a pause, so the player can still see what a change does.
-    news = session.advance(if session.is_paused or help.is_open { 0.0 } else { seconds })
+    is_held = session.is_paused or help.is_open or shift_dialogs.is_open
+    news = session.advance(if is_held { 0.0 } else { seconds })
     scene.step(session.game, news, F32(seconds))
     graphics.resize_to_display(canvas)
     marks = Marks {
@@ -84,6 +87,7 @@ view Page() {
       }
     }
     <Help/>
+    <ShiftDialogs/>
     <toasts.ToastList/>
     <tooltips.Tooltips/>
   </main>

@@ -1,27 +1,11 @@
-import test_tabs {
-  BoundingBox, BrowserTab, TestColor, becomes_true, css, open_blank_tab, role, wait,
-}
+import test_tabs { BoundingBox, BrowserTab, TestColor, becomes_true, css, role, wait }
 import ./controls/labels
 import ./game/map { Place }
 import ./game/orders { free_play }
+import ./page_play { caption, is_within, open_game, phone_width, switch_off, whole_window }
 import ./scene/cable
 
 with test_tabs
-
-const phone_width = 390
-
-// The GPU is drawn in software, so it only draws when a test looks.
-fn open_game(width: Int = 1100, height: Int = 600) -> BrowserTab {
-  tab = open_blank_tab()
-  tab.add_gpu()
-  if width == phone_width { tab.add_touch_screen() }
-  tab.resize(width, height)
-  tab.set_frame_rate(5)
-  tab.set_gpu_drawing(false)
-  tab.visit("/")
-  wait(400ms)
-  tab
-}
 
 fn look(tab: BrowserTab) {
   tab.set_gpu_drawing(true)
@@ -86,8 +70,6 @@ fn tap(tab: BrowserTab, x: F64, y: F64) {
   tab.pointer_down()
   tab.pointer_up()
 }
-
-fn caption(tab: BrowserTab) -> Text { tab.texts(css(".caption")).join("") }
 
 test "the fjord, the snow, the woods, the ferry and the towns are where they should be" {
   set_time_limit(15m)
@@ -364,11 +346,6 @@ test "labels lie over the things that they name, in a wide window and in a tall 
   }
 }
 
-fn is_within(inner: BoundingBox, outer: BoundingBox) -> Bool {
-  outer.x <= inner.x <= outer.x + outer.width - inner.width
-    and outer.y <= inner.y <= outer.y + outer.height - inner.height
-}
-
 test "on a phone, a bypass along the south shore can be reeled in" {
   set_time_limit(15m)
   tab = open_game(width: phone_width)
@@ -572,10 +549,6 @@ test "a bypass's label doesn't hide the forecast for the line beside it" {
     .overlaps(tab.bounding_box("Raven Pass–Havnby"))
 }
 
-fn switch_off(tab: BrowserTab, line: Str) {
-  for button in [line, "Switch off"] { tab.press_in(button, "enter") }
-}
-
 test "a hot bypass's refusals are forecast and then given, and the help explains them" {
   set_time_limit(15m)
   tab = open_game()
@@ -632,10 +605,6 @@ test "a lost GPU isn't blamed on the browser, and the game goes on from where it
   expect tab.texts(css(".clock, .cable, .no-gpu")) == ["Day 1, 16:10", "71 of 100 km"]
   wait(2s)
   expect tab.texts(css(".clock")) == ["Day 1, 16:20"]
-}
-
-fn whole_window(width: Int, height: Int = 600) -> BoundingBox {
-  BoundingBox { x: 0.0, y: 0.0, width: F64(width), height: F64(height) }
 }
 
 test "however long and often the GPU is away, the player can read why, and no tick passes" {

@@ -1,34 +1,51 @@
 // The game that's being played. It's kept apart from the picture, so it outlives a lost GPU.
 import widgets/toasts
 import ./controls/captions
+import ./game/attempt { Attempt }
 import ./game/control_room { ControlRoom }
 import ./game/engineer
 import ./game/game { Game, News }
 import ./game/orders { Order, Refusal }
+import ./game/shifts { Shift }
 import ./grid/line { ticks_per_second }
 
 // The engineer takes her time, so that someone who's watching can follow her.
 const ticks_per_move = 2 * ticks_per_second
 
-var room = ControlRoom(Game(seed: Random.below(1_000_000)))
+var room = free_play()
+pub var games_started = 1
 pub var is_paused = false
 pub var is_engineer_on_duty = false
 var unspent_ticks = 0.0
 
 pub live game: Game = @room.game
+pub live attempt: Attempt? = @room.attempt
+pub live is_over = @room.is_over()
 
 pub live engineer_says: Text = match @room.remark {
   :greeting => "I'm here if you need me."
   :hint(order) => "I'd {captions.describe(order, @room.game.grid)}."
+  :no_hint if @is_over => "The shift is over."
   :no_hint => "I'd wait for now."
   :own_move(words) => "Let's {words}."
 }
+
+fn free_play() -> ControlRoom { ControlRoom(Game(seed: Random.below(1_000_000))) }
+
+// With no shift, it's free play.
+pub fn start(shift: Shift?) {
+  @room = if shift is some(chosen) { ControlRoom.of_shift(chosen) } else { free_play() }
+  (@is_paused, @is_engineer_on_duty, @unspent_ticks) = (shift is not none, false, 0.0)
+  @games_started += 1
+}
+
+pub fn give_up() { @room.give_up() }
 
 // Ticks are all the same length, whatever the screen's frame rate.
 pub fn advance(seconds: F64) -> List<News> {
   var news = List<News>()
   @unspent_ticks += seconds * ticks_per_second
-  while @unspent_ticks >= 1.0 {
+  while @unspent_ticks >= 1.0 and not @is_over {
     @unspent_ticks -= 1.0
     news.append(@room.tick())
     if @is_engineer_on_duty and @game.time % ticks_per_move == 0 { let_engineer_move() }

@@ -87,6 +87,7 @@ fn verdict(after: Grid) -> Caption {
 type Situation =
   | overloaded(line: Size)
   | dark(count: Int)
+  | over
   | cooling(line: Size)
   | safe_to_close(line: Size)
   | unsafe_to_close(line: Size)
@@ -100,8 +101,10 @@ spec fn is_so(told: Situation, game: Game) -> Bool {
   match told {
     :overloaded(id) => id < grid.lines.size and grid.flows[id].abs() > grid.lines[id].rating
     :dark(count) => 0 < count == grid.districts.count(district => not district.is_lit)
+    :over => game.limits.is_over
     :cooling(id) => is_off(id, grid) and not wear.is_worn(id) and grid.lines[id].heat > 0
     :safe_to_close(id) | :unsafe_to_close(id) => is_off(id, grid)
+      and not game.limits.is_over
       and not wear.is_worn(id)
       and grid.lines[id].heat == 0
       and all_holds(outcome(grid, [:switch_on(id)], game.limits)) == (told is :safe_to_close(_))
@@ -123,6 +126,7 @@ fn most_pressing(game: Game) -> Situation {
   grid = game.grid
   if grid.worst_overload() is some(id) { return :overloaded(id) }
   if grid.dark_count() > 0 { return :dark(grid.dark_count()) }
+  if game.limits.is_over { return :over }
   for id in 0..map.lines.size {
     if grid.lines[id].breaker != :off or game.wear.is_worn(id) { continue }
     if grid.lines[id].is_hot() { return :cooling(id) }
@@ -145,6 +149,7 @@ pub fn situation(game: Game) -> Caption {
       tone: :bad,
     }
     :dark(count) => Caption { text: "There's no supply for {districts(count)}.", tone: :bad }
+    :over => Caption { text: "The shift is over." }
     :cooling(id) => Caption { text: too_hot_to("switch on", id, grid) }
     :safe_to_close(id) => Caption {
       text: "{line_name(id, grid)} is sound, and can be switched back on.",

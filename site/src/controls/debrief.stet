@@ -1,8 +1,44 @@
-// The sentences that tell the player how a shift went.
-import ../game/game { News }
+// The sentences that tell the player how a shift is going, and how it went.
+import ../game/chores { Chores }
+import ../game/game { Game, News }
 import ../game/map
+import ../game/shifts { Shift }
 import ../game/trips { Cause, Surge }
-import ./captions { full_name }
+import ./captions { full_name, line_name }
+
+pub fn cable_text(shift: Shift) -> Text {
+  if shift.cable == 0 { "no cable" } else { "{shift.cable} km of cable" }
+}
+
+pub data Goal { text: Text, is_met: Bool = false }
+
+// There are always five, of one line each, so the levers below them never move.
+pub fn goals(game: Game) -> List<Goal> {
+  chores = Chores.of(game)
+  [
+    goal(chores.worn, game, "Every job is mended", "has to be mended", "lines have to be mended"),
+    goal(chores.open, game, "Every line is on", "has to be back on", "lines have to be back on"),
+    match chores.bypasses.size {
+      0 => Goal { text: "No bypass is strung", is_met: true }
+      1 => Goal { text: "The bypass has to come in" }
+      else => Goal { text: "{chores.bypasses.size} bypasses have to come in" }
+    },
+    goal(chores.overloaded, game, "No line is overloaded", "is overloaded", "lines are overloaded"),
+    if chores.dark == 0 {
+      Goal { text: "No district is dark", is_met: true }
+    } else {
+      Goal { text: "{chores.dark.with_noun("district is", "districts are")} dark" }
+    },
+  ]
+}
+
+fn goal(lines: [Size], game: Game, met: Str, of_one: Str, of_several: Str) -> Goal {
+  match lines {
+    [] => Goal { text: met, is_met: true }
+    [id] => Goal { text: "{line_name(id, game.grid)} {of_one}" }
+    else => Goal { text: "{lines.size} {of_several}" }
+  }
+}
 
 pub fn explain(surge: Surge) -> Text {
   "It went from {surge.before}% to {surge.after}% {blame(surge.cause)}."

@@ -10,8 +10,8 @@ aside {
   font-variant-numeric: tabular-nums;
 }
 
-header { display: flex; align-items: start; }
-hgroup { flex: 1; }
+header { display: grid; grid-template-columns: 1fr auto auto; align-items: center; row-gap: 0.2rem; }
+.shifts { grid-column: span 2; }
 h1 { font: 600 1.3rem/1.3 Georgia, serif; color: #ffe9b8; }
 p, dl, dd { margin: 0; }
 section { display: grid; gap: 0.4rem; }
@@ -24,6 +24,16 @@ h2 span { font-size: 0.8rem; font-weight: 400; letter-spacing: 0; text-transform
 
 dl { display: grid; grid-template-columns: 1fr 1fr 1.3fr; }
 dd { font-size: 1.5rem; font-weight: 300; }
+
+.shift { grid-template-columns: minmax(0, 1fr); gap: 0.3rem; padding: 0.5rem 0.6rem; border: 1px solid #ffc93c40; border-radius: 8px; }
+.shift .title { display: flex; align-items: center; gap: 0.3rem; }
+.shift h3 { flex: 1; margin: 0; font: 600 0.95rem/1.3 Georgia, serif; color: #ffe9b8; white-space: nowrap; }
+.shift progress { width: 100%; height: 3px; }
+.shift ul { margin: 0; padding: 0; font-size: 0.75rem; line-height: 1.4; }
+.shift li { display: flex; align-items: center; gap: 0.4rem; margin: 0; color: #ffc93c; }
+.shift li span { overflow: hidden; white-space: nowrap; text-overflow: ellipsis; }
+.shift li.met { color: #93a5c8; }
+.shift li.met svg { color: #4ade80; }
 
 .job { min-height: 2.2rem; padding: 0.3rem 0.6rem; border-radius: 6px; font-size: 0.8rem; }
 button.job { color: #ffc93c; background: #ffc93c18; cursor: pointer; }

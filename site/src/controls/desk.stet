@@ -1,5 +1,6 @@
-// The control desk beside the map: the score, the worn lines, the stations and the islands.
+// The control desk beside the map: the shift, the score, the worn lines, the stations and the islands.
 import icons { Icon }
+import ../game/attempt { Attempt }
 import ../game/crew { mending_ticks }
 import ../game/map { Plant }
 import ../game/orders { cable_left }
@@ -7,16 +8,15 @@ import ../game/weather
 import ../grid/balances { list_islands }
 import ../session
 import ./captions
+import ./debrief
 import ./hand
 import ./help
+import ./shift_dialogs
 
 pub view Desk() {
   <aside>
     <header>
-      <hgroup>
-        <h1>"Take the Line Out"</h1>
-        <p class="clock">{weather.clock_text(session.game.time)}</p>
-      </hgroup>
+      <h1>"Take the Line Out"</h1>
       <button
         class="ghost icon"
         aria-label="Pause"
@@ -28,8 +28,13 @@ pub view Desk() {
       <button class="ghost icon" aria-label="Help" on.click={help.open()}>
         <Icon name={icons.circle_question_mark}/>
       </button>
+      <p class="clock">{weather.clock_text(session.game.time)}</p>
+      <button class="primary shifts" on.click={shift_dialogs.open_list()}>
+        <Icon name={icons.star}/>
+        "Shifts"
+      </button>
     </header>
-    <Scoreboard/>
+    if session.attempt is some(attempt) { <ShiftCard attempt={attempt}/> } else { <Scoreboard/> }
     <WornLines/>
     <section>
       <h2>"Generation"</h2>
@@ -38,7 +43,32 @@ pub view Desk() {
     <Reel/>
     <Engineer/>
     <Islands/>
+    if session.attempt is not none { <Scoreboard/> }
   </aside>
+}
+
+view ShiftCard(attempt: Attempt) {
+  shift = attempt.shift
+
+  <section class="shift" aria-label="This shift">
+    <div class="title">
+      <h3>{shift.title}</h3>
+      if attempt.ticks == 0 and session.is_paused and not attempt.is_over() {
+        <button class="small primary" on.click={session.toggle_pause()}>"Start"</button>
+      }
+      <button class="small" on.click={session.give_up()}>"Give up"</button>
+    </div>
+    <small class="deadline">"Deadline {weather.clock_text(shift.deadline())} · {debrief.cable_text(shift)}"</small>
+    <progress aria-label="Time used" max={shift.ticks()} value={attempt.ticks}></progress>
+    <ul aria-label="What's left to do">
+      for at, goal in debrief.goals(session.game) key at {
+        <li class.met={goal.is_met}>
+          <Icon name={if goal.is_met { icons.check } else { icons.circle }}/>
+          <span>{goal.text}</span>
+        </li>
+      }
+    </ul>
+  </section>
 }
 
 view Scoreboard() {
@@ -90,6 +120,7 @@ view Lever(plant: Plant) {
         max={plant.capacity}
         step="5"
         value={station.target}
+        disabled={session.is_over}
         on.input={session.give(:set_target(plant, value))}
       />
     }
@@ -106,8 +137,11 @@ view Reel() {
   left = cable_left(session.game.grid.lines, limits)
 
   <section>
-    <h2>"Bypass cable" <span class="cable">"{left} of {limits.cable} km"</span></h2>
-    <small>"Drag from one town or station to another."</small>
+    <h2>
+      "Bypass cable"
+      <span class="cable">if limits.cable == 0 { "none" } else { "{left} of {limits.cable} km" }</span>
+    </h2>
+    if limits.cable > 0 { <small>"Drag from one town or station to another."</small> }
   </section>
 }
 

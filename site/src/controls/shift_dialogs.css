@@ -1,0 +1,27 @@
+.shift-dialog { width: min(31rem, 100vw - 1.5rem); max-width: none; border: 1px solid #ffffff1f; }
+.shift-dialog h2 { font: 600 1.5rem/1.3 Georgia, serif; color: #ffe9b8; }
+.shift-dialog p, .shift-dialog dl, .shift-dialog dd { margin: 0; }
+.shift-dialog header { display: flex; align-items: start; justify-content: space-between; gap: 0.5rem; }
+.shift-dialog hgroup p, .shift-dialog small, .shift-dialog dt { color: #93a5c8; }
+.shift-dialog .speech { font: italic 1.05rem/1.45 Georgia, serif; }
+
+.choices { display: grid; gap: 0.4rem; }
+
+.choice {
+  display: flex;
+  align-items: center;
+  gap: 0.8rem;
+  padding: 0.55rem 0.8rem;
+  border: 1px solid #ffffff14;
+  border-radius: 8px;
+  text-align: start;
+  background: #0b1329;
+  cursor: pointer;
+}
+
+.choice:hover { border-color: #ffc93c; background: #ffc93c18; }
+.numeral { display: grid; place-items: center; flex: 0 0 1.2rem; font: 600 1.3rem/1 Georgia, serif; color: #ffc93c; }
+.about { display: grid; flex: 1; }
+
+.terms { display: grid; grid-template-columns: auto 1fr; align-items: baseline; gap: 0.45rem 1rem; }
+.terms dt { font-size: 0.7rem; font-weight: 600; letter-spacing: 0.1em; text-transform: uppercase; }
