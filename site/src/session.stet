@@ -7,6 +7,7 @@ import ./game/engineer
 import ./game/game { Game, News }
 import ./game/orders { Order, Refusal }
 import ./game/shifts { Shift }
+import ./game/trips { TripLog }
 import ./grid/line { ticks_per_second }
 
 // The engineer takes her time, so that someone who's watching can follow her.
@@ -20,6 +21,7 @@ var unspent_ticks = 0.0
 
 pub live game: Game = @room.game
 pub live attempt: Attempt? = @room.attempt
+pub live trips: TripLog = @room.trips
 pub live is_over = @room.is_over()
 
 pub live engineer_says: Text = match @room.remark {

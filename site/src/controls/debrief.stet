@@ -1,4 +1,5 @@
 // The sentences that tell the player how a shift is going, and how it went.
+import ../game/attempt { Attempt, Ending }
 import ../game/chores { Chores }
 import ../game/game { Game, News }
 import ../game/map
@@ -38,6 +39,57 @@ fn goal(lines: [Size], game: Game, met: Str, of_one: Str, of_several: Str) -> Go
     [id] => Goal { text: "{line_name(id, game.grid)} {of_one}" }
     else => Goal { text: "{lines.size} {of_several}" }
   }
+}
+
+pub table headline(ending: Ending) -> Str {
+  :won         => "Shift won"
+  :out_of_time => "Lost: out of time"
+  :gave_up     => "Lost: you gave up"
+}
+
+// What cost a win its stars, or what a loss left undone.
+pub fn findings(attempt: Attempt, game: Game) -> List<Text> {
+  if attempt.ending == :won { stars_lost(attempt) } else { left_undone(game) }
+}
+
+fn stars_lost(attempt: Attempt) -> List<Text> {
+  var found = List<Text>()
+  if attempt.went_dark { found.push("A district went dark, which leaves one star.") }
+  if attempt.has_tripped {
+    found.push("A line tripped, which leaves one star.")
+  } else if attempt.got_hot {
+    found.push("A line got hot, which cost a star.")
+  }
+
+  if found.is_empty() { ["No line got hot, and no district went dark."] } else { found }
+}
+
+fn left_undone(game: Game) -> List<Text> {
+  (chores, grid) = (Chores.of(game), game.grid)
+  if chores.are_done() {
+    return ["Nothing was left undone, but only a tick can win a shift."]
+  }
+
+  states: List<(Str, List<Size>)> = [
+    ("worn", chores.worn),
+    ("off", chores.open.filter(id => grid.lines[id].breaker == :off)),
+    ("tripped", chores.open.filter(id => grid.lines[id].breaker == :tripped)),
+    ("strung", chores.bypasses),
+    ("overloaded", chores.overloaded),
+  ]
+
+  var found = List<Text>()
+  for (state, lines) in states {
+    if lines.is_empty() { continue }
+    verb = if lines.size == 1 { "is" } else { "are" }
+    found.push("{listed(lines.map(id => line_name(id, grid)))} {verb} still {state}.")
+  }
+
+  if chores.dark > 0 {
+    found.push("{chores.dark.with_noun("district is", "districts are")} still dark.")
+  }
+
+  found
 }
 
 pub fn explain(surge: Surge) -> Text {

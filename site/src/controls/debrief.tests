@@ -2,7 +2,7 @@ import random
 import ../game/control_room { ControlRoom }
 import ../game/drawn_play { drawn_order }
 import ../game/orders { Order, Refusal }
-import ../game/shift_play { run_to, switch_off }
+import ../game/shift_play { burn, run_to, shared_load, switch_off, switch_on }
 import ../game/shifts { Shift }
 import ../game/weather { clock_text }
 import ../grid/grid { Grid }
@@ -144,4 +144,52 @@ test "names are listed as in a sentence" {
   expect listed(["A"]) == "A"
     and listed(["A", "B"]) == "A and B"
     and listed(["A", "B", "C"]) == "A, B and C"
+}
+
+fn findings_of(room: ControlRoom) -> List<Text> {
+  findings(room.attempt else panic("it's a shift"), room.game)
+}
+
+test "a win's report says what cost a star" {
+  expect findings_of(shared_load(157)) == ["No line got hot, and no district went dark."]
+
+  var room = ControlRoom.of_shift(:share_the_load)
+  switch_off(edit room, "Raven Pass–Havnby")
+  run_to(edit room, 10)
+  burn(edit room, 100, 70)
+  var expected: List<Text> = ["A line got hot, which cost a star."]
+  if each(false, true) {
+    switch_off(edit room, "Norwick–Ensom")
+    run_to(edit room, 11)
+    switch_on(edit room, "Norwick–Ensom")
+    expected.insert(0, "A district went dark, which leaves one star.")
+  }
+
+  run_to(edit room, 157)
+  switch_on(edit room, "Raven Pass–Havnby")
+  run_to(edit room, 158)
+  expect findings_of(room) == expected
+}
+
+test "a loss's report says all that was left undone, and the caption asks for nothing more" {
+  var room = ControlRoom.of_shift(:share_the_load)
+  burn(edit room, 100, 70)
+  switch_off(edit room, "Raven Pass–Havnby")
+  run_to(edit room, 400)
+  expect findings_of(room) == ["Raven Pass–Havnby is still off."]
+  expect captions.situation(room.game).text == "The shift is over."
+
+  room = ControlRoom.of_shift(:end_of_the_line)
+  room.obey(:string_bypass(:ostdal, :elk_ford))
+  for name in ["Highfell–Elk Ford", "Norwick–Ensom"] { switch_off(edit room, name) }
+  while room.trips.first.is_empty() { _ = room.tick() }
+  room.give_up()
+  expect findings_of(room) == [
+    "Norwick–Ensom and Highfell–Ostdal are still worn.",
+    "Highfell–Elk Ford and Norwick–Ensom are still off.",
+    "Highfell–Ostdal is still tripped.",
+    "Ostdal–Elk Ford bypass is still strung.",
+    "Highfell–Raven Pass, Raven Pass–Havnby and Gannet Head–Skarvik are still overloaded.",
+    "2 districts are still dark.",
+  ]
 }

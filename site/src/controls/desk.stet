@@ -56,7 +56,10 @@ view ShiftCard(attempt: Attempt) {
       if attempt.ticks == 0 and session.is_paused and not attempt.is_over() {
         <button class="small primary" on.click={session.toggle_pause()}>"Start"</button>
       }
-      <button class="small" on.click={session.give_up()}>"Give up"</button>
+      // It's one button, so the focus can come back to it from the report.
+      <button class="small" on.click={if session.is_over { shift_dialogs.open_report() } else { session.give_up() }}>
+        if attempt.is_over() { "Report" } else { "Give up" }
+      </button>
     </div>
     <small class="deadline">"Deadline {weather.clock_text(shift.deadline())} · {debrief.cable_text(shift)}"</small>
     <progress aria-label="Time used" max={shift.ticks()} value={attempt.ticks}></progress>

@@ -25,3 +25,8 @@
 
 .terms { display: grid; grid-template-columns: auto 1fr; align-items: baseline; gap: 0.45rem 1rem; }
 .terms dt { font-size: 0.7rem; font-weight: 600; letter-spacing: 0.1em; text-transform: uppercase; }
+
+/* A long report scrolls, and its buttons stay in view. */
+.report[open] { display: flex; flex-direction: column; gap: 1rem; overflow: hidden; }
+.report .pages { min-height: 0; overflow-y: auto; }
+.report footer { display: flex; flex-wrap: wrap; justify-content: center; gap: 0.5rem; }

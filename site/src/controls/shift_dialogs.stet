@@ -1,4 +1,4 @@
-// The list of shifts, and the briefing that begins each.
+// The list of shifts, the briefing that begins each, and the report that ends it.
 import icons { Icon }
 import widgets/dialog { Dialog }
 import ../game/map
@@ -7,13 +7,23 @@ import ../game/weather { clock_text }
 import ../session
 import ./debrief { cable_text }
 import ./hand
+import ./report { Report }
 
-type Showing = list | briefing(Shift)
+type Showing = list | briefing(Shift) | report
 
 var showing: Showing? = none
 pub live is_open = @showing is not none
 
 pub fn open_list() { @showing = :list }
+
+pub fn open_report() { @showing = :report }
+
+task report_at_the_end {
+  run while session.is_over
+
+  hand.let_go()
+  open_report()
+}
 
 fn close() { @showing = none }
 
@@ -35,6 +45,7 @@ pub view ShiftDialogs() {
   match @showing {
     some(:list) => <ShiftList/>
     some(:briefing(shift)) => <Briefing shift={shift}/>
+    some(:report) => <ReportDialog/>
     none => {}
   }
 }
@@ -107,5 +118,19 @@ view Briefing(shift: Shift) {
       </p>
       <button class="primary" on.click={close()}>"To the grid"</button>
     </div>
+  </Dialog>
+}
+
+view ReportDialog() {
+  attempt = session.attempt else return
+  ending = attempt.ending else return
+
+  <Dialog class="shift-dialog report" aria-label="Report" on.close={close()}>
+    <div class="stack pages"><Report attempt={attempt} ending={ending}/></div>
+    <footer>
+      <button class.primary={ending != :won} on.click={start(attempt.shift)}>"Try again"</button>
+      <button class.primary={ending == :won} on.click={open_list()}>"Shifts"</button>
+      <button class="ghost" on.click={close()}>"See the map"</button>
+    </footer>
   </Dialog>
 }
