@@ -1,7 +1,9 @@
 // The game that's being played. It's kept apart from the picture, so it outlives a lost GPU.
+import storage
 import widgets/toasts
 import ./controls/captions
 import ./game/attempt { Attempt }
+import ./game/bests { Bests }
 import ./game/control_room { ControlRoom }
 import ./game/engineer
 import ./game/game { Game, News }
@@ -18,6 +20,13 @@ pub var games_started = 1
 pub var is_paused = false
 pub var is_engineer_on_duty = false
 var unspent_ticks = 0.0
+
+live saved = storage.slot("bests", Bests(), shows_notice: false)
+pub live bests: Bests = @saved.value
+pub live are_bests_unsaved = @saved.has_failed
+
+// Whether the game in play has set a best.
+pub var is_new_best = false
 
 pub live game: Game = @room.game
 pub live attempt: Attempt? = @room.attempt
@@ -38,6 +47,7 @@ fn free_play() -> ControlRoom { ControlRoom(Game(seed: Random.below(1_000_000)))
 pub fn start(shift: Shift?) {
   @room = if shift is some(chosen) { ControlRoom.of_shift(chosen) } else { free_play() }
   (@is_paused, @is_engineer_on_duty, @unspent_ticks) = (shift is not none, false, 0.0)
+  @is_new_best = false
   @games_started += 1
 }
 
@@ -50,11 +60,20 @@ pub fn advance(seconds: F64) -> List<News> {
   while @unspent_ticks >= 1.0 and not @is_over {
     @unspent_ticks -= 1.0
     news.append(@room.tick())
+    if @attempt is some(attempt) and attempt.is_over() { keep_if_best(attempt) }
     if @is_engineer_on_duty and @game.time % ticks_per_move == 0 { let_engineer_move() }
   }
 
   for item in news { announce(item) }
   news
+}
+
+fn keep_if_best(attempt: Attempt) {
+  // Nothing is saved without a new best, so what's unreadable is left as it is until then.
+  var known = copy @bests
+  if known.record(attempt) {
+    @is_new_best = @saved.change(newest => newest.record(attempt))
+  }
 }
 
 fn announce(news: News) {

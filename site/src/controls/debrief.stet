@@ -1,10 +1,12 @@
 // The sentences that tell the player how a shift is going, and how it went.
 import ../game/attempt { Attempt, Ending }
+import ../game/bests { Best }
 import ../game/chores { Chores }
 import ../game/game { Game, News }
 import ../game/map
 import ../game/shifts { Shift }
 import ../game/trips { Cause, Surge }
+import ../game/weather { clock_text }
 import ./captions { full_name, line_name }
 
 pub fn cable_text(shift: Shift) -> Text {
@@ -90,6 +92,22 @@ fn left_undone(game: Game) -> List<Text> {
   }
 
   found
+}
+
+pub fn best_time(shift: Shift, best: Best) -> Text { clock_text(shift.start() + best.ticks) }
+
+pub fn best_text(shift: Shift, best: Best) -> Text {
+  "{best.stars.with_noun("star", "stars")}, at {best_time(shift, best)}"
+}
+
+pub fn word_on_best(attempt: Attempt, best: Best?, is_new: Bool) -> Text {
+  if attempt.ending != :won { return "A loss sets no best." }
+  if attempt.was_helped { return "Ingrid made a move, so this sets no best." }
+  if best is some(kept) and not is_new {
+    return "Your best is still {best_text(attempt.shift, kept)}."
+  }
+
+  "That's your new best."
 }
 
 pub fn explain(surge: Surge) -> Text {

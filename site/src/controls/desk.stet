@@ -1,4 +1,5 @@
-// The control desk beside the map: the shift, the score, the worn lines, the stations and the islands.
+// The control desk beside the map: the shift, the score, the worn lines, the stations and the
+// islands.
 import icons { Icon }
 import ../game/attempt { Attempt }
 import ../game/crew { mending_ticks }
@@ -57,11 +58,16 @@ view ShiftCard(attempt: Attempt) {
         <button class="small primary" on.click={session.toggle_pause()}>"Start"</button>
       }
       // It's one button, so the focus can come back to it from the report.
-      <button class="small" on.click={if session.is_over { shift_dialogs.open_report() } else { session.give_up() }}>
+      <button
+        class="small"
+        on.click={if session.is_over { shift_dialogs.open_report() } else { session.give_up() }}
+      >
         if attempt.is_over() { "Report" } else { "Give up" }
       </button>
     </div>
-    <small class="deadline">"Deadline {weather.clock_text(shift.deadline())} · {debrief.cable_text(shift)}"</small>
+    <small class="deadline">
+      "Deadline {weather.clock_text(shift.deadline())} · {debrief.cable_text(shift)}"
+    </small>
     <progress aria-label="Time used" max={shift.ticks()} value={attempt.ticks}></progress>
     <ul aria-label="What's left to do">
       for at, goal in debrief.goals(session.game) key at {
@@ -142,7 +148,9 @@ view Reel() {
   <section>
     <h2>
       "Bypass cable"
-      <span class="cable">if limits.cable == 0 { "none" } else { "{left} of {limits.cable} km" }</span>
+      <span class="cable">
+        if limits.cable == 0 { "none" } else { "{left} of {limits.cable} km" }
+      </span>
     </h2>
     if limits.cable > 0 { <small>"Drag from one town or station to another."</small> }
   </section>

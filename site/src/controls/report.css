@@ -12,6 +12,7 @@
 
 .findings { display: grid; gap: 0.3rem; margin: 0; padding: 0.7rem 0.9rem; border-radius: 8px; list-style: none; background: #0b1329; }
 .findings li { margin: 0; }
+.word-on-best { color: #ffe9b8; }
 
 .trips { display: grid; gap: 0.5rem; }
 .trips h3 { margin: 0; font-size: 0.7rem; font-weight: 600; letter-spacing: 0.1em; text-transform: uppercase; color: #93a5c8; }

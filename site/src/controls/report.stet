@@ -17,6 +17,12 @@ pub view Report(attempt: Attempt, ending: Ending) {
   </div>
   <ul class="findings">
     for finding in debrief.findings(attempt, session.game) { <li>{finding}</li> }
+    <li class="word-on-best">
+      {debrief.word_on_best(attempt, session.bests.at(attempt.shift), session.is_new_best)}
+      if session.is_new_best and session.are_bests_unsaved {
+        " This browser couldn't store it, so it will be lost when you leave."
+      }
+    </li>
   </ul>
   <section class="trips">
     <h3>"Trips"</h3>

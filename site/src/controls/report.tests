@@ -39,7 +39,8 @@ test "the deadline stops the clock, and the map can be seen but not changed" {
   wait(41s)
   expect tab.texts(css(".result h2, .result p"))
     == ["Lost: out of time", "Share the load · Day 1, 21:00"]
-  expect tab.texts(css(".findings li"))[0] == "Raven Pass–Havnby is still off."
+  expect tab.texts(css(".findings li"))
+    == ["Raven Pass–Havnby is still off.", "A loss sets no best."]
 
   tab.click("See the map")
   before = tab.texts(css("aside, .reading"))
@@ -74,4 +75,92 @@ test "on a phone, a long report lists ten trips, counts the rest, and keeps its 
   tab.press("enter")
   tab.press("escape")
   expect tab.is_focused("Report") and not tab.is_visible(role(:dialog))
+}
+
+// Plays "Share the load" for three stars, and switches the line back on after this long.
+fn share_the_load(tab: BrowserTab, ready: Duration) {
+  tab.type("Gas", "100")
+  tab.type("Wood", "70")
+  switch_off(tab, "Raven Pass–Havnby")
+  tab.click("Start")
+  wait(ready)
+  switch_on(tab, "Raven Pass–Havnby")
+  wait(400ms)
+}
+
+fn word_on_best(tab: BrowserTab) -> Text { tab.texts(css(".word-on-best")).join("") }
+
+fn listed_bests(tab: BrowserTab) -> List<Text> { tab.texts(css(".best small")) }
+
+const no_best = "No best yet"
+
+test "a best survives a reload, which ends the shift, and a slower win leaves it" {
+  set_time_limit(15m)
+  tab = open_game()
+  begin_shift(tab, "Share the load")
+  share_the_load(tab, 15800ms)
+  expect tab.texts(css(".result h2, .result p")) == ["Shift won", "Share the load · Day 1, 18:30"]
+  expect tab.count(css(".result .earned")) == 3 and tab.is_visible("No line tripped.")
+  expect word_on_best(tab) == "That's your new best."
+
+  tab.reload()
+  wait(400ms)
+  expect tab.texts(css(".clock, .shift, .cable")) == ["Day 1, 16:00", "100 of 100 km"]
+  tab.click("Shifts")
+  expect listed_bests(tab) == ["Day 1, 18:30", no_best, no_best, no_best, no_best]
+  expect tab.count(css(".best .earned")) == 3
+
+  for button in ["Share the load", "To the grid"] { tab.click(button) }
+  share_the_load(tab, 17s)
+  expect word_on_best(tab) == "Your best is still 3 stars, at Day 1, 18:30."
+}
+
+test "Ingrid's win sets no best, she's off duty for the next try, and a hint is free" {
+  set_time_limit(15m)
+  tab = open_game()
+  begin_shift(tab, "Too much wind")
+  for button in ["Let her play", "Start"] { tab.click(button) }
+  wait(21s)
+  expect tab.texts(css(".result h2")) == ["Shift won"]
+  expect word_on_best(tab) == "Ingrid made a move, so this sets no best."
+  tab.click(css(".report button", text: "Shifts"))
+  expect listed_bests(tab) == List.filled(5, Text(no_best))
+  tab.press("escape")
+
+  for button in ["Report", "Try again", "To the grid", "Ask for a hint"] { tab.click(button) }
+  expect not tab.is_checked("Let her play")
+  tab.type("Wind", "40")
+  switch_off(tab, "Gannet Head–Skarvik")
+  tab.click("Start")
+  wait(20200ms)
+  switch_on(tab, "Gannet Head–Skarvik")
+  wait(400ms)
+  tab.click(css(".report button", text: "Shifts"))
+  expect listed_bests(tab)[1] == "Day 3, 03:00" and tab.count(css(".best .earned")) == 3
+}
+
+test "with bests that can be neither read nor stored, a shift can still be won" {
+  set_time_limit(15m)
+  tab = open_game()
+  tab.store(:local, "bests", "\{ not what was saved")
+  tab.reload()
+  wait(400ms)
+  tab.set_storage_full(true)
+  begin_shift(tab, "Share the load")
+  share_the_load(tab, 15800ms)
+  expect word_on_best(tab)
+    == "That's your new best. This browser couldn't store it, so it will be lost when you leave."
+  tab.click(css(".report button", text: "Shifts"))
+  expect listed_bests(tab)[0] == "Day 1, 18:30"
+}
+
+test "a better win in another tab isn't written over, even if this one hasn't heard of it" {
+  set_time_limit(15m)
+  tab = open_game()
+  begin_shift(tab, "Share the load")
+  better = `{"by_shift":[["share_the_load",{"stars":3,"ticks":158}]]}`
+  tab.store(:local, "bests", better, is_heard: false)
+  share_the_load(tab, 17s)
+  expect word_on_best(tab) == "Your best is still 3 stars, at Day 1, 18:30."
+  expect tab.stored(:local, "bests") == better
 }

@@ -22,6 +22,7 @@
 .choice:hover { border-color: #ffc93c; background: #ffc93c18; }
 .numeral { display: grid; place-items: center; flex: 0 0 1.2rem; font: 600 1.3rem/1 Georgia, serif; color: #ffc93c; }
 .about { display: grid; flex: 1; }
+.best { display: grid; justify-items: end; gap: 0.15rem; white-space: nowrap; }
 
 .terms { display: grid; grid-template-columns: auto 1fr; align-items: baseline; gap: 0.45rem 1rem; }
 .terms dt { font-size: 0.7rem; font-weight: 600; letter-spacing: 0.1em; text-transform: uppercase; }

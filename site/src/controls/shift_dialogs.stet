@@ -7,7 +7,7 @@ import ../game/weather { clock_text }
 import ../session
 import ./debrief { cable_text }
 import ./hand
-import ./report { Report }
+import ./report { Report, StarRow }
 
 type Showing = list | briefing(Shift) | report
 
@@ -63,15 +63,22 @@ view ShiftList() {
       <div class="choices">
         for shift in Shift.all {
           terms = "{clock_text(shift.start())} · {shift.hours} hours · {cable_text(shift)}"
+          best = session.bests.at(shift)
           <button
             class="plain choice"
             aria-label={shift.title}
-            aria-description={terms}
+            aria-description="{terms}. {if best is some(won) { "Best: {debrief.best_text(shift, won)}" } else { "No best yet" }}"
             autofocus={shift == (session.attempt?.shift else Shift.share_the_load)}
             on.click={start(shift)}
           >
             <span class="numeral">"{Int(shift) + 1}"</span>
             <span class="about"><b>{shift.title}</b><small>{terms}</small></span>
+            <span class="best">
+              <StarRow count={best?.stars else 0}/>
+              <small>
+                if best is some(won) { {debrief.best_time(shift, won)} } else { "No best yet" }
+              </small>
+            </span>
           </button>
         }
         <button class="plain choice" aria-label="Free play" on.click={start(none)}>

@@ -22,7 +22,10 @@ pub type ControlRoom {
   claim if @attempt is some(attempt) { is_game_of(attempt, @game) }
   // Nothing changes a shift once it has ended.
   claim every method {
-    not (old self).is_over() or (identical(@game, old @game) and identical(@attempt, old @attempt) and identical(@trips, old @trips))
+    not (old self).is_over()
+      or (identical(@game, old @game)
+        and identical(@attempt, old @attempt)
+        and identical(@trips, old @trips))
   }
 
 // The game keeps to the shift's limits and its clock, and one that's been won has nothing undone.
@@ -34,7 +37,9 @@ spec fn is_game_of(attempt: Attempt, game: Game) -> Bool {
     and (attempt.ending != :won or is_all_done(game))
 }
 
-pub fn ControlRoom.new(take game: Game) -> ControlRoom { ControlRoom { trips: TripLog(game.grid), game } }
+pub fn ControlRoom.new(take game: Game) -> ControlRoom {
+  ControlRoom { trips: TripLog(game.grid), game }
+}
 
 pub fn ControlRoom.of_shift(shift: Shift) -> ControlRoom {
   game = Game.of_shift(shift)

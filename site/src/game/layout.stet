@@ -21,14 +21,17 @@ pub spec fn are_fjord_lines(lines: [Line], cable: Int, keeps_air_clear: Bool) ->
 }
 
 // Whether one of the permanent lines joins these two sites.
-pub spec fn has_line(a: Int, b: Int) -> Bool { any built in map.lines { built.joins(a, b) } }
+pub spec fn has_line(a: Int, b: Int) -> Bool {
+  any built in map.lines { built.joins(a, b) }
+}
 
 pub spec fn cable_used(lines: [Line]) -> Int { lines[map.lines.size..].sum(length_of) }
 
 spec fn length_of(line: Line) -> Int { map.distance(Place.all[line.from], Place.all[line.to]) }
 
 pub proof fn only_the_wires_matter(before: [Line], after: [Line], limits: Limits) {
-  require are_fjord_lines(before, limits.cable, limits.keeps_air_clear) and after.size == before.size
+  require are_fjord_lines(before, limits.cable, limits.keeps_air_clear)
+    and after.size == before.size
   require every id, line in before { is_same_wire(line, after[id]) }
   claim are_fjord_lines(after, limits.cable, limits.keeps_air_clear)
 
@@ -36,7 +39,8 @@ pub proof fn only_the_wires_matter(before: [Line], after: [Line], limits: Limits
 }
 
 pub proof fn orders_keep_the_fjord(order: Order, before: [Line], after: [Line], limits: Limits) {
-  require are_fjord_lines(before, limits.cable, limits.keeps_air_clear) and objection(order, before, limits) is none
+  require are_fjord_lines(before, limits.cable, limits.keeps_air_clear)
+    and objection(order, before, limits) is none
   require lines_obey(order, before, after)
   claim are_fjord_lines(after, limits.cable, limits.keeps_air_clear)
 

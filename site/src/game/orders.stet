@@ -107,7 +107,8 @@ pub spec fn objection(order: Order, lines: [Line], limits: Limits) -> Refusal? {
       :helicopter_needs_air
     }
     :string_bypass(from, to) if has_bypass(from.site(), to.site(), lines) => :already_strung
-    :string_bypass(from, to) if map.distance(from, to) > cable_left(lines, limits) => :not_enough_cable
+    :string_bypass(from, to) if map.distance(from, to) > cable_left(lines, limits) =>
+      :not_enough_cable
     else => none
   }
 }

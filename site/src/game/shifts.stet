@@ -1,4 +1,5 @@
 // The five games that can be won.
+import json { Json }
 import ./orders { Limits }
 import ./weather { ticks_per_day, ticks_per_hour }
 
@@ -10,6 +11,8 @@ pub table Shift   | title: Str            | day: Size | hour: Size | hours: Size
   wait_for_night  | "Wait for night"      | 2         | 19         | 10          | 0           | [1]
   big_three       | "The big three"       | 4         | 18         | 7           | 60          | [0, 1, 5]
 }
+
+Shift is Json
 
 pub fn Shift.start(self) -> Size { (@day - 1) * ticks_per_day + @hour * ticks_per_hour }
 

@@ -8,7 +8,8 @@ import ./map
 const most_listed = 10
 
 // An order names its line by number, so it's kept with the lines as they were when it was given.
-// `breakers` has all that tripped or closed by themselves at one tick. `drift` is demand, wind or wear.
+// `breakers` has all that tripped or closed by themselves at one tick. `drift` is demand, wind or
+// wear.
 pub type Cause = order(Order, lines: List<Line>) | breakers(List<News>) | drift
 
 // A line's load going over 100%. One that was open, or not yet strung, was at 0.
@@ -19,7 +20,9 @@ pub data Trip { time: Size, line: Line, is_bypass: Bool, surge: Surge }
 // A line's number changes when an earlier bypass is reeled in, so it's known by its ends.
 data Wire { from: Size, to: Size, is_bypass: Bool }
 
-fn Wire.new(line: Line, is_bypass: Bool) -> Wire { Wire { from: line.from, to: line.to, is_bypass } }
+fn Wire.new(line: Line, is_bypass: Bool) -> Wire {
+  Wire { from: line.from, to: line.to, is_bypass }
+}
 
 pub type TripLog {
   pub readonly first: List<Trip> = [],
