@@ -46,7 +46,7 @@ fn is_within(offset: Vec2, reach: Vec2) -> Bool {
 const caption_height = 86
 
 // If there's no room right beside their label, the buttons may go this far from it.
-const widest_gap = 120
+const widest_gap = 200
 
 // The pixels that the widest label takes up, with a wrench and two figures of four digits. Its
 // font follows the map's size, as in overlay.css.
@@ -60,13 +60,22 @@ fn buttons_size(id: Size, is_for_touch: Bool) -> Vec2 {
   vec2(84, if map.is_bypass(id) { 2 * height + 4 } else { height })
 }
 
+// In pixels, from the map's top left corner.
+pub data Patch { low: Vec2, high: Vec2 }
+
+fn Patch.holds(self, middle: Vec2, size: Vec2) -> Bool {
+  is_within(middle - (@low + @high) / 2, (@high - @low - size) / 2)
+}
+
 // How many pixels the middle of a chosen line's buttons lies from the middle of its label. They
-// leave every label room to grow, so they don't move as its figures change.
+// leave every label room to grow, so they don't move as its figures change. While the label is in
+// the `window`, which on a phone shows only part of the map, they stay in there too.
 pub fn buttons_offset(
   chosen: Size,
   placed: [Vec2],
   pixels_per_km: F32,
   is_for_touch: Bool,
+  window: Patch,
 ) -> Vec2 {
   label = widest_label(pixels_per_km)
   size = buttons_size(chosen, is_for_touch)
@@ -75,10 +84,15 @@ pub fn buttons_offset(
 
   // In the south, the caption and the map's edge leave no room below the label.
   corner = vec2(map.width, map.height) * pixels_per_km
-  room = vec2(corner.x, max(corner.y - caption_height, own.y + label.y / 2))
+  south = max(corner.y - caption_height, own.y + label.y / 2)
+  var room = Patch { low: vec2(0, 0), high: vec2(corner.x, south) }
+  if window.holds(own, -label) {
+    room = Patch { low: room.low.max(window.low), high: room.high.min(window.high) }
+  }
+
   for gap in 4..=widest_gap by 8 {
     for offset in around(clearance + F32(gap)) {
-      is_in_view = is_within(own + offset - room / 2, (room - size) / 2)
+      is_in_view = room.holds(own + offset, size)
       if is_in_view and not middles.any(other => is_within(own + offset - other, clearance)) {
         return offset
       }
@@ -86,7 +100,8 @@ pub fn buttons_offset(
   }
 
   // They'll have to cover a label, but they can still be in view.
-  vec2(0, if own.y > corner.y / 2 { -clearance.y } else { clearance.y })
+  offset = vec2(0, if own.y > (room.low.y + room.high.y) / 2 { -clearance.y } else { clearance.y })
+  (own + offset).max(room.low + size / 2).min(room.high - size / 2) - own
 }
 
 // Points round a rectangle: first the middle of each side, and then on toward the corners.

@@ -1,6 +1,6 @@
 // The labels and buttons that lie over the map.
 import icons { Icon }
-import page
+import page { Rect }
 import shading { Vec2, vec2 }
 import ../game/map { Place }
 import ../game/orders
@@ -8,20 +8,47 @@ import ../grid/grid { Grid }
 import ../session
 import ./captions { Caption, line_name }
 import ./hand
-import ./labels
+import ./labels { Patch }
 import ./picking
 
 pub view Overlay() {
   var pixels_per_km: F32 = 5
+  var window = Patch { low: vec2(0, 0), high: vec2(0, 0) }
   var is_for_touch = Window.matches_media("(pointer: coarse)")
   live spots = labels.spots(session.game.grid.lines)
-  live buttons_offset =
-    hand.chosen_line.map(id => labels.buttons_offset(id, @spots, @pixels_per_km, @is_for_touch))
+  live buttons_offset = hand.chosen_line.map(
+    id => labels.buttons_offset(id, @spots, @pixels_per_km, @is_for_touch, @window)
+  )
 
-  task measure {
-    await page.watch_rect(".map", found => {
-      if found is some(box) { @pixels_per_km = F32(box.width / map.width) }
-    })
+  fn measure(found: Rect?) {
+    box = found else return
+    (width, height) = Window.size()
+    low = vec2(F32(-box.x), F32(-box.y))
+    @pixels_per_km = F32(box.width / map.width)
+    @window = Patch { low, high: low + vec2(F32(width), F32(height)) }
+  }
+
+  task follow_map { await page.watch_rect(".map", found => measure(found)) }
+
+  // On a phone, a line that's chosen from the desk may be out of view.
+  task show_chosen_line {
+    run while hand.chosen_line is some(id)
+    restart on hand.chosen_line
+
+    measure(page.rect(".map"))
+    await next_draw()
+    if is_cut_off("#label-{id}", 0.5) or is_cut_off(".orders", 0.02) {
+      Window.scroll_into_view("label-{id}")
+    }
+  }
+
+  task show_first_job {
+    restart on session.games_started
+
+    await next_draw()
+    if session.game.wear.jobs.first() is some(job) and is_cut_off("#label-{job.line}", 0.5) {
+      Window.scroll_into_view("label-{job.line}")
+    }
   }
 
   <div class="map" class.for-touch={@is_for_touch}>
@@ -43,6 +70,14 @@ pub view Overlay() {
       />
     }
   </div>
+}
+
+// Whether more than this share of an element's width or height is beyond an edge of the window.
+fn is_cut_off(selector: Str, share: F64) -> Bool {
+  box = page.rect(selector) else return false
+  (width, height) = Window.size()
+  max(-box.x, box.x + box.width - F64(width)) > box.width * share
+    or max(-box.y, box.y + box.height - F64(height)) > box.height * share
 }
 
 // A name stands for its place. Its size on the map depends on the font and the window.
