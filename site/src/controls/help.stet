@@ -3,13 +3,15 @@ import widgets/dialog { Dialog }
 import widgets/shortcuts { Command }
 import ../session
 import ./hand
+import ./shift_dialogs
 
-type Action = pause | let_go | hand_over | show_help
+type Action = pause | let_go | hand_over | list_shifts | show_help
 
 live commands = [
   Command { id: Action.pause, label: "Pause or resume", keys: "p" },
   Command { id: Action.let_go, label: "Let go of a line or a cable", keys: "escape" },
   Command { id: Action.hand_over, label: "Hand over to Ingrid, or take over", keys: "i" },
+  Command { id: Action.list_shifts, label: "Choose a shift", keys: "s" },
   Command { id: Action.show_help, label: "Show this help", keys: "?" },
 ]
 
@@ -24,6 +26,7 @@ pub fn hear(key: KeyEvent) {
     :pause => session.toggle_pause()
     :let_go => hand.let_go()
     :hand_over => session.toggle_engineer()
+    :list_shifts => shift_dialogs.open_list()
     :show_help => open()
   }
 }
@@ -56,6 +59,16 @@ pub view Help() {
         <p>
           <b>"Or wait for night,"</b>
           " when the towns use less. But a worn line weakens while you wait, and the winter is getting colder."
+        </p>
+        <p>
+          <b>"Take a shift"</b>
+          " for a game that you can win. By its deadline, have its lines mended and every line on, with no bypass, overload or dark district. "
+          "Cable is short, and no bypass may run beside a permanent line, since the helicopter needs that air."
+        </p>
+        <p>
+          <b>"Earn three stars"</b>
+          " if no line gets hot and no district goes dark. Heat costs one, and a trip or a dark district two. "
+          "Hints are free, but if Ingrid makes a move, the shift sets no best."
         </p>
         <shortcuts.Sheet commands={@commands}/>
         <button class="primary" on.click={@is_open = false}>"Back to the grid"</button>

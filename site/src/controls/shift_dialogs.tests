@@ -66,3 +66,13 @@ test "the desk says what's left to do, and a shift's limits don't follow into fr
   wait(2s)
   expect tab.texts(css(".clock, .shift, .cable")) == ["Day 1, 16:10", "77 of 100 km"]
 }
+
+test "the keyboard can choose a shift and start it, and the help explains shifts" {
+  set_time_limit(15m)
+  tab = open_game()
+  for key in ["s", "tab", "enter", "enter", "p"] { tab.press(key) }
+  wait(2s)
+  expect tab.texts(css(".clock, .shift h3")) == ["Day 3, 01:10", "Too much wind"]
+  tab.press("?")
+  expect tab.has_text(role(:dialog), "Take a shift for a game that you can win.")
+}
