@@ -12,7 +12,7 @@ aside {
 
 header { display: grid; grid-template-columns: 1fr auto auto; align-items: center; row-gap: 0.2rem; }
 .shifts { grid-column: span 2; }
-h1 { font: 600 1.3rem/1.3 Georgia, serif; color: #ffe9b8; }
+h1 { margin: 0; font: 600 1.3rem/1.3 Georgia, serif; color: #ffe9b8; }
 p, dl, dd { margin: 0; }
 section { display: grid; gap: 0.4rem; }
 small, dt, h2, .clock { color: #93a5c8; }
@@ -27,13 +27,14 @@ dd { font-size: 1.5rem; font-weight: 300; }
 
 .shift { grid-template-columns: minmax(0, 1fr); gap: 0.3rem; padding: 0.5rem 0.6rem; border: 1px solid #ffc93c40; border-radius: 8px; }
 .shift .title { display: flex; align-items: center; gap: 0.3rem; }
-.shift h3 { flex: 1; margin: 0; font: 600 0.95rem/1.3 Georgia, serif; color: #ffe9b8; white-space: nowrap; }
+.shift h3 { flex: 1; margin: 0; font: 600 0.95rem/1.3 Georgia, serif; color: #ffe9b8; }
 .shift progress { width: 100%; height: 3px; }
 .shift ul { margin: 0; padding: 0; font-size: 0.75rem; line-height: 1.4; }
 .shift li { display: flex; align-items: center; gap: 0.4rem; margin: 0; color: #ffc93c; }
 .shift li span { overflow: hidden; white-space: nowrap; text-overflow: ellipsis; }
 .shift li.met { color: #93a5c8; }
-.shift li.met svg { color: #4ade80; }
+.shift li i { display: flex; }
+.shift li.met i { color: #4ade80; }
 
 .job { min-height: 2.2rem; padding: 0.3rem 0.6rem; border-radius: 6px; font-size: 0.8rem; }
 button.job { color: #ffc93c; background: #ffc93c18; cursor: pointer; }
@@ -45,6 +46,13 @@ button.job { color: #ffc93c; background: #ffc93c18; cursor: pointer; }
 .lever { display: grid; grid-template-columns: 2.8rem minmax(0, 1fr) 5.6rem; align-items: center; align-content: center; gap: 0.4rem; height: 1.6rem; }
 .figures { line-height: 0.95; text-align: right; white-space: nowrap; }
 .figures small { font-size: 0.72rem; line-height: inherit; }
+
+/* This makes room for the shift's card, so that Ingrid is in view at 1366 by 768. */
+@media (width > 860px) {
+  .in-shift { gap: 0.5rem; }
+  .in-shift h2 { padding-top: 0.5rem; }
+  .in-shift .job { min-height: 1.75rem; }
+}
 
 /* These are the colors of each station's pulses. */
 .plant-dam { color: #6fd3ff; }

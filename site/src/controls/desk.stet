@@ -15,7 +15,7 @@ import ./help
 import ./shift_dialogs
 
 pub view Desk() {
-  <aside>
+  <aside class.in-shift={session.attempt is not none}>
     <header>
       <h1>"Take the Line Out"</h1>
       <button
@@ -72,7 +72,9 @@ view ShiftCard(attempt: Attempt) {
     <ul aria-label="What's left to do">
       for at, goal in debrief.goals(session.game) key at {
         <li class.met={goal.is_met}>
-          <Icon name={if goal.is_met { icons.check } else { icons.circle }}/>
+          <i>
+            <Icon name={if goal.is_met { icons.check } else { icons.circle }}/>
+          </i>
           <span>{goal.text}</span>
         </li>
       }
@@ -99,7 +101,7 @@ view WornLines() {
 
   <section>
     <h2>"Worn lines"</h2>
-    if game.wear.jobs.is_empty() { <p class="job muted">"None for now."</p> }
+    if game.wear.jobs.is_empty() { <p class="job muted">if game.wear.is_endless { "None for now." } else { "None left." }</p> }
     for job in game.wear.jobs {
       <button class="plain job" on.click={hand.choose(job.line)}>
         <span>{captions.line_name(job.line, game.grid)}</span>

@@ -35,7 +35,8 @@ pub view Help() {
   if @is_open {
     <Dialog aria-label="How to play" on.close={@is_open = false}>
       <div class="stack">
-        <h2>"How to play"</h2>
+        // With the focus on the button at its end, the help would open scrolled to there.
+        <h2 tabindex="-1" autofocus style.outline="none">"How to play"</h2>
         <p>
           "The crew can only mend a worn line once you've switched it off. But you can't tell its power "
           "where to go instead. It divides among every other path, by how easily each conducts."

@@ -2,13 +2,11 @@
 .result h2 { margin: 0; font: 600 1.5rem/1.3 Georgia, serif; color: #ffd5cf; outline: none; }
 .result.won h2 { color: #ffe9b8; }
 .result p { margin: 0; color: #93a5c8; }
-.result .stars { gap: 0.4rem; font-size: 2.2rem; }
+.result .stars { gap: 0.4rem; margin-top: 0.5rem; font-size: 2.2rem; }
 
 .stars { display: flex; gap: 0.1rem; color: #4a5a80; }
 .stars span { display: flex; }
-.stars svg { width: 1em; height: 1em; }
 .earned { color: #ffc93c; filter: drop-shadow(0 0 0.25em #ffc93c66); }
-.earned svg { fill: currentColor; }
 
 .findings { display: grid; gap: 0.3rem; margin: 0; padding: 0.7rem 0.9rem; border-radius: 8px; list-style: none; background: #0b1329; }
 .findings li { margin: 0; }

@@ -48,7 +48,9 @@ pub view Report(attempt: Attempt, ending: Ending) {
 pub view StarRow(count: Int) {
   <span class="stars" role="img" aria-label={count.with_noun("star", "stars")}>
     for star in 1..=3 {
-      <span class.earned={star <= count}><Icon name={icons.star}/></span>
+      <span class.earned={star <= count}>
+        <Icon name={icons.star} fill={if star <= count { "currentColor" } else { "none" }}/>
+      </span>
     }
   </span>
 }

@@ -71,6 +71,9 @@ test "on a phone, a long report lists ten trips, counts the rest, and keeps its 
 
   expect not tab.overflows_horizontally(css(".pages"))
 
+  // The cascade's toasts are still up, and mustn't be in the way.
+  for button in ["Try again", "See the map"] { tab.hover(button) }
+
   // A second Enter presses nothing, and Escape gives the focus back.
   tab.press("enter")
   tab.press("escape")

@@ -20,14 +20,15 @@
 }
 
 .choice:hover { border-color: #ffc93c; background: #ffc93c18; }
-.numeral { display: grid; place-items: center; flex: 0 0 1.2rem; font: 600 1.3rem/1 Georgia, serif; color: #ffc93c; }
+.numeral { display: grid; place-items: center; flex: 0 0 1.6rem; font: 600 1.3rem/1 Georgia, serif; color: #ffc93c; }
 .about { display: grid; flex: 1; }
+.about span { white-space: nowrap; }
 .best { display: grid; justify-items: end; gap: 0.15rem; white-space: nowrap; }
 
 .terms { display: grid; grid-template-columns: auto 1fr; align-items: baseline; gap: 0.45rem 1rem; }
 .terms dt { font-size: 0.7rem; font-weight: 600; letter-spacing: 0.1em; text-transform: uppercase; }
 
 /* A long report scrolls, and its buttons stay in view. */
-.report[open] { display: flex; flex-direction: column; gap: 1rem; overflow: hidden; }
+.report[open] { display: flex; flex-direction: column; gap: 0.5rem; overflow: hidden; }
 .report .pages { min-height: 0; overflow-y: auto; }
-.report footer { display: flex; flex-wrap: wrap; justify-content: center; gap: 0.5rem; }
+.report footer { display: flex; flex-wrap: wrap; justify-content: center; gap: 0.5rem; margin: 0; padding-top: 1rem; border-top: 1px solid #ffffff1f; }

@@ -62,17 +62,19 @@ view ShiftList() {
       </header>
       <div class="choices">
         for shift in Shift.all {
-          terms = "{clock_text(shift.start())} · {shift.hours} hours · {cable_text(shift)}"
+          hours = "{clock_text(shift.start())} · {shift.hours} hours"
           best = session.bests.at(shift)
           <button
             class="plain choice"
             aria-label={shift.title}
-            aria-description="{terms}. {if best is some(won) { "Best: {debrief.best_text(shift, won)}" } else { "No best yet" }}"
+            aria-description="{hours}, {cable_text(shift)}. {if best is some(won) { "Best: {debrief.best_text(shift, won)}" } else { "No best yet" }}"
             autofocus={shift == (session.attempt?.shift else Shift.share_the_load)}
             on.click={start(shift)}
           >
             <span class="numeral">"{Int(shift) + 1}"</span>
-            <span class="about"><b>{shift.title}</b><small>{terms}</small></span>
+            <span class="about">
+              <b>{shift.title}</b><small>"{hours} · " <span>{cable_text(shift)}</span></small>
+            </span>
             <span class="best">
               <StarRow count={best?.stars else 0}/>
               <small>
