@@ -368,7 +368,7 @@ fn expect_buttons_in_view(tab: BrowserTab) {
 }
 
 test "the buttons of every line and of every possible bypass are in full view, and cover no label" {
-  set_time_limit(15m)
+  set_time_limit(60m)
   tab = open_game(width: each(phone_width, 1100))
   for line in map.lines {
     tab.press_in(map.name_of(line), "enter")

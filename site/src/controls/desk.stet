@@ -101,7 +101,11 @@ view WornLines() {
 
   <section>
     <h2>"Worn lines"</h2>
-    if game.wear.jobs.is_empty() { <p class="job muted">if game.wear.is_endless { "None for now." } else { "None left." }</p> }
+    if game.wear.jobs.is_empty() {
+      <p class="job muted">
+        if game.wear.is_endless { "None for now." } else { "None left." }
+      </p>
+    }
     for job in game.wear.jobs {
       <button class="plain job" on.click={hand.choose(job.line)}>
         <span>{captions.line_name(job.line, game.grid)}</span>

@@ -19,6 +19,7 @@ pub type Attempt {
   // The grid as each tick left it. The running game doesn't store this.
   pub readonly seen: ProofOnly<List<Grid>> = proof_only([]),
 }
+  claim @seen.size == @ticks
   claim @got_hot == ever_hot(@seen)
   claim @has_tripped == ever_tripped(@seen)
   claim @went_dark == ever_dark(@seen)

@@ -1,5 +1,5 @@
 // What stands between a game and the winning of a shift.
-import ../grid/grid { all_holds }
+import ../grid/grid { all_holds, lines_hold }
 import ./game { Game }
 import ./map
 
@@ -27,6 +27,12 @@ pub fn Chores.of(game: Game) -> Chores {
   grid = game.grid
   var chores = Chores { worn: game.wear.jobs.map(job => job.line), dark: grid.dark_count() }
   for id, line in grid.lines {
+    invariant chores.worn.size == game.wear.jobs.size and chores.dark == grid.dark_count()
+    invariant chores.bypasses.is_empty() == (id <= map.lines.size)
+    invariant chores.open.is_empty()
+      == (every at in 0..min(id, map.lines.size) { grid.lines[at].breaker == :on })
+    invariant chores.overloaded.is_empty() == lines_hold(grid, id)
+
     if map.is_bypass(id) {
       chores.bypasses.push(id)
     } else if not line.is_closed() {

@@ -20,6 +20,10 @@ pub type ControlRoom {
   // A hint that's showing would be obeyed, and would do no harm, on the grid as it stands.
   claim if @remark is :hint(order) { is_good_advice(order, @game.grid, @game.limits) }
   claim if @attempt is some(attempt) { is_game_of(attempt, @game) }
+  // Only a tick wins a shift or costs a star, and no move of the engineer's is ever forgotten.
+  claim every method except [tick] {
+    if old @attempt is some(before) { @attempt is some(after) and is_no_further(before, after) }
+  }
   // Nothing changes a shift once it has ended.
   claim every method {
     not (old self).is_over()
@@ -37,11 +41,21 @@ spec fn is_game_of(attempt: Attempt, game: Game) -> Bool {
     and (attempt.ending != :won or is_all_done(game))
 }
 
+spec fn is_no_further(before: Attempt, after: Attempt) -> Bool {
+  after.shift == before.shift
+    and after.seen == before.seen
+    and (after.ending == before.ending or after.ending == :gave_up)
+    and (after.was_helped or not before.was_helped)
+}
+
 pub fn ControlRoom.new(take game: Game) -> ControlRoom {
   ControlRoom { trips: TripLog(game.grid), game }
 }
 
 pub fn ControlRoom.of_shift(shift: Shift) -> ControlRoom {
+  claim result.attempt is some(attempt) and attempt.shift == shift and attempt.ticks == 0
+  claim not result.is_over() and result.attempt?.was_helped == false
+
   game = Game.of_shift(shift)
   ControlRoom { trips: TripLog(game.grid), game, attempt: Attempt(shift) }
 }
@@ -78,9 +92,10 @@ pub fn ControlRoom.tick(edit self) -> List<News> {
 // Fails with an `orders.Refusal` if the order can't be carried out.
 pub fn ControlRoom.obey(edit self, order: Order) {
   claim if fails { identical(self, old self) } else { @remark == :greeting }
+  claim fails == (orders.objection(order, old @game.grid.lines, old @game.limits) is not none)
   claim if (old self).is_over() { fails }
 
-  // No order wins or loses a shift, or costs a star.
+  // The player's order neither ends a shift nor counts as help.
   claim identical(@attempt, old @attempt)
 
   lines = copy @game.grid.lines

@@ -127,7 +127,7 @@ pub spec fn all_holds(grid: Grid) -> Bool {
 
 // None of the first `count` lines is overloaded. A rating of 0, which the fjord never has, counts
 // as 1.
-spec fn lines_hold(grid: Grid, count: Int) -> Bool {
+pub spec fn lines_hold(grid: Grid, count: Int) -> Bool {
   every id in 0..count { grid.flows[id].abs() <= max(grid.lines[id].rating, 1) }
 }
 
