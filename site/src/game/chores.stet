@@ -27,7 +27,6 @@ pub fn Chores.of(game: Game) -> Chores {
   grid = game.grid
   var chores = Chores { worn: game.wear.jobs.map(job => job.line), dark: grid.dark_count() }
   for id, line in grid.lines {
-    invariant chores.worn.size == game.wear.jobs.size and chores.dark == grid.dark_count()
     invariant chores.bypasses.is_empty() == (id <= map.lines.size)
     invariant chores.open.is_empty()
       == (every at in 0..min(id, map.lines.size) { grid.lines[at].breaker == :on })

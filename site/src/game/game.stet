@@ -194,6 +194,8 @@ pub fn Game.obey(edit self, order: Order) {
 
   @grid = order.carried_out(@grid, @limits)
   proof layout.orders_keep_the_fjord(order, old @grid.lines, @grid.lines, @limits)
+
+  // A relay's count follows its own line, even if a bypass is renumbered.
   proof history.orders_keep_counts_true(order, old @grid.lines, @grid.lines, @past)
   @crew.stand_clear(@grid.lines)
 }
