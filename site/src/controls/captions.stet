@@ -1,6 +1,6 @@
 // The sentences that tell the player what's happening, and what would happen.
 import ../game/game { Game }
-import ../game/map { name_of }
+import ../game/map { Place, name_of }
 import ../game/orders { Limits, Order, Refusal, outcome }
 import ../grid/balances { Island }
 import ../grid/grid { Grid, all_holds }
@@ -38,9 +38,14 @@ pub fn describe(order: Order, grid: Grid) -> Text {
     :switch_off(id) => "switch off {line_name(id, grid)}"
     :switch_on(id) => "switch on {line_name(id, grid)}"
     :reel_in(id) => "reel in {line_name(id, grid)}"
-    :string_bypass(from, to) => "string {map.distance(from, to)} km from {from.title} to {to.title}"
+    :string_bypass(from, to) => "string {span(from, to)}"
+    :string_switched_off(from, to) => "string {span(from, to)}, switched off"
     :set_target(plant, megawatts) => "set {plant.name} to {megawatts} MW"
   }
+}
+
+fn span(from: Place, to: Place) -> Text {
+  "{map.distance(from, to)} km from {from.title} to {to.title}"
 }
 
 pub fn line_name(id: Size, grid: Grid) -> Text { full_name(grid.lines[id], map.is_bypass(id)) }

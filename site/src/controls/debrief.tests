@@ -105,7 +105,8 @@ fn words_for_order(order: Order, grid: Grid) -> Text {
     :switch_off(id) => "when {captions.line_name(id, grid)} was switched off"
     :switch_on(id) => "when {captions.line_name(id, grid)} was switched on"
     :reel_in(id) => "when {captions.line_name(id, grid)} was reeled in"
-    :string_bypass(from, to) => "when {from.title}–{to.title} bypass was strung"
+    :string_bypass(from, to) | :string_switched_off(from, to) =>
+      "when {from.title}–{to.title} bypass was strung"
     :set_target(plant, megawatts) => "when {plant.name} was set to {megawatts} MW"
   }
 }

@@ -38,6 +38,16 @@ test "a bypass keeps a town lit while its only line is off, until it's reeled in
   expect (game.grid.dark_count(), cable_left(game.grid.lines, game.limits)) == (2, 100)
 }
 
+test "a bypass that's strung switched off carries nothing, but takes its cable and its place" {
+  var game = Game()
+  flows = copy game.grid.flows
+  game.obey(:string_switched_off(:raven_pass, :ensom))
+  expect game.grid.lines[first_bypass].breaker == :off and game.grid.flows == flows + [0]
+  expect cable_left(game.grid.lines, game.limits) == 72
+  expect game.obey(:string_switched_off(:ensom, :raven_pass)) fails Refusal.already_strung
+  expect game.obey(:string_switched_off(:highfell, :skarvik)) fails Refusal.not_enough_cable
+}
+
 test "the chosen bypass is the one that's reeled in, and the others keep their order" {
   var game = Game()
   for place in [Place.raven_pass, :havnby, :skarvik] { game.obey(:string_bypass(place, :ensom)) }

@@ -46,7 +46,7 @@ pub proof fn orders_keep_the_fjord(order: Order, before: [Line], after: [Line], 
 
   (strung, left) = (before[map.lines.size..], after[map.lines.size..])
   match order {
-    :string_bypass(from, to) => {
+    :string_bypass(from, to) | :string_switched_off(from, to) => {
       prove left == strung + [after[before.size]]
       prove Place.all[from.site()] == from and Place.all[to.site()] == to
     }

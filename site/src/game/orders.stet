@@ -11,10 +11,12 @@ pub data Limits { cable: Size, keeps_air_clear: Bool, is_over: Bool = false }
 
 pub const free_play = Limits { cable: 100, keeps_air_clear: false }
 
+// Only an undo strings a bypass that's switched off.
 pub type Order =
   | switch_off(line: Size)
   | switch_on(line: Size)
   | string_bypass(from: Place, to: Place)
+  | string_switched_off(from: Place, to: Place)
   | reel_in(line: Size)
   | set_target(plant: Plant, megawatts: u16)
 
@@ -40,7 +42,7 @@ fn bypasses(lines: [Line]) -> [Line] { lines[map.lines.size..] }
 // Each line is either new and cold, or is no nearer to tripping than it was before.
 pub spec fn trips_nothing(before: [Line], after: [Line]) -> Bool {
   every line in after {
-    (line.breaker == :on and line.heat == 0 and line.overloaded_ticks == 0)
+    (line.breaker != :tripped and line.heat == 0 and line.overloaded_ticks == 0)
       or (any was in before {
         line == was or (line == Line { ..was, breaker: line.breaker } and line.breaker != :tripped)
       })
@@ -58,9 +60,8 @@ pub spec fn lines_obey(order: Order, before: [Line], after: [Line]) -> Bool {
   match order {
     :switch_off(id) => is_switched(id, :off, before, after)
     :switch_on(id) => is_switched(id, :on, before, after)
-    :string_bypass(from, to) => after.size == before.size + 1
-      and after[..before.size] == before
-      and is_new_bypass(after[before.size], from, to)
+    :string_bypass(from, to) => is_strung(from, to, :on, before, after)
+    :string_switched_off(from, to) => is_strung(from, to, :off, before, after)
     :reel_in(id) => map.lines.size <= id < before.size and after == before[..id] + before[id + 1..]
     :set_target(_, _) => after == before
   }
@@ -74,12 +75,18 @@ spec fn is_switched(chosen: Int, breaker: Breaker, before: [Line], after: [Line]
     })
 }
 
-// It starts closed and cold, and conducts as an ordinary line of its length does.
-spec fn is_new_bypass(line: Line, from: Place, to: Place) -> Bool {
-  length = map.distance(from, to)
-  line == Line { from: from.site(), to: to.site(), conductance: line.conductance, rating: 100 }
+spec fn is_strung(from: Place, to: Place, breaker: Breaker, before: [Line], after: [Line]) -> Bool {
+  after.size == before.size + 1
+    and after[..before.size] == before
+    and is_new_bypass(after[before.size], from, to, breaker)
+}
+
+// It starts cold, and conducts as an ordinary line of its length does.
+spec fn is_new_bypass(line: Line, from: Place, to: Place, breaker: Breaker) -> Bool {
+  (length, conductance) = (map.distance(from, to), line.conductance)
+  line == Line { from: from.site(), to: to.site(), conductance, rating: 100, breaker }
     and length > 0
-    and line.conductance == 3000 / length
+    and conductance == 3000 / length
 }
 
 spec fn levers_obey(order: Order, before: [Station], after: [Station]) -> Bool {
@@ -102,15 +109,17 @@ pub spec fn objection(order: Order, lines: [Line], limits: Limits) -> Refusal? {
     :reel_in(id) if id < map.lines.size => :permanent_line
     :reel_in(id) if lines[id].heat > 0 => :too_hot_to_reel_in(id)
     :switch_on(id) if lines[id].heat > 0 and lines[id].breaker != :on => :too_hot_to_switch_on(id)
-    :string_bypass(from, to) if from == to => :same_place
-    :string_bypass(from, to) if limits.keeps_air_clear and has_line(from.site(), to.site()) => {
-      :helicopter_needs_air
-    }
-    :string_bypass(from, to) if has_bypass(from.site(), to.site(), lines) => :already_strung
-    :string_bypass(from, to) if map.distance(from, to) > cable_left(lines, limits) =>
-      :not_enough_cable
+    :string_bypass(from, to) | :string_switched_off(from, to) =>
+      objection_to_bypass(from, to, lines, limits)
     else => none
   }
+}
+
+spec fn objection_to_bypass(from: Place, to: Place, lines: [Line], limits: Limits) -> Refusal? {
+  if from == to { return :same_place }
+  if limits.keeps_air_clear and has_line(from.site(), to.site()) { return :helicopter_needs_air }
+  if has_bypass(from.site(), to.site(), lines) { return :already_strung }
+  if map.distance(from, to) > cable_left(lines, limits) { :not_enough_cable } else { none }
 }
 
 spec fn has_bypass(a: Int, b: Int, lines: [Line]) -> Bool {
@@ -136,6 +145,8 @@ pub fn Order.carried_out(self, grid: Grid, limits: Limits) -> Grid {
     :reel_in(id) if lines[id].is_hot() => fail Refusal.too_hot_to_reel_in(id)
     :reel_in(id) => _ = lines.remove(id)
     :string_bypass(from, to) => lines.push(new_bypass(from, to, grid.lines, limits))
+    :string_switched_off(from, to) =>
+      lines.push(Line { ..new_bypass(from, to, grid.lines, limits), breaker: :off })
     :set_target(plant, megawatts) => return grid.with_target(Int(plant), megawatts)
   }
 
