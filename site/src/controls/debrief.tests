@@ -62,6 +62,18 @@ test "a bypass that's overloaded as it's strung was at 0%, and its trip outlasts
     .has("Day 4, 18:10 {bypass}: It went from 0% to {load}% when {bypass} was strung.")
 }
 
+test "an undo reads as the order that it amounts to" {
+  var room = ControlRoom.of_shift(:share_the_load)
+  switch_off(edit room, "Raven Pass–Havnby")
+  for gas in [u16(80), 100] { room.obey(:set_target(:gas, gas)) }
+  run_to(edit room, 10)
+  room.undo()
+  run_to(edit room, 185)
+  room.give_up()
+  expect told(room)[0]
+    == "Day 1, 18:30 Elk Ford–Havnby: It went from 87% to 104% when gas was set to 60 MW."
+}
+
 // A slow model keeps every grid, with the words for what led to it, and looks back from each trip.
 data Step { grid: Grid, words: Text }
 
@@ -121,8 +133,9 @@ test "in drawn play, the first ten trips are as a slow model tells them, and the
   while not room.is_over() and steps.size < 400 {
     before = copy room.game.grid
     if dice.below(8) == 0 {
-      order = drawn_order(edit dice, room.game)
-      room.obey(order) catch Refusal(_) { continue }
+      undoing = if dice.below(4) == 0 { copy room.undoing } else { none }
+      order = undoing else drawn_order(edit dice, room.game)
+      (if undoing is none { room.obey(order) } else { room.undo() }) catch Refusal(_) { continue }
       steps.push(Step { grid: room.game.grid, words: words_for_order(order, before) })
       continue
     }

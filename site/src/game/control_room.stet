@@ -1,4 +1,4 @@
-// A game, how its shift is going if it has one, and what the engineer is saying about it.
+// A game, how its shift is going if it has one, what can be undone, and what the engineer says.
 import ./attempt { Attempt, follows_tick }
 import ./chores { is_all_done }
 import ./engineer { is_good_advice }
@@ -6,6 +6,7 @@ import ./game { Game, News }
 import ./orders { Limits, Order }
 import ./shifts { Shift }
 import ./trips { TripLog }
+import ./undo { reversal }
 
 // A move that she has made is kept as words, since the line that it named may have gone.
 pub type Remark = greeting | hint(Order) | no_hint | own_move(words: Text)
@@ -16,6 +17,8 @@ pub type ControlRoom {
   pub readonly attempt: Attempt? = none,
   pub readonly trips: TripLog,
   pub readonly remark: Remark = :greeting,
+  // The order that an undo would give.
+  pub readonly undoing: Order? = none,
 }
   // A hint that's showing would be obeyed, and would do no harm, on the grid as it stands.
   claim if @remark is :hint(order) { is_good_advice(order, @game.grid, @game.limits) }
@@ -98,12 +101,21 @@ pub fn ControlRoom.obey(edit self, order: Order) {
   // The player's order neither ends a shift nor counts as help.
   claim identical(@attempt, old @attempt)
 
-  lines = copy @game.grid.lines
+  before = copy @game.grid
   @game.obey(order)
-  if @attempt is not none { @trips.note_order(order, lines, @game.grid) }
+  @undoing = reversal(order, before, @undoing)
+  if @attempt is not none { @trips.note_order(order, before.lines, @game.grid) }
 
   // Any hint was about the grid as it was before.
   @remark = :greeting
+}
+
+// Does nothing if there's nothing to undo. Fails with an `orders.Refusal` if a line is too hot or
+// the shift is over, and then the order is still there to be undone.
+pub fn ControlRoom.undo(edit self) {
+  order = @undoing else return
+  @obey(order)
+  @undoing = none
 }
 
 // The engineer's own move, which she tells of in these words.
