@@ -33,6 +33,9 @@ pub live attempt: Attempt? = @room.attempt
 pub live trips: TripLog = @room.trips
 pub live is_over = @room.is_over()
 
+// It's none when there's nothing to undo.
+pub live undo_tip: Text? = @room.undoing.map(order => captions.undo_tip(order, @room.game))
+
 pub live engineer_says: Text = match @room.remark {
   :greeting => "I'm here if you need me."
   :hint(order) => "I'd {captions.describe(order, @room.game.grid)}."
@@ -91,6 +94,8 @@ pub fn toggle_pause() { @is_paused = not @is_paused }
 pub fn give(order: Order) {
   @room.obey(order) catch refusal { toasts.show(captions.explain(refusal, @game.grid)) }
 }
+
+pub fn undo() { @room.undo() catch refusal { toasts.show(captions.explain(refusal, @game.grid)) } }
 
 pub fn toggle_engineer() { @is_engineer_on_duty = not @is_engineer_on_duty }
 

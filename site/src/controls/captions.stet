@@ -48,6 +48,16 @@ fn span(from: Place, to: Place) -> Text {
   "{map.distance(from, to)} km from {from.title} to {to.title}"
 }
 
+// `order` is the one that the undo would give.
+pub fn undo_tip(order: Order, game: Game) -> Text {
+  tip = "Undo: {describe(order, game.grid)}"
+  _ = order.carried_out(game.grid, game.limits) catch refusal {
+    return "{tip}. {explain(refusal, game.grid)}"
+  }
+
+  tip
+}
+
 pub fn line_name(id: Size, grid: Grid) -> Text { full_name(grid.lines[id], map.is_bypass(id)) }
 
 // A bypass may join the same places as a permanent line.

@@ -10,8 +10,8 @@ aside {
   font-variant-numeric: tabular-nums;
 }
 
-header { display: grid; grid-template-columns: 1fr auto auto; align-items: center; row-gap: 0.2rem; }
-.shifts { grid-column: span 2; }
+header { display: grid; grid-template-columns: 1fr auto auto auto; align-items: center; row-gap: 0.2rem; }
+.shifts { grid-column: span 3; }
 h1 { margin: 0; font: 600 1.3rem/1.3 Georgia, serif; color: #ffe9b8; }
 p, dl, dd { margin: 0; }
 section { display: grid; gap: 0.4rem; }

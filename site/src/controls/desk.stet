@@ -18,6 +18,7 @@ pub view Desk() {
   <aside class.in-shift={session.attempt is not none}>
     <header>
       <h1>"Take the Line Out"</h1>
+      <UndoButton/>
       <button
         class="ghost icon"
         aria-label="Pause"
@@ -46,6 +47,33 @@ pub view Desk() {
     <Islands/>
     if session.attempt is not none { <Scoreboard/> }
   </aside>
+}
+
+// A tooltip keeps the words that it opened with, though Ingrid may move meanwhile. So new words get
+// a new button, which takes over the focus.
+view UndoButton() {
+  var has_focus = false
+
+  task lose_focus_when_disabled {
+    run while session.undo_tip is none
+
+    @has_focus = false
+  }
+
+  <button
+    key={session.undo_tip}
+    class="ghost icon"
+    aria-label="Undo"
+    data-tip={session.undo_tip}
+    data-tip-side="left"
+    disabled={session.undo_tip is none}
+    autofocus={@has_focus}
+    on.focus={@has_focus = true}
+    on.blur={@has_focus = false}
+    on.click={session.undo()}
+  >
+    <Icon name={icons.undo_2}/>
+  </button>
 }
 
 view ShiftCard(attempt: Attempt) {

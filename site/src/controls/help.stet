@@ -5,10 +5,11 @@ import ../session
 import ./hand
 import ./shift_dialogs
 
-type Action = pause | let_go | hand_over | list_shifts | show_help
+type Action = pause | undo | let_go | hand_over | list_shifts | show_help
 
 live commands = [
   Command { id: Action.pause, label: "Pause or resume", keys: "p" },
+  Command { id: Action.undo, label: "Undo the last order", keys: "u" },
   Command { id: Action.let_go, label: "Let go of a line or a cable", keys: "escape" },
   Command { id: Action.hand_over, label: "Hand over to Ingrid, or take over", keys: "i" },
   Command { id: Action.list_shifts, label: "Choose a shift", keys: "s" },
@@ -24,6 +25,7 @@ pub fn hear(key: KeyEvent) {
   wanted = @listener.press(key, @commands) else return
   match wanted {
     :pause => session.toggle_pause()
+    :undo => session.undo()
     :let_go => hand.let_go()
     :hand_over => session.toggle_engineer()
     :list_shifts => shift_dialogs.open_list()
@@ -60,6 +62,10 @@ pub view Help() {
         <p>
           <b>"Or wait for night,"</b>
           " when the towns use less. But a worn line weakens while you wait, and the winter is getting colder."
+        </p>
+        <p>
+          <b>"Undo"</b>
+          " takes back the last order, yours or Ingrid's, unless its line is too hot. There's just one step, and the clock doesn't go back."
         </p>
         <p>
           <b>"Take a shift"</b>

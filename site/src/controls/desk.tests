@@ -1,0 +1,114 @@
+import test_tabs { BrowserTab, css, role, wait }
+import ../page_play { begin_shift, open_game, switch_off }
+
+with test_tabs
+
+fn tooltip(tab: BrowserTab) -> Text {
+  tab.hover(css("h1"))
+  tab.hover("Undo")
+  wait(400ms)
+  tab.texts(role(:tooltip)).join("")
+}
+
+test "Undo says what it would do, does it once, and leaves the keys working" {
+  set_time_limit(15m)
+  tab = open_game()
+  begin_shift(tab, "Share the load")
+  fresh = tab.texts(css("aside, .reading"))
+  expect tab.is_disabled("Undo") and tab.texts("Elk Ford–Havnby") == ["75%"]
+  switch_off(tab, "Raven Pass–Havnby")
+  expect tab.texts("Elk Ford–Havnby") == ["104%"]
+  expect tooltip(tab) == "Undo: switch on Raven Pass–Havnby"
+
+  tab.click("Undo")
+  expect tab.is_disabled("Undo") and tab.texts(css("aside, .reading")) == fresh
+  tab.press("u")
+  expect tab.texts(css("aside, .reading")) == fresh and not tab.is_visible(css(".toast"))
+  tab.press("?")
+  expect tab.has_text(role(:dialog), "Undo takes back the last order")
+  expect tab.has_text(role(:dialog), "Undo the last order")
+}
+
+test "U puts a lever back while it has the focus, and a new game has nothing to undo" {
+  set_time_limit(15m)
+  tab = open_game()
+  tab.type("Wood", "70")
+  tab.press_in("Wood", "u")
+  expect tab.value("Wood") == "40"
+  tab.type("Wood", "70")
+  expect not tab.is_disabled("Undo")
+  begin_shift(tab, "Share the load")
+  expect tab.is_disabled("Undo")
+}
+
+test "a whole drag of a lever is undone" {
+  set_time_limit(15m)
+  tab = open_game(width: 1366, height: 768)
+  box = tab.bounding_box("Gas")
+  tab.point_at("Gas", box.width * 0.3, box.height / 2.0)
+  tab.pointer_down()
+  var settings = Set<Text>()
+  for across in [0.4, 0.5, 0.6] {
+    tab.point_at("Gas", box.width * across, box.height / 2.0)
+    wait(200ms)
+    settings.add(tab.value("Gas"))
+  }
+
+  tab.pointer_up()
+  expect settings.size == 3 and tooltip(tab) == "Undo: set gas to 60 MW"
+  tab.click("Undo")
+  expect tab.value("Gas") == "60"
+}
+
+test "a bypass that was off when it was reeled in comes back off" {
+  set_time_limit(15m)
+  tab = open_game()
+  begin_shift(tab, "The end of the line")
+  bypass = "Raven Pass–Ensom bypass"
+  for place in ["Raven Pass", "Ensom"] { tab.press_in(place, "enter") }
+  expect tooltip(tab) == "Undo: reel in {bypass}"
+  switch_off(tab, bypass)
+  for button in [bypass, "Reel in"] { tab.press_in(button, "enter") }
+  expect tooltip(tab) == "Undo: string 28 km from Raven Pass to Ensom, switched off"
+  tab.click("Undo")
+  expect tab.texts(bypass) == ["off"] and tab.texts("Norwick–Ensom") == ["50%"]
+  expect tab.texts(css(".cable")) == ["2 of 30 km"]
+}
+
+test "the tooltip follows Ingrid's move, which can be undone while she stays on duty" {
+  set_time_limit(15m)
+  tab = open_game()
+  tab.type("Wood", "45")
+  tab.click("Let her play")
+  is_by_keyboard = each(false, true)
+  if is_by_keyboard { tab.press_in("Pause", "shift+tab") } else { tab.hover("Undo") }
+  wait(400ms)
+  expect tab.texts(role(:tooltip)) == ["Undo: set wood to 40 MW"]
+  wait(2s)
+  expect tab.texts(role(:tooltip)) == ["Undo: switch on Elk Ford–Birkelund"]
+  tab.press(if is_by_keyboard { "enter" } else { "u" })
+  expect tab.texts("Elk Ford–Birkelund") != ["off"] and tab.is_checked("Let her play")
+
+  // Her next move enables the button again, and doesn't take the focus to it.
+  wait(2s)
+  expect not tab.is_disabled("Undo") and not tab.is_focused("Undo")
+}
+
+test "an undo that would be refused says why, before and after it's pressed" {
+  set_time_limit(15m)
+  tab = open_game()
+  begin_shift(tab, "Wait for night")
+  switch_off(tab, "Highfell–Elk Ford")
+  tab.click("Start")
+  wait(1s)
+  tab.click("Pause")
+  line = "Raven Pass–Havnby"
+  switch_off(tab, line)
+  too_hot = "{line} is too hot to switch on. It will be cold in 4 seconds."
+  expect tooltip(tab) == "Undo: switch on {line}. {too_hot}"
+  tab.click("Undo")
+  expect tab.has_text(css(".toasts"), too_hot) and not tab.is_disabled("Undo")
+
+  for button in ["Give up", "See the map", "Undo"] { tab.click(button) }
+  expect tab.has_text(css(".toasts"), "The shift is over") and tab.texts(line) == ["off"]
+}
