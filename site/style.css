@@ -19,8 +19,8 @@ canvas { position: absolute; inset: 0; width: 100%; height: 100%; }
 dialog, .toast, .floating-panel { background: #151f3d; }
 .toasts { --toasts-inset: auto 0.6rem 0.6rem auto; width: 290px; font-size: 0.8rem; }
 
-/* Toasts lie above any dialog, so a cascade's would cover its own report. */
-:root:has(.shift-dialog) .toasts { visibility: hidden; }
+/* Toasts lie above any dialog, so a cascade's would cover its own report, or the help. */
+:root:has(.shift-dialog, .help) .toasts { visibility: hidden; }
 
 /* With the desk beside the map, toasts lie in a row over the mountains in the north. */
 @media (width > 860px) {
@@ -45,4 +45,7 @@ dialog, .toast, .floating-panel { background: #151f3d; }
   /* It starts at the east end, where the crew's first job is. */
   .window { direction: rtl; }
   .stage { min-width: 700px; direction: ltr; }
+
+  /* Three toasts would hide a shift's card. The newest comes first. */
+  .toast ~ .toast { display: none; }
 }

@@ -1,5 +1,5 @@
 import test_tabs { BrowserTab, css, role, wait }
-import ../page_play { begin_shift, open_game, switch_off }
+import ../page_play { begin_shift, is_within, open_game, phone_width, switch_off, whole_window }
 
 with test_tabs
 
@@ -111,4 +111,27 @@ test "an undo that would be refused says why, before and after it's pressed" {
 
   for button in ["Give up", "See the map", "Undo"] { tab.click(button) }
   expect tab.has_text(css(".toasts"), "The shift is over") and tab.texts(line) == ["off"]
+}
+
+test "a phone shows only the newest toast, clear of the buttons, and the help hides any toast" {
+  set_time_limit(15m)
+  (width, height, count) = each((phone_width, 844, 1), (1366, 768, 3))
+  tab = open_game(width, height)
+  begin_shift(tab, "Wait for night")
+  switch_off(tab, "Highfell–Elk Ford")
+  tab.click("Start")
+  wait(6s)
+  for button in ["Undo", "Pause", "Give up"] {
+    box = tab.bounding_box(button)
+    expect is_within(box, whole_window(width, height))
+    expect not tab.bounding_boxes(css(".toast")).any(toast => toast.overlaps(box))
+  }
+
+  expect tab.texts(css(".toast")).size == count
+  expect tab.texts(css(".toast"))[0] == "Raven Pass–Norwick has tripped. ×"
+
+  tab.click("Help")
+  expect not tab.is_visible(css(".toast"))
+  tab.click("Back to the grid")
+  expect tab.texts(css(".toast")).size == count
 }

@@ -35,7 +35,7 @@ pub fn hear(key: KeyEvent) {
 
 pub view Help() {
   if @is_open {
-    <Dialog aria-label="How to play" on.close={@is_open = false}>
+    <Dialog class="help" aria-label="How to play" on.close={@is_open = false}>
       <div class="stack">
         // With the focus on the button at its end, the help would open scrolled to there.
         <h2 tabindex="-1" autofocus style.outline="none">"How to play"</h2>
