@@ -95,7 +95,9 @@ pub fn give(order: Order) {
   @room.obey(order) catch refusal { toasts.show(captions.explain(refusal, @game.grid)) }
 }
 
-pub fn undo() { @room.undo() catch refusal { toasts.show(captions.explain(refusal, @game.grid)) } }
+pub fn undo() {
+  @room.undo() catch refusal { toasts.show(captions.explain(refusal, @game.grid)) }
+}
 
 pub fn toggle_engineer() { @is_engineer_on_duty = not @is_engineer_on_duty }
 

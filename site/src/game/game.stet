@@ -8,6 +8,7 @@ import ./layout
 import ./map { Place, Plant }
 import ./orders { Limits, Order }
 import ./score { Score }
+import ./settings { settings_of }
 import ./shifts { Shift }
 import ./wear { Wear, still_waits }
 import ./weather { ticks_per_hour }
@@ -109,6 +110,9 @@ pub fn Game.tick(edit self) -> List<News> {
 
   // The levers stay where the player put them.
   claim every id, station in old @grid.stations { @grid.stations[id].target == station.target }
+
+  // Nor does a tick throw a switch.
+  claim settings_of(@grid) == settings_of(old @grid)
 
   // A job only goes if the crew were mending that very line, and it's off. The rest get older.
   claim every job in old @wear.jobs {

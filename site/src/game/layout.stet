@@ -14,6 +14,7 @@ pub spec fn are_fjord_lines(lines: [Line], cable: Int, keeps_air_clear: Bool) ->
     and (every later in map.lines.size..lines.size {
       every id in map.lines.size..later { not lines[id].joins(lines[later].from, lines[later].to) }
     })
+    and (every id in map.lines.size..lines.size { lines[id].from != lines[id].to })
     and cable_used(lines) <= cable
     and (every id in map.lines.size..lines.size {
       not (keeps_air_clear and has_line(lines[id].from, lines[id].to))
@@ -34,6 +35,7 @@ pub proof fn only_the_wires_matter(before: [Line], after: [Line], limits: Limits
     and after.size == before.size
   require every id, line in before { is_same_wire(line, after[id]) }
   claim are_fjord_lines(after, limits.cable, limits.keeps_air_clear)
+  claim cable_used(after) == cable_used(before)
 
   prove before[map.lines.size..].map(length_of) == after[map.lines.size..].map(length_of)
 }
@@ -53,4 +55,15 @@ pub proof fn orders_keep_the_fjord(order: Order, before: [Line], after: [Line], 
     :reel_in(id) => { prove left == strung.without(id - map.lines.size) }
     else => only_the_wires_matter(before, after, limits)
   }
+}
+
+pub proof fn a_bypass_can_come_back(id: Size, before: [Line], after: [Line], limits: Limits) {
+  require are_fjord_lines(before, limits.cable, limits.keeps_air_clear)
+  require lines_obey(:reel_in(id), before, after) and not limits.is_over
+
+  spec (from, to) = (Place.all[before[id].from], Place.all[before[id].to])
+  claim objection(:string_bypass(from, to), after, limits) is none
+
+  prove after[map.lines.size..] == before[map.lines.size..].without(id - map.lines.size)
+  prove from.site() == before[id].from and to.site() == before[id].to
 }

@@ -119,7 +119,7 @@ spec fn objection_to_bypass(from: Place, to: Place, lines: [Line], limits: Limit
   if from == to { return :same_place }
   if limits.keeps_air_clear and has_line(from.site(), to.site()) { return :helicopter_needs_air }
   if has_bypass(from.site(), to.site(), lines) { return :already_strung }
-  if map.distance(from, to) > cable_left(lines, limits) { :not_enough_cable } else { none }
+  if cable_used(lines) + map.distance(from, to) > limits.cable { :not_enough_cable } else { none }
 }
 
 spec fn has_bypass(a: Int, b: Int, lines: [Line]) -> Bool {
