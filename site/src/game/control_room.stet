@@ -3,12 +3,12 @@ import ./attempt { Attempt, follows_tick }
 import ./chores { is_all_done }
 import ./engineer { is_good_advice }
 import ./game { Game, News }
+import ./history
 import ./orders { Limits, Order }
 import ./settings { are_alike, settings_of }
 import ./shifts { Shift }
 import ./trips { TripLog }
 import ./undo { Obeyed, can_only_be_too_hot_or_late, latest, reversal, takes_back }
-import ./history
 
 // A move that she has made is kept as words, since the line that it named may have gone.
 pub type Remark = greeting | hint(Order) | no_hint | own_move(words: Text)

@@ -1,39 +1,10 @@
 // Taking back the last order. An undo is itself an order, so every rule about orders holds of it.
 import ../grid/grid { Grid }
 import ../grid/line { Line, is_same_wire }
+import ./layout
 import ./map { place_at }
 import ./orders { Limits, Order, objection }
 import ./settings { Settings, are_alike, fits, set_by, settings_of }
-import ./layout
-
-// An order that was obeyed, and the grid just before it, or before the whole drag that it ended.
-pub data Obeyed { order: Order, before: Grid }
-
-pub spec fn move_one_lever(a: Order, b: Order) -> Bool {
-  a is :set_target(first, _) and b is :set_target(second, _) and first == second
-}
-
-pub spec fn latest(order: Order, before: Grid, last: Obeyed?) -> Obeyed {
-  if last is some(earlier) and move_one_lever(earlier.order, order) {
-    Obeyed { order, before: earlier.before }
-  } else {
-    Obeyed { order, before }
-  }
-}
-
-// Giving `undoing` would set everything as it was before the last order.
-pub spec fn takes_back(undoing: Order, last: Obeyed, now: Settings) -> Bool {
-  fits(undoing, now)
-    and are_alike(set_by(undoing, now), settings_of(last.before))
-    and (move_one_lever(undoing, last.order)
-      or (undoing is not :set_target(_, _) and last.order is not :set_target(_, _)))
-}
-
-// No undo lacks the cable, say, or names a line that has gone.
-pub spec fn can_only_be_too_hot_or_late(undoing: Order, lines: [Line], limits: Limits) -> Bool {
-  objection(undoing, lines, limits) is none
-    | some(:too_hot_to_switch_on(_) | :too_hot_to_reel_in(_) | :shift_is_over)
-}
 
 // The order that takes back `order`, which was obeyed on the grid `before`. `earlier` is the one
 // that would have taken back the order before it.
@@ -60,6 +31,38 @@ pub fn reversal(order: Order, before: Grid, earlier: Order?) -> Order {
   }
 }
 
+// The rest is only for proofs.
+
+// An order that was obeyed, and the grid just before it, or before the whole drag that it ended.
+pub data Obeyed { order: Order, before: Grid }
+
+pub spec fn move_one_lever(a: Order, b: Order) -> Bool {
+  a is :set_target(first, _) and b is :set_target(second, _) and first == second
+}
+
+pub spec fn latest(order: Order, before: Grid, last: Obeyed?) -> Obeyed {
+  if last is some(earlier) and move_one_lever(earlier.order, order) {
+    Obeyed { order, before: earlier.before }
+  } else {
+    Obeyed { order, before }
+  }
+}
+
+// Giving `undoing` would set everything as it was before the last order. It moves a lever just if
+// that order did.
+pub spec fn takes_back(undoing: Order, last: Obeyed, now: Settings) -> Bool {
+  fits(undoing, now)
+    and are_alike(set_by(undoing, now), settings_of(last.before))
+    and (move_one_lever(undoing, last.order)
+      or (undoing is not :set_target(_, _) and last.order is not :set_target(_, _)))
+}
+
+// No undo lacks the cable, say, or names a line that has gone.
+pub spec fn can_only_be_too_hot_or_late(undoing: Order, lines: [Line], limits: Limits) -> Bool {
+  objection(undoing, lines, limits) is none
+    | some(:too_hot_to_switch_on(_) | :too_hot_to_reel_in(_) | :shift_is_over)
+}
+
 pub proof fn reversals_take_back(
   order: Order,
   before: Grid,
@@ -81,15 +84,10 @@ pub proof fn reversals_take_back(
   )
 
   settings.orders_set_what_they_say(order, before, after)
-  (was, now) = (settings_of(before), settings_of(after))
-  undoing = reversal(order, before, earlier)
-  match order {
-    :reel_in(id) => {
-      prove set_by(undoing, now).switches == was.switches.without(id) + [was.switches[id]]
-      prove is_permutation(was.switches.without(id) + [was.switches[id]], was.switches)
-    }
-    :set_target(_, _) => {}
-    else => { prove set_by(undoing, now) == was }
+
+  // Only a bypass that comes back is renumbered, and only a drag goes back further.
+  prove if order is not (:reel_in(_) | :set_target(_, _)) {
+    set_by(reversal(order, before, earlier), settings_of(after)) == settings_of(before)
   }
 }
 
