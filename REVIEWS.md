@@ -2,7 +2,7 @@
 
 ## 2027-01-08, at 11a3008
 
-Tried in Chromium, on its software GPU, in five window sizes: tooltips and Undo during a cascade,
+Tried in Chromium, on its software GPU, in six window sizes: tooltips and Undo during a cascade,
 keys in dialogs and with the GPU lost, double clicks, a second try at a shift, stale hints, damaged
 bests, and storage that's full for one win and free for the next. Sixty random moves on the page,
 with 25 undos among them, kept every island balanced and every open line at 0 MW, and each undo put
