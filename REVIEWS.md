@@ -69,3 +69,63 @@ README.md and the claims allow all of these.
   the same steps at 390 by 664, the one toast lies over that button.
 - **Should one damaged best hide the rest?** With a good best for "Share the load" stored beside one of
   0 ticks for "Too much wind", the list showed no bests at all, and didn't say why.
+
+## 2027-01-08, at c733c1c
+
+A second look, where the first review didn't go. Tried on the built page in Chromium: taps along
+every wire, swipes, phones on their side, held keys, storage that's blocked, the deadline falling
+while a lever is held, and leaving the page and coming back. Over 1,712 random moves, every island
+balanced and every open line carried nothing. The 1,482 grids with no dark district were compared
+with a separate solver, and each flow was within a megawatt. Ten days of play gave no error, and
+memory didn't grow. Touch was emulated, and most runs skipped the GPU's drawing, for speed.
+
+### Bugs, worst first
+
+1. **On a touch screen, one tap on a wire can switch its line off or on, with no forecast.**
+   - Input: at 390 by 844, open the page, and tap the Highfell–Elk Ford wire once, at (220, 132),
+     which is about 30 pixels above its label.
+   - Right: the line is chosen, and its forecast shows, as it does for a mouse click at that point.
+     The help says "Choose a line to see what every other would carry without it".
+   - Seen: the line was switched off at once. Within about ten seconds, six lines had tripped and four
+     districts were dark. In "Wait for night", the same tap switched that line on while the crew were
+     mending it, and lost 11 of their 12 seconds. Of 187 taps spread along the 17 wires, 54 threw a
+     switch, on nine lines. At 1180 by 820, 40 did.
+
+2. **A swipe that scrolls the desk moves any lever that it starts on.**
+   - Input: at 390 by 844, in "Share the load", press Start. Put a finger on the gas lever's track,
+     near its right end and well away from its knob, and swipe straight up.
+   - Right: the page scrolls, and no order is given. A phone has to scroll past the levers to reach
+     Ingrid, and on the map a press that turns into a scroll does nothing.
+   - Seen: the page scrolled, and gas went from 60 to 195 MW. That took Seal Point–Sundby to 171%, and
+     six seconds later two lines had tripped, which leaves one star. A swipe down moved it too.
+
+3. **On a large phone on its side, the caption hides the southern lines' labels.**
+   - Input: at 932 by 430, in "Share the load", switch off Raven Pass–Havnby and press Start. After two
+     seconds, choose Elk Ford–Havnby.
+   - Right: every other line's forecast can be read, as README.md's "Choose a line" says.
+   - Seen: the caption took two lines, and lay over the labels of Seal Point–Sundby, Birkelund–Sundby
+     and Timberly–Birkelund. One of those was the worst, "52% → 269%". The map doesn't scroll at this
+     size. At 915 by 350, even a caption of one line covered a third to a half of each.
+
+4. **On a phone on its side, a briefing opens scrolled past its title.**
+   - Input: at 844 by 390, choose "The big three".
+   - Right: it opens at its top, as the help and the report do, since that's where its advice is.
+   - Seen: it opened 154 pixels down, and all that showed of the advice was "of them." The other four
+     briefings opened 106 pixels down.
+
+5. **A line that has just been mended keeps its worn rating for one more tick.**
+   - Input: in "Share the load", set gas to 100 and wood to 70, switch off Raven Pass–Havnby, and stop
+     at tick 157, when the caption says that it's sound.
+   - Right: its tooltip says "0 of 70 MW". README.md calls it proved that a sound line has its full
+     rating.
+   - Seen: "0 of 66 MW", until tick 158. In "Wait for night", Highfell–Elk Ford was mended at tick 720
+     and still had 142 MW for its 185, so its forecast read 82%, and 63% a tick later. A player only
+     notices if a pause falls on that tick.
+
+### For the owner to decide
+
+- **May hints go round in a circle?** In "The big three", string Highfell to Havnby, set gas to 100,
+  switch off Highfell–Raven Pass, and pause after 65 ticks. Ingrid says "I'd set wood to 20 MW." Do
+  that and ask again, and it's 40, and then 20, for all of the eight times that I asked.
+- **Should a held key act just once?** Holding P pauses and resumes at each repeat of the key, so a
+  long press can leave the clock running.
