@@ -4,10 +4,10 @@ import test_tabs { BoundingBox, BrowserTab, css, open_blank_tab, wait }
 pub const phone_width = 390
 
 // The GPU is drawn in software, so it only draws when a test looks.
-pub fn open_game(width: Int = 1100, height: Int = 600) -> BrowserTab {
+pub fn open_game(width: Int = 1100, height: Int = 600, is_touch: Bool = false) -> BrowserTab {
   tab = open_blank_tab()
   tab.add_gpu()
-  if width == phone_width { tab.add_touch_screen() }
+  if is_touch or width == phone_width { tab.add_touch_screen() }
   tab.resize(width, height)
   tab.set_frame_rate(5)
   tab.set_gpu_drawing(false)
@@ -39,3 +39,16 @@ pub fn switch_on(tab: BrowserTab, line: Str) {
 pub fn begin_shift(tab: BrowserTab, title: Str) {
   for button in ["Shifts", title, "To the grid"] { tab.click(button) }
 }
+
+// `x` and `y` are in the window. Unlike `tab.tap`, these scroll nothing into view first.
+pub fn put_finger_at(tab: BrowserTab, x: F64, y: F64) {
+  tab.finger_down(css("main"), x, y + scroll_of(tab))
+}
+
+pub fn tap_at(tab: BrowserTab, x: F64, y: F64) {
+  put_finger_at(tab, x, y)
+  tab.finger_up()
+}
+
+// How far down the page is scrolled.
+pub fn scroll_of(tab: BrowserTab) -> F64 { -tab.bounding_box(css("main")).y }

@@ -1,6 +1,10 @@
 import test_tabs { BrowserTab, css, wait }
 import ../game/map
-import ../page_play { begin_shift, is_within, open_game, phone_width, whole_window }
+import ../game/shift_play { line_named }
+import ../page_play {
+  begin_shift, caption, is_within, open_game, phone_width, switch_off, tap_at, whole_window,
+}
+import ../scene/cable
 
 with test_tabs
 
@@ -43,4 +47,41 @@ test "on a phone, a shift opens on its worn line, and a job that's chosen on the
   tab.tap(css(".job", showing: "Highfell–Ostdal"))
   wait(400ms)
   expect is_in_view(tab, "Highfell–Ostdal") and is_in_view(tab, "Switch off")
+}
+
+test "one tap on a wire shows its forecast, and it takes a second to switch it" {
+  set_time_limit(15m)
+  tab = open_game(phone_width, phone_height)
+  tab.press("p")
+  tap_at(tab, 220.0, 132.0)
+  expect tab.is_disabled("Undo") and tab.name_of(css(".chosen .reading")) == "Highfell–Elk Ford"
+  expect caption(tab)
+    .starts_with("If you switch off Highfell–Elk Ford, Raven Pass–Havnby will be at")
+  tab.tap("Switch off")
+  expect tab.texts("Highfell–Elk Ford") == ["off"]
+}
+
+// Where a point of a permanent line's wire is in the window, while it's cold.
+fn on_wire(tab: BrowserTab, line: Size, along: F32) -> (F64, F64) {
+  (box, point) = (tab.bounding_box(css(".map")), cable.cables(map.lines)[line].point(along))
+  (box.x + F64(point.x) / map.width * box.width, box.y + F64(point.y) / map.height * box.height)
+}
+
+test "one tap on a wire that's being mended doesn't cost the repair" {
+  set_time_limit(15m)
+  tab = open_game(phone_width, phone_height)
+  begin_shift(tab, "Wait for night")
+  switch_off(tab, "Highfell–Elk Ford")
+  tab.click("Start")
+  wait(11s)
+  tab.press("p")
+  progress = tab.attribute(css(".job progress"), "value")
+  expect progress is some(ticks) and ticks != "0"
+  for step in 3..=8 {
+    (x, y) = on_wire(tab, line_named("Highfell–Elk Ford"), F32(step) / 10)
+    tap_at(tab, x, y)
+    expect tab.texts("Highfell–Elk Ford")[0].starts_with("off")
+    expect tab.attribute(css(".job progress"), "value") == progress
+    tab.press("escape")
+  }
 }
