@@ -85,3 +85,26 @@ test "one tap on a wire that's being mended doesn't cost the repair" {
     tab.press("escape")
   }
 }
+
+// Undo is enabled by any order, so it tells whether there has been one.
+test "a tap along any wire picks one thing and gives no order, whatever appears under the finger" {
+  set_time_limit(30m)
+  (width, height) = each((phone_width, phone_height), (phone_height, phone_width), (1180, 820))
+  tab = open_game(width, height, is_touch: true)
+  tab.press("p")
+  var taps = 0
+  for id in 0..map.lines.size {
+    for along in [F32(0.3), 0.42, 0.7] {
+      // Choosing a line may scroll to its label.
+      (x, y) = on_wire(tab, id, along)
+      if not (0.0 < x < F64(width) and 0.0 < y < F64(height)) { continue }
+      tap_at(tab, x, y)
+      expect tab.is_disabled("Undo")
+      expect tab.count(css(".map [aria-pressed=true]")) == 1
+      tab.press("escape")
+      taps += 1
+    }
+  }
+
+  expect taps >= 20
+}
