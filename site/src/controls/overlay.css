@@ -28,7 +28,9 @@
 
 .place em { font-style: normal; color: #ff8f80; }
 
-.tag { translate: -50% 0; }
+/* A tap just off a label's round corner goes through to the wire. */
+.tag { translate: -50% 0; pointer-events: none; }
+.tag > * { pointer-events: auto; }
 .tag.chosen { z-index: 1; }
 
 /* labels.stet finds room for the buttons by these sizes, and by the map's font size. */

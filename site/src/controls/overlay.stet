@@ -1,4 +1,5 @@
 // The labels and buttons that lie over the map.
+import browser
 import icons { Icon }
 import page { Rect }
 import shading { Vec2, vec2 }
@@ -60,6 +61,7 @@ pub view Overlay() {
       on.pointerup={if event.button == 0 { hand.lift(event.id, point_of(event)) }}
       on.pointercancel={hand.cancel_press()}
       on.pointerleave={hand.move_to(none)}
+      on.touchend={forgo_click(event.handle)}
     ></div>
     for place in Place.all { <PlaceName place={place}/> }
     for id, spot in @spots key id {
@@ -70,6 +72,12 @@ pub view Overlay() {
       />
     }
   </div>
+}
+
+// A browser aims a tap's click after the finger has lifted, so it would land on whatever the tap
+// has just put there, such as "Switch off". A touch that can't be canceled gives no click.
+fn forgo_click(touch_end: EventHandle) {
+  if browser.event_of(touch_end) is some(event) and event.cancelable { event.prevent_default() }
 }
 
 // Whether more than this share of an element's width or height is beyond an edge of the window.

@@ -67,6 +67,11 @@ fn on_wire(tab: BrowserTab, line: Size, along: F32) -> (F64, F64) {
   (box.x + F64(point.x) / map.width * box.width, box.y + F64(point.y) / map.height * box.height)
 }
 
+// A key opens the tooltip of a label that has the focus, and that could cover the next wire.
+fn let_go(tab: BrowserTab) {
+  for _ in 0..2 { tab.press("escape") }
+}
+
 test "one tap on a wire that's being mended doesn't cost the repair" {
   set_time_limit(15m)
   tab = open_game(phone_width, phone_height)
@@ -82,7 +87,7 @@ test "one tap on a wire that's being mended doesn't cost the repair" {
     tap_at(tab, x, y)
     expect tab.texts("Highfell–Elk Ford")[0].starts_with("off")
     expect tab.attribute(css(".job progress"), "value") == progress
-    tab.press("escape")
+    let_go(tab)
   }
 }
 
@@ -101,7 +106,7 @@ test "a tap along any wire picks one thing and gives no order, whatever appears 
       tap_at(tab, x, y)
       expect tab.is_disabled("Undo")
       expect tab.count(css(".map [aria-pressed=true]")) == 1
-      tab.press("escape")
+      let_go(tab)
       taps += 1
     }
   }
