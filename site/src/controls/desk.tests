@@ -1,5 +1,7 @@
 import test_tabs { BrowserTab, css, role, wait }
-import ../page_play { begin_shift, is_within, open_game, phone_width, switch_off, whole_window }
+import ../page_play {
+  begin_shift, is_within, open_game, phone_width, scroll_of, switch_off, whole_window,
+}
 
 with test_tabs
 
@@ -134,4 +136,30 @@ test "a phone shows only the newest toast, clear of the buttons, and the help hi
   expect not tab.is_visible(css(".toast"))
   tab.click("Back to the grid")
   expect tab.texts(css(".toast")).size == count
+}
+
+test "a swipe up from a lever only scrolls, and a tap there sets it" {
+  set_time_limit(15m)
+  tab = open_game(phone_width, 844)
+  begin_shift(tab, "Share the load")
+  tab.click("Start")
+  box = tab.bounding_box("Gas")
+  (x, y) = (box.width - 30.0, box.height / 2.0)
+  tab.finger_down("Gas", x, y)
+  before = scroll_of(tab)
+  always(
+    () => tab.value("Gas") == "60" and tab.is_disabled("Undo"),
+    () => {
+      tab.finger_move("Gas", x, y - 120.0)
+      tab.finger_up()
+      wait(400ms)
+    },
+  )
+  expect scroll_of(tab) > before + 60.0
+
+  tab.finger_down("Gas", x, y)
+  tab.finger_up()
+  expect tab.value("Gas") == "195" and tab.texts(css(".plant-gas .figures")) == ["195 MW"]
+  tab.tap("Undo")
+  expect tab.value("Gas") == "60"
 }
