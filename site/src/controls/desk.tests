@@ -163,3 +163,60 @@ test "a swipe up from a lever only scrolls, and a tap there sets it" {
   tab.tap("Undo")
   expect tab.value("Gas") == "60"
 }
+
+// Each is where a finger goes, in pixels from where it landed. One wavers as it sets off, and one
+// turns aside once the page is scrolling.
+const swipes: List<List<(F64, F64)>> = [
+  [(0.0, -60.0)],
+  [(-45.0, 60.0)],
+  [(10.0, 0.0), (10.0, -80.0)],
+  [(0.0, 40.0), (-90.0, 40.0)],
+]
+
+// That includes Ingrid's hint, what Undo offers, and where each lever's knob is.
+fn read_desk(tab: BrowserTab) -> (Text, Text?) { (tab.screen(), tab.attribute("Undo", "data-tip")) }
+
+test "no swipe that scrolls gives an order, even for a moment, whichever control it starts on" {
+  set_time_limit(30m)
+  (width, height) = each((phone_width, 664), (1100, 500))
+  tab = open_game(width, height, is_touch: true)
+  tab.press("p")
+  tab.type("Wood", "45")
+  tab.click("Ask for a hint")
+  before = read_desk(tab)
+  for control in ["Wind", "Gas", "Wood", "Undo", css(".job"), "Let her play"] {
+    box = tab.bounding_box(control)
+    for at, swipe in swipes {
+      (x, y) = (box.width * (0.2 + 0.2 * F64(at)), box.height / 2.0)
+      tab.finger_down(control, x, y)
+      expect read_desk(tab) == before
+      for (across, down) in swipe { tab.finger_move(control, x + across, y + down) }
+      expect read_desk(tab) == before
+      tab.finger_up()
+      expect read_desk(tab) == before
+    }
+  }
+}
+
+test "a lever follows a sideways drag as it goes, and the keys and the mouse work after a swipe" {
+  set_time_limit(15m)
+  tab = open_game(phone_width, 844)
+  tab.press("p")
+  box = tab.bounding_box("Gas")
+  (x, y) = (box.width - 30.0, box.height / 2.0)
+  tab.finger_down("Gas", x, y)
+  for (across, setting) in [(-44.0, "145"), (-88.0, "95"), (0.0, "195")] {
+    tab.finger_move("Gas", x + across, y)
+    expect tab.value("Gas") == setting and tab.texts(css(".plant-gas .figures")) == ["{setting} MW"]
+  }
+
+  tab.finger_up()
+  tab.tap("Undo")
+  tab.finger_down("Gas", x, y)
+  tab.finger_move("Gas", x, y - 60.0)
+  tab.finger_up()
+  tab.press_in("Gas", "right")
+  expect tab.texts(css(".plant-gas .figures")) == ["65 MW"]
+  tab.click("Gas")
+  expect tab.texts(css(".plant-gas .figures")) == ["110 MW"]
+}
