@@ -147,7 +147,36 @@ view WornLines() {
   </section>
 }
 
+// A browser moves a slider as soon as a finger lands on it, though the finger may go on to scroll.
+// So what it has `asked` for waits until it lifts, or slides sideways. The mouse and the keys have
+// a `free` hand.
+type Grip = free | undecided(asked: u16?) | scrolling
+
+// A finger may waver by this many pixels before a browser decides whether it's scrolling.
+const waver = 16.0
+
 view Lever(plant: Plant) {
+  var grip = Grip.free
+  var landed_at = (0.0, 0.0)
+
+  fn ask_for(megawatts: u16) {
+    match @grip {
+      :free => session.give(:set_target(plant, megawatts))
+      :undecided(_) => @grip = :undecided(megawatts)
+      :scrolling => {}
+    }
+  }
+
+  fn set_free() {
+    if @grip is :undecided(some(megawatts)) { session.give(:set_target(plant, megawatts)) }
+    @grip = :free
+  }
+
+  fn follow(pointer: PointerEvent) {
+    (across, down) = (pointer.client_x - @landed_at.0, pointer.client_y - @landed_at.1)
+    if @grip is :undecided(_) and across.abs() > max(waver, down.abs()) { set_free() }
+  }
+
   station = session.game.grid.stations[Int(plant)]
   is_off_target = plant != :dam and station.output != station.target
 
@@ -164,7 +193,13 @@ view Lever(plant: Plant) {
         step="5"
         value={station.target}
         disabled={session.is_over}
-        on.input={session.give(:set_target(plant, value))}
+        on.input={ask_for(value)}
+        on.pointerdown={@landed_at = (event.client_x, event.client_y)}
+        on.touchstart={@grip = :undecided(none)}
+        on.pointermove={follow(event)}
+        on.pointercancel={if @grip != :free { @grip = :scrolling }}
+        on.touchend={set_free()}
+        on.touchcancel={@grip = :free}
       />
     }
     <div class="figures">

@@ -190,7 +190,11 @@ test "no swipe that scrolls gives an order, even for a moment, whichever control
       (x, y) = (box.width * (0.2 + 0.2 * F64(at)), box.height / 2.0)
       tab.finger_down(control, x, y)
       expect read_desk(tab) == before
-      for (across, down) in swipe { tab.finger_move(control, x + across, y + down) }
+
+      // Near the window's top or bottom, it may have to go the other way.
+      landed = tab.bounding_box(control).y + y
+      way = if swipe.all(((_, down)) => 0.0 < landed + down < F64(height)) { 1.0 } else { -1.0 }
+      for (across, down) in swipe { tab.finger_move(control, x + across, y + down * way) }
       expect read_desk(tab) == before
       tab.finger_up()
       expect read_desk(tab) == before
