@@ -224,3 +224,20 @@ test "a lever follows a sideways drag as it goes, and the keys and the mouse wor
   tab.click("Gas")
   expect tab.texts(css(".plant-gas .figures")) == ["110 MW"]
 }
+
+// A test's page never coasts after a swipe, so here another finger keeps it scrolling.
+test "a finger that lands on a lever while the page is scrolling doesn't set it" {
+  set_time_limit(15m)
+  tab = open_game(phone_width, 844)
+  tab.press("p")
+  tab.finger_down(css(".plant-wood"), 10.0, 10.0)
+  tab.finger_move(css(".plant-wood"), 10.0, -60.0)
+  tab.finger_down("Gas", 180.0, 12.0, finger: 2)
+  for finger in [2, 1] { tab.finger_up(finger: finger) }
+  expect tab.is_disabled("Undo") and tab.value("Gas") == "60"
+
+  // On a page at rest, the same touch is an order.
+  tab.finger_down("Gas", 180.0, 12.0)
+  tab.finger_up()
+  expect tab.value("Gas") == "195"
+}
