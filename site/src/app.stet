@@ -10,6 +10,7 @@ import ./controls/help { Help }
 import ./controls/markers { Markers }
 import ./controls/overlay { CaptionBar, Overlay }
 import ./controls/shift_dialogs { ShiftDialogs }
+import ./controls/touches
 import ./scene/marks { Marks }
 import ./scene/scene { Scene }
 import ./session
@@ -65,7 +66,7 @@ task play {
 }
 
 view Page() {
-  <main class="dark" on.keydown={help.hear(event)}>
+  <main class="dark" on.keydown={help.hear(event)} on.touchstart={touches.note_start(event.handle)}>
     <div class="window">
       <div class="stage">
         <canvas

@@ -13,6 +13,7 @@ import ./debrief
 import ./hand
 import ./help
 import ./shift_dialogs
+import ./touches
 
 pub view Desk() {
   <aside class.in-shift={session.attempt is not none}>
@@ -198,7 +199,7 @@ view Lever(plant: Plant) {
         on.touchstart={@grip = :undecided(none)}
         on.pointermove={follow(event)}
         on.pointercancel={if @grip != :free { @grip = :scrolling }}
-        on.touchend={set_free()}
+        on.touchend={if touches.has_landed_mid_scroll { @grip = :free } else { set_free() }}
         on.touchcancel={@grip = :free}
       />
     }

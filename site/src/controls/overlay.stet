@@ -1,5 +1,4 @@
 // The labels and buttons that lie over the map.
-import browser
 import icons { Icon }
 import page { Rect }
 import shading { Vec2, vec2 }
@@ -11,6 +10,7 @@ import ./captions { Caption, line_name }
 import ./hand
 import ./labels { Patch }
 import ./picking
+import ./touches
 
 pub view Overlay() {
   var pixels_per_km: F32 = 5
@@ -58,10 +58,13 @@ pub view Overlay() {
       class.over-place={hand.pointer is some(point) and picking.place_near(point) is not none}
       on.pointerdown={if event.button == 0 { hand.press(event.id, point_of(event)) }}
       on.pointermove={hand.move_to(point_of(event))}
-      on.pointerup={if event.button == 0 { hand.lift(event.id, point_of(event)) }}
+      on.pointerup={
+        if event.touch and touches.has_landed_mid_scroll { return hand.cancel_press() }
+        if event.button == 0 { hand.lift(event.id, point_of(event)) }
+      }
       on.pointercancel={hand.cancel_press()}
       on.pointerleave={hand.move_to(none)}
-      on.touchend={forgo_click(event.handle)}
+      on.touchend={touches.forgo_click(event.handle)}
     ></div>
     for place in Place.all { <PlaceName place={place}/> }
     for id, spot in @spots key id {
@@ -72,12 +75,6 @@ pub view Overlay() {
       />
     }
   </div>
-}
-
-// A browser aims a tap's click after the finger has lifted, so it would land on whatever the tap
-// has just put there, such as "Switch off". A touch that can't be canceled gives no click.
-fn forgo_click(touch_end: EventHandle) {
-  if browser.event_of(touch_end) is some(event) and event.cancelable { event.prevent_default() }
 }
 
 // Whether more than this share of an element's width or height is beyond an edge of the window.
