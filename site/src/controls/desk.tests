@@ -241,3 +241,31 @@ test "a finger that lands on a lever while the page is scrolling doesn't set it"
   tab.finger_up()
   expect tab.value("Gas") == "195"
 }
+
+// Leaves Undo offering to switch on a line that will be cold in 7 seconds, with the clock running.
+fn make_undo_too_hot(tab: BrowserTab) {
+  begin_shift(tab, "Wait for night")
+  switch_off(tab, "Highfell–Elk Ford")
+  tab.click("Start")
+  wait(2s)
+  switch_off(tab, "Raven Pass–Havnby")
+}
+
+test "after a refused undo, the page stays at the levers, and Undo keeps the focus" {
+  set_time_limit(15m)
+  tab = open_game(phone_width, 664)
+  make_undo_too_hot(tab)
+  tab.tap("Undo")
+  expect tab.has_text(css(".toasts"), "It will be cold in 7 seconds.")
+  tab.scroll_by("Undo", 0.0, tab.bounding_box("Gas").y - 332.0)
+  wait(200ms)
+  expect (tab.bounding_box("Gas").y - 332.0).abs() < 60.0
+  for _ in 0..15 {
+    before = scroll_of(tab)
+    wait(200ms)
+    expect scroll_of(tab) >= before
+      and is_within(tab.bounding_box("Gas"), whole_window(phone_width, 664))
+  }
+
+  expect tab.is_focused("Undo")
+}
