@@ -269,3 +269,27 @@ test "after a refused undo, the page stays at the levers, and Undo keeps the foc
 
   expect tab.is_focused("Undo")
 }
+
+test "only the player scrolls the page, whatever has the focus or is chosen while Ingrid plays" {
+  set_time_limit(30m)
+  (width, height) = each((phone_width, 664), (1100, 400))
+  tab = open_game(width, height)
+  for place in ["Ensom", "Havnby", "Norwick", "Skarvik"] { tab.press_in(place, "enter") }
+  tab.press("i")
+  if each(true, false) {
+    tab.focus("Undo")
+  } else {
+    tab.press_in("Norwick–Skarvik bypass", "enter")
+  }
+
+  tab.scroll_by("Gas", 0.0, 1000.0)
+  wait(200ms)
+  lever = tab.bounding_box("Gas")
+  for _ in 0..10 {
+    wait(1s)
+    expect tab.bounding_box("Gas") == lever
+  }
+
+  // Her moves have changed what Undo offers, and reeling in one bypass has renumbered the other.
+  expect tab.texts(css(".cable")) == ["58 of 100 km"]
+}
