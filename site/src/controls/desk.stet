@@ -1,5 +1,6 @@
 // The control desk beside the map: the shift, the score, the worn lines, the stations and the
 // islands.
+import browser
 import icons { Icon }
 import ../game/attempt { Attempt }
 import ../game/crew { mending_ticks }
@@ -51,7 +52,7 @@ pub view Desk() {
 }
 
 // A tooltip keeps the words that it opened with, though Ingrid may move meanwhile. So new words get
-// a new button, which takes over the focus.
+// a new button, which takes over the focus. `autofocus` would scroll the page to it.
 view UndoButton() {
   var has_focus = false
 
@@ -68,7 +69,7 @@ view UndoButton() {
     data-tip={session.undo_tip}
     data-tip-side="left"
     disabled={session.undo_tip is none}
-    autofocus={@has_focus}
+    on.mount={if @has_focus { element.focus(prevent_scroll: true) }}
     on.focus={@has_focus = true}
     on.blur={@has_focus = false}
     on.click={session.undo()}

@@ -293,3 +293,18 @@ test "only the player scrolls the page, whatever has the focus or is chosen whil
   // Her moves have changed what Undo offers, and reeling in one bypass has renumbered the other.
   expect tab.texts(css(".cable")) == ["58 of 100 km"]
 }
+
+test "after a refused undo, its tooltip counts down, and Enter works once the line is cold" {
+  set_time_limit(15m)
+  tab = open_game()
+  make_undo_too_hot(tab)
+  tab.press_in("Undo", "enter")
+  for left in [6, 5, 4] {
+    wait(1s)
+    expect tab.has_text(role(:tooltip), "It will be cold in {left} seconds.")
+  }
+
+  wait(4s)
+  tab.press("enter")
+  expect tab.is_disabled("Undo")
+}

@@ -10,7 +10,7 @@ import ../session
 import ./picking { line_near, place_near }
 
 // A line's number changes when an earlier bypass is reeled in, so the choice is kept by its ends.
-data Choice { from: Size, to: Size, is_bypass: Bool }
+pub data Choice { from: Size, to: Size, is_bypass: Bool }
 
 fn choices(lines: [Line]) -> List<Choice> {
   List.filled_by(lines.size, id => Choice {
@@ -20,7 +20,7 @@ fn choices(lines: [Line]) -> List<Choice> {
   })
 }
 
-var choice: Choice? = none
+pub var choice: Choice? = none
 pub live chosen_line: Size? = choices(session.game.grid.lines).find_where(line => line == @choice)
 
 // The engineer may reel in the chosen bypass, and a later one may have the same ends.

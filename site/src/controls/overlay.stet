@@ -31,11 +31,12 @@ pub view Overlay() {
 
   task follow_map { await page.watch_rect(".map", found => measure(found)) }
 
-  // On a phone, a line that's chosen from the desk may be out of view.
+  // On a phone, a line that's chosen from the desk may be out of view. Its number can change while
+  // it's chosen, which is no reason to scroll.
   task show_chosen_line {
-    run while hand.chosen_line is some(id)
-    restart on hand.chosen_line
+    restart on hand.choice
 
+    id = hand.chosen_line else return
     measure(page.rect(".map"))
     await next_draw()
     if is_cut_off("#label-{id}", 0.5) or is_cut_off(".orders", 0.02) {
