@@ -113,3 +113,36 @@ test "a tap along any wire picks one thing and gives no order, whatever appears 
 
   expect taps >= 20
 }
+
+test "a tap on a town hides no warning, and a shift with no cable never asks for it" {
+  set_time_limit(15m)
+  tab = open_game(phone_width, phone_height)
+  begin_shift(tab, "Share the load")
+  switch_off(tab, "Raven Pass–Havnby")
+  tab.click("Start")
+  name = tab.bounding_box("Elk Ford")
+  tap_at(tab, name.x + name.width / 2.0, name.y + name.height / 2.0)
+  wait(10s)
+  expect caption(tab) == "Elk Ford–Havnby is overloaded, and heating up."
+  wait(9s)
+  expect caption(tab) == "There's no supply for 12 districts."
+  expect tab.texts(css(".place[aria-pressed=true]"))[0].starts_with("Elk Ford")
+
+  begin_shift(tab, "Share the load")
+  tab.press_in("Elk Ford", "enter")
+  expect caption(tab) == "The crew are flying to Raven Pass–Havnby."
+}
+
+test "the caption asks for the cable's other end, unless there's a blackout to report" {
+  set_time_limit(15m)
+  tab = open_game(1366, 768)
+  begin_shift(tab, "The end of the line")
+  tab.press_in("Raven Pass", "enter")
+  expect caption(tab) == "Take the cable from Raven Pass to another town or station."
+  tab.press("escape")
+  switch_off(tab, "Norwick–Ensom")
+  tab.press_in("Raven Pass", "enter")
+  expect caption(tab) == "There's no supply for 2 districts."
+  tab.press_in("Ensom 2 dark", "enter")
+  expect tab.texts(css(".cable")) == ["2 of 30 km"]
+}
