@@ -9,6 +9,30 @@ import ../grid/line { Line }
 pub type Tone = calm | good | bad
 pub data Caption { text: Text, tone: Tone = :calm }
 
+// `loose_from` is the place that's been picked for a bypass, while its other end is at no place.
+pub fn caption(game: Game, intentions: [Order], loose_from: Place?) -> Caption {
+  match topic(game, intentions, loose_from) {
+    :other_end(start) => Caption {
+      text: "Take the cable from {start.title} to another town or station.",
+    }
+    :prediction => prediction(intentions, game.grid, game.limits)
+    :situation => situation(game)
+  }
+}
+
+type Topic = other_end(start: Place) | prediction | situation
+
+fn topic(game: Game, intentions: [Order], loose_from: Place?) -> Topic {
+  // With nothing to forecast, nothing keeps the player from hearing of an overload or a blackout.
+  claim if intentions.is_empty() and not all_holds(game.grid) { result == :situation }
+
+  // They're never asked for cable in a shift that has none.
+  claim if game.limits.cable == 0 { result is not :other_end(_) }
+
+  if loose_from is some(start) { return :other_end(start) }
+  if intentions.is_empty() { :situation } else { :prediction }
+}
+
 pub fn explain(refusal: Refusal, grid: Grid) -> Text {
   match refusal {
     :shift_is_over => "The shift is over, so no more orders can be given."

@@ -6,7 +6,7 @@ import ../game/map { Place }
 import ../game/orders
 import ../grid/grid { Grid }
 import ../session
-import ./captions { Caption, line_name }
+import ./captions { line_name }
 import ./hand
 import ./labels { Patch }
 import ./picking
@@ -171,13 +171,8 @@ pub fn reading(id: Size, grid: Grid) -> Text {
 }
 
 pub view CaptionBar() {
-  live caption = if hand.bypass_start is some(start) and hand.bypass_end is none {
-    Caption { text: "Take the cable from {start.title} to another town or station." }
-  } else if hand.intentions.is_empty() {
-    captions.situation(session.game)
-  } else {
-    captions.prediction(hand.intentions, session.game.grid, session.game.limits)
-  }
+  live loose_from = if hand.bypass_end is none { hand.bypass_start } else { none }
+  live caption = captions.caption(session.game, hand.intentions, @loose_from)
 
   <p class="caption tone-{@caption.tone.name}">{@caption.text}</p>
 }
