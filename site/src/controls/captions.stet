@@ -29,7 +29,10 @@ fn topic(game: Game, intentions: [Order], loose_from: Place?) -> Topic {
   // They're never asked for cable in a shift that has none.
   claim if game.limits.cable == 0 { result is not :other_end(_) }
 
-  if loose_from is some(start) { return :other_end(start) }
+  if loose_from is some(start) and game.limits.cable > 0 and game.grid.is_well() {
+    return :other_end(start)
+  }
+
   if intentions.is_empty() { :situation } else { :prediction }
 }
 

@@ -249,3 +249,12 @@ test "the helicopter's air comes before the cable, and the end of a shift before
   expect prediction([beside], grid, Limits { ..limits, is_over: true }).text
     == "The shift is over, so no more orders can be given."
 }
+
+test "a chosen line's forecast only gives way to the cable while the grid is well" {
+  var game = Game()
+  chosen = [Order.switch_off(first_job)]
+  expect caption(game, chosen, :ensom).text
+    == "Take the cable from Ensom to another town or station."
+  game.obey(:switch_off(trunk))
+  expect caption(game, chosen, :ensom).text.starts_with("If you switch off Elk Ford–Birkelund")
+}
