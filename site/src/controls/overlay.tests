@@ -1,4 +1,4 @@
-import test_tabs { BrowserTab, css, wait }
+import test_tabs { BrowserTab, css, role, wait }
 import ../game/map
 import ../game/shift_play { line_named }
 import ../page_play {
@@ -145,4 +145,22 @@ test "the caption asks for the cable's other end, unless there's a blackout to r
   expect caption(tab) == "There's no supply for 2 districts."
   tab.press_in("Ensom 2 dark", "enter")
   expect tab.texts(css(".cable")) == ["2 of 30 km"]
+}
+
+fn start_cascade() -> BrowserTab {
+  tab = open_game(1366, 768)
+  begin_shift(tab, "Wait for night")
+  switch_off(tab, "Highfell–Elk Ford")
+  tab.click("Start")
+  tab
+}
+
+test "a line's tooltip follows it through an overload and a trip, while the pointer rests" {
+  set_time_limit(15m)
+  tab = start_cascade()
+  tab.hover("Havnby–Sundby")
+  for (time, megawatts) in [(1s, 1), (6s, 65), (2s, 0)] {
+    wait(time)
+    expect tab.texts(role(:tooltip)) == ["Havnby–Sundby: {megawatts} of 30 MW"]
+  }
 }
