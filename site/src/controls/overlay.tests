@@ -1,6 +1,7 @@
 import test_tabs { BrowserTab, css, role, wait }
+import ../game/control_room { ControlRoom }
 import ../game/map
-import ../game/shift_play { line_named }
+import ../game/shift_play { line_named, run_to }
 import ../page_play {
   begin_shift, caption, is_within, open_game, phone_width, switch_off, tap_at, whole_window,
 }
@@ -163,4 +164,33 @@ test "a line's tooltip follows it through an overload and a trip, while the poin
     wait(time)
     expect tab.texts(role(:tooltip)) == ["Havnby–Sundby: {megawatts} of 30 MW"]
   }
+}
+
+test "any line's open tooltip has its flow and rating at that tick, by pointer or by keyboard" {
+  set_time_limit(30m)
+  is_by_keyboard = each(false, true)
+  tab = start_cascade()
+  if is_by_keyboard { tab.press("tab") }
+  var room = ControlRoom.of_shift(:wait_for_night)
+  worn = line_named("Highfell–Elk Ford")
+  room.obey(:switch_off(worn))
+
+  // The worn line comes last, and its tooltip stays open until it has its full rating back.
+  var looks = List.filled_by(map.lines.size, id => (id, 2))
+  looks.push((worn, 10))
+  for (id, count) in looks {
+    name = map.name_of(map.lines[id])
+    if is_by_keyboard { tab.focus(name) } else { tab.hover(name) }
+    for _ in 0..count {
+      wait(400ms)
+      run_to(
+        edit room,
+        tab.attribute(css(".shift progress"), "value")?.to_int() else panic("no tick"),
+      )
+      (flow, rating) = (room.game.grid.flows[id].abs(), room.game.grid.lines[id].rating)
+      expect tab.texts(role(:tooltip)) == ["{name}: {flow} of {rating} MW"]
+    }
+  }
+
+  expect tab.texts(role(:tooltip)) == ["Highfell–Elk Ford: 0 of 185 MW"]
 }
