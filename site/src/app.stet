@@ -10,6 +10,7 @@ import ./controls/help { Help }
 import ./controls/markers { Markers }
 import ./controls/overlay { CaptionBar, Overlay }
 import ./controls/shift_dialogs { ShiftDialogs }
+import ./controls/tips
 import ./controls/touches
 import ./scene/marks { Marks }
 import ./scene/scene { Scene }
@@ -66,7 +67,12 @@ task play {
 }
 
 view Page() {
-  <main class="dark" on.keydown={help.hear(event)} on.touchstart={touches.note_start(event.handle)}>
+  <main
+    class="dark"
+    on.mount={tips.keep_current(element)}
+    on.keydown={help.hear(event)}
+    on.touchstart={touches.note_start(event.handle)}
+  >
     <div class="window">
       <div class="stage">
         <canvas

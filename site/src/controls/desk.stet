@@ -51,8 +51,8 @@ pub view Desk() {
   </aside>
 }
 
-// A tooltip keeps the words that it opened with, though Ingrid may move meanwhile. So new words get
-// a new button, which takes over the focus. `autofocus` would scroll the page to it.
+// A press hides a tooltip, but a refused undo's has to go on counting down. So new words get a new
+// button, which brings it back and takes over the focus. `autofocus` would scroll the page to it.
 view UndoButton() {
   var has_focus = false
 
