@@ -1,5 +1,8 @@
 # Reviews
 
+Bugs 1 to 3 of the first review, and 1 and 2 of the second, have been fixed. The owner has chosen to
+leave the rest, and what the questions ask about, as they are. README.md lists those as known limits.
+
 ## 2027-01-08, at 11a3008
 
 Tried in Chromium, on its software GPU, in six window sizes: tooltips and Undo during a cascade,
