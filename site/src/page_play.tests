@@ -52,3 +52,14 @@ pub fn tap_at(tab: BrowserTab, x: F64, y: F64) {
 
 // How far down the page is scrolled.
 pub fn scroll_of(tab: BrowserTab) -> F64 { -tab.bounding_box(css("main")).y }
+
+// How many ticks the shift has had.
+pub fn tick_of(tab: BrowserTab) -> Int {
+  tab.attribute(css(".shift progress"), "value")?.to_int() else panic("no shift is in play")
+}
+
+// Plays on until the shift has had this many ticks. A frame has two, so the number has to be even.
+pub fn wait_for_tick(tab: BrowserTab, tick: Int) {
+  wait(100ms * (tick - tick_of(tab)))
+  expect tick_of(tab) == tick
+}

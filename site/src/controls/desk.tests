@@ -1,6 +1,7 @@
 import test_tabs { BrowserTab, css, role, wait }
 import ../page_play {
-  begin_shift, is_within, open_game, phone_width, scroll_of, switch_off, whole_window,
+  begin_shift, is_within, open_game, phone_width, scroll_of, switch_off, wait_for_tick,
+  whole_window,
 }
 
 with test_tabs
@@ -307,4 +308,36 @@ test "after a refused undo, its tooltip counts down, and Enter works once the li
   wait(4s)
   tab.press("enter")
   expect tab.is_disabled("Undo")
+}
+
+test "on duty, Ingrid makes a move every two seconds, and says what it is" {
+  set_time_limit(15m)
+  tab = open_game(1366, 768)
+  begin_shift(tab, "Too much wind")
+  for button in ["Let her play", "Start"] { tab.click(button) }
+  for (tick, words, wind) in [
+    (18, "I'm here if you need me.", "130"),
+    (22, "Let's set wind to 60 MW.", "60"),
+    (38, "Let's set wind to 60 MW.", "60"),
+    (42, "Let's switch off Gannet Head–Skarvik.", "60"),
+  ] {
+    wait_for_tick(tab, tick)
+    expect tab.texts(css(".speech")) == [words] and tab.value("Wind") == wind
+  }
+}
+
+test "the help holds the clock, and in free play another line wears out soon after a repair" {
+  set_time_limit(15m)
+  tab = open_game(1366, 768)
+  switch_off(tab, "Elk Ford–Birkelund")
+  tab.click("Help")
+  wait(5s)
+  expect tab.texts(css(".clock")) == ["Day 1, 16:00"]
+
+  tab.click("Back to the grid")
+  wait(14s)
+  expect tab.texts(css(".job")) == ["None for now."]
+  wait(4s)
+  expect tab.is_visible("Raven Pass–Havnby is wearing out.")
+  expect tab.texts(css(".job > *")) == ["Raven Pass–Havnby", "bears 70 MW"]
 }

@@ -194,3 +194,27 @@ test "any line's open tooltip has its flow and rating at that tick, by pointer o
 
   expect tab.texts(role(:tooltip)) == ["Highfell–Elk Ford: 0 of 185 MW"]
 }
+
+test "the caption forecasts a bypass and a chosen line's switch together" {
+  set_time_limit(15m)
+  tab = open_game(1366, 768)
+  tab.click("Pause")
+  tab.click("Highfell–Elk Ford")
+  tab.press_in("Highfell", "enter")
+  tab.focus("Havnby")
+  expect caption(tab)
+    == "If you string 55 km from Highfell to Havnby and switch off Highfell–Elk Ford, every line will hold."
+}
+
+test "a bypass's open tooltip goes with it when it's undone" {
+  set_time_limit(15m)
+  tab = open_game(1366, 768)
+  for place in ["Ensom", "Havnby"] { tab.press_in(place, "enter") }
+  tab.hover("Ensom–Havnby bypass")
+  wait(1s)
+  expect tab.has_text(role(:tooltip), "Ensom–Havnby bypass: ")
+
+  tab.press("u")
+  expect not tab.is_visible("Ensom–Havnby bypass") and not tab.is_visible(role(:tooltip))
+  expect tab.texts(css(".cable")) == ["100 of 100 km"]
+}

@@ -1,6 +1,7 @@
 import test_tabs { BrowserTab, css, role, wait }
 import ../page_play {
-  begin_shift, caption, is_within, open_game, phone_width, switch_off, switch_on, whole_window,
+  begin_shift, caption, is_within, open_game, phone_width, switch_off, switch_on, tick_of,
+  wait_for_tick, whole_window,
 }
 
 with test_tabs
@@ -166,4 +167,59 @@ test "a better win in another tab isn't written over, even if this one hasn't he
   share_the_load(tab, 17s)
   expect word_on_best(tab) == "Your best is still 3 stars, at Day 1, 18:30."
   expect tab.stored(:local, "bests") == better
+}
+
+test "giving up with every goal met still loses, and Ingrid then has no hint" {
+  set_time_limit(15m)
+  tab = open_game(1366, 768)
+  begin_shift(tab, "Share the load")
+  tab.type("Gas", "100")
+  tab.type("Wood", "70")
+  switch_off(tab, "Raven Pass–Havnby")
+  tab.click("Ask for a hint")
+  expect tab.texts(css(".speech")) == ["I'd wait for now."]
+
+  tab.click("Start")
+  wait_for_tick(tab, 158)
+  tab.click("Pause")
+  expect tab.texts(css(".job")) == ["None left."]
+  switch_on(tab, "Raven Pass–Havnby")
+  expect tab.count(css(".shift li.met")) == 5
+
+  tab.click("Give up")
+  expect tab.texts(css(".result h2, .findings li")) == [
+    "Lost: you gave up",
+    "Nothing was left undone, but only a tick can win a shift.",
+    "A loss sets no best.",
+  ]
+
+  for button in ["See the map", "Ask for a hint"] { tab.click(button) }
+  expect tab.texts(css(".speech")) == ["The shift is over."]
+}
+
+test "a win with one star says why, and lists the trips that a lever caused" {
+  set_time_limit(30m)
+  tab = open_game(1366, 768)
+  begin_shift(tab, "Wait for night")
+  tab.type("Gas", "160")
+  tab.click("Start")
+  wait_for_tick(tab, 160)
+  tab.type("Gas", "60")
+  tab.type("Wood", "60")
+  wait_for_tick(tab, 600)
+  tab.type("Wind", "80")
+  tab.type("Gas", "90")
+  switch_off(tab, "Highfell–Elk Ford")
+  wait_for_tick(tab, 724)
+  switch_on(tab, "Highfell–Elk Ford")
+  wait(400ms)
+
+  expect tick_of(tab) == 725 and tab.texts(css(".result h2")) == ["Shift won"]
+  expect tab.count(css(".result .earned")) == 1
+  expect tab.texts(css(".findings li"))
+    == ["A line tripped, which leaves one star.", "That's your new best."]
+  expect tab.texts(css(".trips li")) == [
+    "Seal Point–Sundby Day 2, 19:40 It went from 54% to 137% when gas was set to 160 MW.",
+    "Seal Point–Skarvik Day 2, 19:40 It went from 42% to 119% when gas was set to 160 MW.",
+  ]
 }

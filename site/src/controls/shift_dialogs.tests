@@ -76,3 +76,22 @@ test "the keyboard can choose a shift and start it, and the help explains shifts
   tab.press("?")
   expect tab.has_text(role(:dialog), "Take a shift for a game that you can win.")
 }
+
+test "a briefing gives the cable's terms, and the goals count several bypasses and overloads" {
+  set_time_limit(15m)
+  tab = open_game(1366, 768)
+  for button in ["Shifts", "The big three"] { tab.click(button) }
+  expect tab.texts(css(".terms dd"))[2] == "60 km, but never beside a permanent line"
+  tab.click("To the grid")
+
+  for place in ["Raven Pass", "Ensom", "Ensom", "Havnby"] { tab.press_in(place, "enter") }
+  expect tab.texts(css(".cable")) == ["3 of 60 km"]
+  expect left_to_do(tab).has("2 bypasses have to come in")
+
+  // The cable is short too, but that isn't the reason that's given.
+  for place in ["Ensom", "Raven Pass"] { tab.press_in(place, "enter") }
+  expect tab.is_visible("There's already a bypass between those places.")
+
+  switch_off(tab, "Highfell–Elk Ford")
+  expect left_to_do(tab).has("5 lines are overloaded")
+}
