@@ -108,10 +108,7 @@ pub fn Game.tick(edit self) -> List<News> {
     @grid.lines[id].rating == (if map.is_bypass(id) { line.rating } else { (old @wear).rating(id) })
   }
 
-  // The levers stay where the player put them.
-  claim every id, station in old @grid.stations { @grid.stations[id].target == station.target }
-
-  // Nor does a tick throw a switch.
+  // The levers and the switches stay where the player put them.
   claim settings_of(@grid) == settings_of(old @grid)
 
   // A job only goes if the crew were mending that very line, and it's off. The rest get older.

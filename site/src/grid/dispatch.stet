@@ -67,11 +67,7 @@ pub spec fn sheds_only_for_lack(
 pub fn light(districts: [District], stations: [Station], routes: [Route]) -> List<District> {
   proved require stand_at_sites(stations, districts, routes.size)
   proved require every route in routes { route.root < routes.size }
-  claim result.size == districts.size
-  claim every i, district in result {
-    district == District { ..districts[i], is_lit: district.is_lit }
-  }
-
+  claim same_demands(districts, result)
   claim every island in 0..routes.size {
     0 <= used(island, routes, result) <= supply(island, routes, stations)
   }
@@ -121,8 +117,7 @@ pub fn generate(stations: [Station], districts: [District], routes: [Route]) -> 
     0 <= used(island, routes, districts) <= supply(island, routes, stations)
   }
 
-  claim result.size == stations.size
-  claim every i, station in result { station == Station { ..stations[i], output: station.output } }
+  claim same_offers(stations, result)
   claim every station in result { station.output <= station.available }
   claim keep_to_targets(routes, result)
   claim every island in 0..routes.size {
