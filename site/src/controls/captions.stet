@@ -65,14 +65,12 @@ pub fn describe(order: Order, grid: Grid) -> Text {
     :switch_off(id) => "switch off {line_name(id, grid)}"
     :switch_on(id) => "switch on {line_name(id, grid)}"
     :reel_in(id) => "reel in {line_name(id, grid)}"
-    :string_bypass(from, to) => "string {span(from, to)}"
-    :string_switched_off(from, to) => "string {span(from, to)}, switched off"
+    :string_bypass(from, to, breaker) => {
+      words = "string {map.distance(from, to)} km from {from.title} to {to.title}"
+      if breaker == :off { "{words}, switched off" } else { words }
+    }
     :set_target(plant, megawatts) => "set {plant.name} to {megawatts} MW"
   }
-}
-
-fn span(from: Place, to: Place) -> Text {
-  "{map.distance(from, to)} km from {from.title} to {to.title}"
 }
 
 // `order` is the one that the undo would give.

@@ -19,13 +19,16 @@ test "a forecast names the line that would be worst off, until enough is done fo
   game.obey(:set_target(:gas, 80))
   game.obey(:set_target(:wood, 60))
   expect prediction([:switch_off(trunk)], game.grid, game.limits).tone == :bad
-  game.obey(:string_bypass(:highfell, :elk_ford))
+  game.obey(:string_bypass(:highfell, :elk_ford, :on))
   expect prediction([:switch_off(trunk)], game.grid, game.limits).tone == :good
 }
 
 test "a forecast says if the cable won't reach" {
-  expect prediction([:string_bypass(:gannet_head, :timberly)], Game().grid, orders.free_play).text
-    == explain(:not_enough_cable, Game().grid)
+  expect prediction(
+    [:string_bypass(:gannet_head, :timberly, :on)],
+    Game().grid,
+    orders.free_play,
+  ).text == explain(:not_enough_cable, Game().grid)
 }
 
 // How a true forecast ends, given the grid that really came of the orders.
@@ -176,7 +179,7 @@ test "a tripped line that's switched off can't be switched on until it's cold" {
 
 fn with_hot_bypass() -> Game {
   var game = Game()
-  game.obey(:string_bypass(:highfell, :elk_ford))
+  game.obey(:string_bypass(:highfell, :elk_ford, :on))
   game.obey(:switch_off(trunk))
   run(edit game, 50)
   game
@@ -238,13 +241,18 @@ test "the helicopter's air comes before the cable, and the end of a shift before
   (grid, limits) = (Game().grid, Limits { cable: 0, keeps_air_clear: true })
   line = map.lines[each(0..map.lines.size)]
   (a, b) = (map.place_at(line.from), map.place_at(line.to))
-  beside: Order = if each(true, false) { :string_bypass(a, b) } else { :string_bypass(b, a) }
+  beside: Order = if each(true, false) {
+    :string_bypass(a, b, :on)
+  } else {
+    :string_bypass(b, a, :on)
+  }
+
   expect prediction([beside], grid, limits) == Caption {
     text: "A bypass can't run beside a permanent line. The helicopter needs that air.",
     tone: :bad,
   }
 
-  expect prediction([:string_bypass(:raven_pass, :ensom)], grid, limits).text
+  expect prediction([:string_bypass(:raven_pass, :ensom, :on)], grid, limits).text
     == "There isn't enough cable left on the reel for that."
   expect prediction([beside], grid, Limits { ..limits, is_over: true }).text
     == "The shift is over, so no more orders can be given."

@@ -120,8 +120,7 @@ fn blame(cause: Cause) -> Text {
       :switch_off(id) => "when {full_name(lines[id], map.is_bypass(id))} was switched off"
       :switch_on(id) => "when {full_name(lines[id], map.is_bypass(id))} was switched on"
       :reel_in(id) => "when {full_name(lines[id], true)} was reeled in"
-      :string_bypass(from, to) | :string_switched_off(from, to) =>
-        "when {full_name(map.bypass(from, to), true)} was strung"
+      :string_bypass(from, to, _) => "when {full_name(map.bypass(from, to), true)} was strung"
       :set_target(plant, megawatts) => "when {plant.name} was set to {megawatts} MW"
     }
     :breakers(moved) => {

@@ -38,12 +38,12 @@ test "a line that creeps over is put down to demand, wind or wear" {
 
 test "a bypass keeps its own name once it's reeled in, and another has taken its number" {
   var room = ControlRoom.of_shift(:big_three)
-  room.obey(:string_bypass(:highfell, :havnby))
+  room.obey(:string_bypass(:highfell, :havnby, :on))
   room.obey(:set_target(:gas, 90))
   room.obey(:set_target(:wood, 60))
   switch_off(edit room, "Elk Ford–Havnby")
   room.obey(:reel_in(17))
-  room.obey(:string_bypass(:ensom, :skarvik))
+  room.obey(:string_bypass(:ensom, :skarvik, :on))
   run_to(edit room, 100)
   expect told(room)[0].ends_with("when Highfell–Havnby bypass was reeled in.")
 }
@@ -51,7 +51,7 @@ test "a bypass keeps its own name once it's reeled in, and another has taken its
 test "a bypass that's overloaded as it's strung was at 0%, and its trip outlasts it" {
   var room = ControlRoom.of_shift(:big_three)
   for id in 0..3 { room.obey(:switch_off(id)) }
-  room.obey(:string_bypass(:highfell, :havnby))
+  room.obey(:string_bypass(:highfell, :havnby, :on))
   load = room.game.grid.load_percent(17)
   run_to(edit room, 30)
   room.obey(:switch_off(17))
@@ -117,8 +117,7 @@ fn words_for_order(order: Order, grid: Grid) -> Text {
     :switch_off(id) => "when {captions.line_name(id, grid)} was switched off"
     :switch_on(id) => "when {captions.line_name(id, grid)} was switched on"
     :reel_in(id) => "when {captions.line_name(id, grid)} was reeled in"
-    :string_bypass(from, to) | :string_switched_off(from, to) =>
-      "when {from.title}–{to.title} bypass was strung"
+    :string_bypass(from, to, _) => "when {from.title}–{to.title} bypass was strung"
     :set_target(plant, megawatts) => "when {plant.name} was set to {megawatts} MW"
   }
 }
@@ -194,7 +193,7 @@ test "a loss's report says all that was left undone, and the caption asks for no
   expect captions.situation(room.game).text == "The shift is over."
 
   room = ControlRoom.of_shift(:end_of_the_line)
-  room.obey(:string_bypass(:ostdal, :elk_ford))
+  room.obey(:string_bypass(:ostdal, :elk_ford, :on))
   for name in ["Highfell–Elk Ford", "Norwick–Ensom"] { switch_off(edit room, name) }
   while room.trips.first.is_empty() { _ = room.tick() }
   room.give_up()

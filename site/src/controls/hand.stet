@@ -65,7 +65,7 @@ pub live forecast: Grid = orders.forecast(session.game.grid, @intentions, sessio
 
 fn intended(grid: Grid, line: Size?, would_reel: Bool, start: Place?, end: Place?) -> List<Order> {
   var all = List<Order>()
-  if start is some(from) and end is some(to) { all.push(:string_bypass(from, to)) }
+  if start is some(from) and end is some(to) { all.push(:string_bypass(from, to, :on)) }
   if line is some(id) {
     // Reeling in only gets a forecast of its own when it would be refused.
     is_too_hot = would_reel and grid.lines[id].is_hot()
@@ -106,7 +106,7 @@ pub fn pick(place: Place) {
   }
 
   @bypass_start = none
-  if place != start { session.give(:string_bypass(start, place)) }
+  if place != start { session.give(:string_bypass(start, place, :on)) }
 }
 
 pub fn move_to(point: Vec2?) { @pointer = point }

@@ -85,12 +85,12 @@ test "a bypass has to come in, and one dark tick costs two stars" {
   var room = ControlRoom.of_shift(:end_of_the_line)
   switch_off(edit room, "Norwick–Ensom")
   run_to(edit room, dark_ticks)
-  room.obey(:string_bypass(:raven_pass, :ensom))
+  room.obey(:string_bypass(:raven_pass, :ensom, :on))
   run_to(edit room, 182)
   switch_on(edit room, "Norwick–Ensom")
   room.obey(:reel_in(first_bypass))
   burn(edit room, 80, 70)
-  room.obey(:string_bypass(:ostdal, :elk_ford))
+  room.obey(:string_bypass(:ostdal, :elk_ford, :on))
   switch_off(edit room, "Highfell–Ostdal")
   run_to(edit room, 360)
   switch_on(edit room, "Highfell–Ostdal")
@@ -104,7 +104,7 @@ test "a bypass has to come in, and one dark tick costs two stars" {
 
 test "the big three can be mended in turn, with one bypass" {
   var room = ControlRoom.of_shift(:big_three)
-  room.obey(:string_bypass(:highfell, :havnby))
+  room.obey(:string_bypass(:highfell, :havnby, :on))
   burn(edit room, 90, 60)
   for (name, mended) in [
     ("Elk Ford–Havnby", 143),

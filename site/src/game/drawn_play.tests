@@ -25,7 +25,7 @@ pub fn drawn_order(edit dice: random.Rng, game: Game) -> Order {
   match dice.below(8) {
     0 | 1 => :switch_off(id)
     2 => :switch_on(lines.find_where(line => not line.is_closed()) else id)
-    3 | 4 => :string_bypass(drawn_place(edit dice), drawn_place(edit dice))
+    3 | 4 => :string_bypass(drawn_place(edit dice), drawn_place(edit dice), :on)
     5 => :reel_in(lines.size - 1 - dice.below(3))
     else => :set_target(Plant.all[dice.below(Plant.all.size)], u16(dice.below(221)))
   }

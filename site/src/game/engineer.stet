@@ -83,7 +83,7 @@ fn remedy(now: Grid, goal: Grid, limits: Limits) -> Order? {
   for order in lever_moves(now) + bypass_moves() {
     if least == 0 { break }
     left = worry(now, goal, [order], worrying_percent, limits)
-    cost = if order is :string_bypass(_, _) { left * 5 / 4 + 10 } else { left }
+    cost = if order is :string_bypass(_, _, _) { left * 5 / 4 + 10 } else { left }
     if cost < least { (best, least) = (order, cost) }
   }
 
@@ -116,7 +116,7 @@ fn bypass_moves() -> List<Order> {
   var moves = List<(Int, Order)>()
   for site, from in Place.all {
     for to in Place.all[site + 1..] {
-      moves.push((map.distance(from, to), :string_bypass(from, to)))
+      moves.push((map.distance(from, to), :string_bypass(from, to, :on)))
     }
   }
 

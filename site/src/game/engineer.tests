@@ -24,7 +24,7 @@ test "the first three jobs need nothing, a lever and a bypass, in that order" {
     match order {
       :switch_off(_) => needs.push(replace(edit need, "nothing"))
       :set_target(_, _) => if need == "nothing" { need = "a lever" }
-      :string_bypass(_, _) => need = "a bypass"
+      :string_bypass(_, _, _) => need = "a bypass"
       else => {}
     }
   }
@@ -61,7 +61,7 @@ test "she doesn't advise switching a line back on until it's cold" {
 
 test "a bypass that's too hot to reel in doesn't keep her from another saving" {
   var game = Game()
-  game.obey(:string_bypass(:highfell, :elk_ford))
+  game.obey(:string_bypass(:highfell, :elk_ford, :on))
   game.obey(:switch_off(1))
   for _ in 0..50 { _ = game.tick() }
   game.obey(:switch_on(1))
@@ -103,7 +103,9 @@ test "she wins each shift that she plays from the start, and none of her moves i
 test "when only a bypass stands in the way of a win, she says to reel it in" {
   var game = Game.of_shift(:big_three)
   for order in [
-    Order.string_bypass(:highfell, :havnby), :set_target(:gas, 90), :set_target(:wood, 60),
+    Order.string_bypass(:highfell, :havnby, :on),
+    :set_target(:gas, 90),
+    :set_target(:wood, 60),
   ] {
     game.obey(order)
   }

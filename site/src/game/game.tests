@@ -30,7 +30,7 @@ test "switching off the dam's trunk in the evening starts a cascade that blacks 
 
 test "a bypass keeps a town lit while its only line is off, until it's reeled in" {
   var game = Game()
-  game.obey(:string_bypass(:raven_pass, :ensom))
+  game.obey(:string_bypass(:raven_pass, :ensom, :on))
   game.obey(:switch_off(spur_to_ensom))
   expect (game.grid.dark_count(), cable_left(game.grid.lines, game.limits)) == (0, 72)
 
@@ -41,16 +41,18 @@ test "a bypass keeps a town lit while its only line is off, until it's reeled in
 test "a bypass that's strung switched off carries nothing, but takes its cable and its place" {
   var game = Game()
   flows = copy game.grid.flows
-  game.obey(:string_switched_off(:raven_pass, :ensom))
+  game.obey(:string_bypass(:raven_pass, :ensom, :off))
   expect game.grid.lines[first_bypass].breaker == :off and game.grid.flows == flows + [0]
   expect cable_left(game.grid.lines, game.limits) == 72
-  expect game.obey(:string_switched_off(:ensom, :raven_pass)) fails Refusal.already_strung
-  expect game.obey(:string_switched_off(:highfell, :skarvik)) fails Refusal.not_enough_cable
+  expect game.obey(:string_bypass(:ensom, :raven_pass, :off)) fails Refusal.already_strung
+  expect game.obey(:string_bypass(:highfell, :skarvik, :off)) fails Refusal.not_enough_cable
 }
 
 test "the chosen bypass is the one that's reeled in, and the others keep their order" {
   var game = Game()
-  for place in [Place.raven_pass, :havnby, :skarvik] { game.obey(:string_bypass(place, :ensom)) }
+  for place in [Place.raven_pass, :havnby, :skarvik] {
+    game.obey(:string_bypass(place, :ensom, :on))
+  }
 
   (chosen, left) = each((0, "Havnby Skarvik"), (1, "Raven Pass Skarvik"), (2, "Raven Pass Havnby"))
   game.obey(:reel_in(first_bypass + chosen))
@@ -80,14 +82,14 @@ test "an overloaded line's switch can't be flicked, from its first tick until it
 
 test "an overloaded bypass trips after exactly three seconds, though it's renumbered meanwhile" {
   var game = Game()
-  game.obey(:string_bypass(:raven_pass, :ensom))
-  game.obey(:string_bypass(:highfell, :elk_ford))
+  game.obey(:string_bypass(:raven_pass, :ensom, :on))
+  game.obey(:string_bypass(:highfell, :elk_ford, :on))
   for id in 0..3 { game.obey(:switch_off(id)) }
   for _ in 0..29 { _ = game.tick() }
 
   // A new bypass takes the hot one's number, and mustn't take its count.
   game.obey(:reel_in(first_bypass))
-  game.obey(:string_bypass(:highfell, :raven_pass))
+  game.obey(:string_bypass(:highfell, :raven_pass, :on))
   expect game.grid.lines[first_bypass..].map(line => line.breaker) == [:on, :on]
   _ = game.tick()
   expect game.grid.lines[first_bypass..].map(line => (line.breaker, line.overloaded_ticks))
@@ -103,10 +105,10 @@ test "raising one station lowers the dam by as much" {
 
 test "orders that make no sense are refused" {
   var game = Game()
-  game.obey(:string_bypass(:raven_pass, :ensom))
-  expect game.obey(:string_bypass(:ensom, :raven_pass)) fails Refusal.already_strung
-  expect game.obey(:string_bypass(:ensom, :ensom)) fails Refusal.same_place
-  expect game.obey(:string_bypass(:highfell, :skarvik)) fails Refusal.not_enough_cable
+  game.obey(:string_bypass(:raven_pass, :ensom, :on))
+  expect game.obey(:string_bypass(:ensom, :raven_pass, :on)) fails Refusal.already_strung
+  expect game.obey(:string_bypass(:ensom, :ensom, :on)) fails Refusal.same_place
+  expect game.obey(:string_bypass(:highfell, :skarvik, :on)) fails Refusal.not_enough_cable
   expect game.obey(:reel_in(spur_to_ensom)) fails Refusal.permanent_line
   expect game.obey(:switch_off(first_bypass + 1)) fails Refusal.no_such_line
 }
@@ -203,7 +205,7 @@ test "no run of orders overdraws the reel or loses a permanent line" (moves: [Mo
       :off(id) => :switch_off(id)
       :on(id) => :switch_on(id)
       :reel(id) => :reel_in(id)
-      :string(from, to) => :string_bypass(from, to)
+      :string(from, to) => :string_bypass(from, to, :on)
       :target(plant, megawatts) => :set_target(plant, megawatts)
     }
 

@@ -48,7 +48,7 @@ pub proof fn orders_keep_the_fjord(order: Order, before: [Line], after: [Line], 
 
   (strung, left) = (before[map.lines.size..], after[map.lines.size..])
   match order {
-    :string_bypass(from, to) | :string_switched_off(from, to) => {
+    :string_bypass(from, to, _) => {
       prove left == strung + [after[before.size]]
       prove Place.all[from.site()] == from and Place.all[to.site()] == to
     }
@@ -62,7 +62,7 @@ pub proof fn a_bypass_can_come_back(id: Size, before: [Line], after: [Line], lim
   require lines_obey(:reel_in(id), before, after) and not limits.is_over
 
   spec (from, to) = (Place.all[before[id].from], Place.all[before[id].to])
-  claim objection(:string_bypass(from, to), after, limits) is none
+  claim objection(:string_bypass(from, to, :on), after, limits) is none
 
   prove after[map.lines.size..] == before[map.lines.size..].without(id - map.lines.size)
   prove from.site() == before[id].from and to.site() == before[id].to

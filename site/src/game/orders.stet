@@ -11,12 +11,14 @@ pub data Limits { cable: Size, keeps_air_clear: Bool, is_over: Bool = false }
 
 pub const free_play = Limits { cable: 100, keeps_air_clear: false }
 
+// An order can leave a line on or off, but only its relay can trip it.
+pub type OnOrOff = Breaker where it != :tripped
+
 // Only an undo strings a bypass that's switched off.
 pub type Order =
   | switch_off(line: Size)
   | switch_on(line: Size)
-  | string_bypass(from: Place, to: Place)
-  | string_switched_off(from: Place, to: Place)
+  | string_bypass(from: Place, to: Place, breaker: OnOrOff)
   | reel_in(line: Size)
   | set_target(plant: Plant, megawatts: u16)
 
@@ -60,8 +62,7 @@ pub spec fn lines_obey(order: Order, before: [Line], after: [Line]) -> Bool {
   match order {
     :switch_off(id) => is_switched(id, :off, before, after)
     :switch_on(id) => is_switched(id, :on, before, after)
-    :string_bypass(from, to) => is_strung(from, to, :on, before, after)
-    :string_switched_off(from, to) => is_strung(from, to, :off, before, after)
+    :string_bypass(from, to, breaker) => is_strung(from, to, breaker, before, after)
     :reel_in(id) => map.lines.size <= id < before.size and after == before[..id] + before[id + 1..]
     :set_target(_, _) => after == before
   }
@@ -109,8 +110,7 @@ pub spec fn objection(order: Order, lines: [Line], limits: Limits) -> Refusal? {
     :reel_in(id) if id < map.lines.size => :permanent_line
     :reel_in(id) if lines[id].heat > 0 => :too_hot_to_reel_in(id)
     :switch_on(id) if lines[id].heat > 0 and lines[id].breaker != :on => :too_hot_to_switch_on(id)
-    :string_bypass(from, to) | :string_switched_off(from, to) =>
-      objection_to_bypass(from, to, lines, limits)
+    :string_bypass(from, to, _) => objection_to_bypass(from, to, lines, limits)
     else => none
   }
 }
@@ -144,9 +144,8 @@ pub fn Order.carried_out(self, grid: Grid, limits: Limits) -> Grid {
     :reel_in(id) if not map.is_bypass(id) => fail Refusal.permanent_line
     :reel_in(id) if lines[id].is_hot() => fail Refusal.too_hot_to_reel_in(id)
     :reel_in(id) => _ = lines.remove(id)
-    :string_bypass(from, to) => lines.push(new_bypass(from, to, grid.lines, limits))
-    :string_switched_off(from, to) =>
-      lines.push(Line { ..new_bypass(from, to, grid.lines, limits), breaker: :off })
+    :string_bypass(from, to, breaker) =>
+      lines.push(Line { ..new_bypass(from, to, grid.lines, limits), breaker })
     :set_target(plant, megawatts) => return grid.with_target(Int(plant), megawatts)
   }
 

@@ -45,9 +45,8 @@ pub spec fn set_by(order: Order, before: Settings) -> Settings {
   switches = match order {
     :switch_off(id) => all.with_item_at(id, Switch { ..all[id], is_off: true })
     :switch_on(id) => all.with_item_at(id, Switch { ..all[id], is_off: false })
-    :string_bypass(from, to) => all + [Switch { from: from.site(), to: to.site(), is_off: false }]
-    :string_switched_off(from, to) =>
-      all + [Switch { from: from.site(), to: to.site(), is_off: true }]
+    :string_bypass(from, to, breaker) =>
+      all + [Switch { from: from.site(), to: to.site(), is_off: breaker == :off }]
     :reel_in(id) => all.without(id)
     :set_target(plant, megawatts) => {
       return Settings { ..before, levers: before.levers.with_item_at(Int(plant), megawatts) }

@@ -39,12 +39,12 @@ test "a shift's lines weaken as usual, and no other wears out, even once they're
 
 test "a shift has its own cable and keeps the air clear, and free play is as it was" {
   var game = Game.of_shift(:end_of_the_line)
-  expect game.obey(:string_bypass(:norwick, :ensom)) fails Refusal.helicopter_needs_air
-  expect game.obey(:string_bypass(:highfell, :havnby)) fails Refusal.not_enough_cable
-  game.obey(:string_bypass(:raven_pass, :ensom))
+  expect game.obey(:string_bypass(:norwick, :ensom, :on)) fails Refusal.helicopter_needs_air
+  expect game.obey(:string_bypass(:highfell, :havnby, :on)) fails Refusal.not_enough_cable
+  game.obey(:string_bypass(:raven_pass, :ensom, :on))
   expect cable_left(game.grid.lines, game.limits) == 2
 
   game = Game()
-  game.obey(:string_bypass(:norwick, :ensom))
+  game.obey(:string_bypass(:norwick, :ensom, :on))
   expect cable_left(game.grid.lines, game.limits) == 77
 }

@@ -14,14 +14,10 @@ pub fn reversal(order: Order, before: Grid, earlier: Order?) -> Order {
     // This goes by how the switch stood, since an order may have left it where it was.
     :switch_off(id) | :switch_on(id) if lines[id].breaker == :off => :switch_off(id)
     :switch_off(id) | :switch_on(id) => :switch_on(id)
-    :string_bypass(_, _) | :string_switched_off(_, _) => :reel_in(lines.size)
+    :string_bypass(_, _, _) => :reel_in(lines.size)
     :reel_in(id) => {
       (from, to) = (place_at(lines[id].from), place_at(lines[id].to))
-      if lines[id].breaker == :off {
-        :string_switched_off(from, to)
-      } else {
-        :string_bypass(from, to)
-      }
+      :string_bypass(from, to, if lines[id].breaker == :off { :off } else { :on })
     }
     :set_target(plant, _) => match earlier {
       // A drag is many moves of one lever, and they count as one.

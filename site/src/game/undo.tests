@@ -70,16 +70,16 @@ test "an old order can be undone, its repair stays done, and the win is a best" 
 
 test "a bypass that was strung is reeled in, though another was refused since" {
   var room = ControlRoom.of_shift(:end_of_the_line)
-  room.obey(:string_bypass(:raven_pass, :ensom))
+  room.obey(:string_bypass(:raven_pass, :ensom, :on))
   expect cable(room) == 2
-  expect room.obey(:string_bypass(:highfell, :havnby)) fails Refusal.not_enough_cable
+  expect room.obey(:string_bypass(:highfell, :havnby, :on)) fails Refusal.not_enough_cable
   room.undo()
   expect room.game.grid.lines.size == first_bypass and cable(room) == 30
 }
 
 test "a bypass that was reeled in comes back, on or off as it was" {
   var room = ControlRoom.of_shift(:end_of_the_line)
-  room.obey(:string_bypass(:raven_pass, :ensom))
+  room.obey(:string_bypass(:raven_pass, :ensom, :on))
   is_off = each(true, false)
   if is_off { room.obey(:switch_off(first_bypass)) }
   before = copy room.game.grid
@@ -107,7 +107,7 @@ test "an undo doesn't switch on a hot line, but works once that's cold" {
 test "an undo doesn't reel in a hot bypass" {
   var room = ControlRoom.of_shift(:big_three)
   for id in 0..3 { room.obey(:switch_off(id)) }
-  room.obey(:string_bypass(:highfell, :havnby))
+  room.obey(:string_bypass(:highfell, :havnby, :on))
   run_to(edit room, 1)
   expect room.undo() fails Refusal.too_hot_to_reel_in(first_bypass)
   expect room.undoing == :reel_in(first_bypass)

@@ -16,7 +16,7 @@ test "each line's pulses are as dense as its flow" {
 
 test "the pulses on a line go at once when it's switched off or reeled in" {
   var game = Game()
-  game.obey(:string_bypass(:highfell, :havnby))
+  game.obey(:string_bypass(:highfell, :havnby, :on))
   var pulses = Pulses(game.grid)
   line = each(1, 17)
   expect pulses.running.any(pulse => pulse.line == line)
