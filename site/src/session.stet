@@ -80,7 +80,7 @@ fn keep_if_best(attempt: Attempt) {
 }
 
 fn announce(news: News) {
-  name = captions.full_name(news.line, news.is_bypass)
+  name = news.line.name()
   match news.what {
     :tripped => toasts.show("{name} has tripped.")
     :worn => toasts.show("{name} is wearing out.")

@@ -1,6 +1,7 @@
 // The sentences that tell the player what's happening, and what would happen.
 import ../game/game { Game }
-import ../game/map { Place, name_of }
+import ../game/line_key { LineKey }
+import ../game/map { Place }
 import ../game/orders { Limits, Order, Refusal, outcome }
 import ../grid/balances { Island }
 import ../grid/grid { Grid, all_holds }
@@ -83,12 +84,7 @@ pub fn undo_tip(order: Order, game: Game) -> Text {
   tip
 }
 
-pub fn line_name(id: Size, grid: Grid) -> Text { full_name(grid.lines[id], map.is_bypass(id)) }
-
-// A bypass may join the same places as a permanent line.
-pub fn full_name(line: Line, is_bypass: Bool) -> Text {
-  name_of(line) + (if is_bypass { " bypass" } else { "" })
-}
+pub fn line_name(id: Size, grid: Grid) -> Text { LineKey.of(id, grid.lines).name() }
 
 pub fn prediction(intentions: [Order], grid: Grid, limits: Limits) -> Caption {
   // The player is never told that all will hold, and then finds an overload or a dark district.

@@ -3,11 +3,10 @@ import ../game/attempt { Attempt, Ending }
 import ../game/bests { Best }
 import ../game/chores { Chores }
 import ../game/game { Game, News }
-import ../game/map
 import ../game/shifts { Shift }
 import ../game/trips { Cause, Surge }
 import ../game/weather { clock_text }
-import ./captions { full_name, line_name }
+import ./captions { line_name }
 
 pub fn cable_text(shift: Shift) -> Text {
   if shift.cable == 0 { "no cable" } else { "{shift.cable} km of cable" }
@@ -116,13 +115,11 @@ pub fn explain(surge: Surge) -> Text {
 
 fn blame(cause: Cause) -> Text {
   match cause {
-    :order(order, lines) => match order {
-      :switch_off(id) => "when {full_name(lines[id], map.is_bypass(id))} was switched off"
-      :switch_on(id) => "when {full_name(lines[id], map.is_bypass(id))} was switched on"
-      :reel_in(id) => "when {full_name(lines[id], true)} was reeled in"
-      :string_bypass(from, to, _) => "when {full_name(map.bypass(from, to), true)} was strung"
-      :set_target(plant, megawatts) => "when {plant.name} was set to {megawatts} MW"
-    }
+    :switched_off(line) => "when {line.name()} was switched off"
+    :switched_on(line) => "when {line.name()} was switched on"
+    :strung(line) => "when {line.name()} was strung"
+    :reeled_in(line) => "when {line.name()} was reeled in"
+    :lever(plant, megawatts) => "when {plant.name} was set to {megawatts} MW"
     :breakers(moved) => {
       (tripped, closed) =
         (moved.filter(it => it.what == :tripped), moved.filter(it => it.what == :reclosed))
@@ -135,9 +132,7 @@ fn blame(cause: Cause) -> Text {
   }
 }
 
-fn names_in(news: [News]) -> Text {
-  listed(news.map(item => full_name(item.line, item.is_bypass)))
-}
+fn names_in(news: [News]) -> Text { listed(news.map(item => item.line.name())) }
 
 // As in "A, B and C".
 pub fn listed(names: [Text]) -> Text {

@@ -9,9 +9,7 @@ import ../grid/grid { Grid }
 import ../grid/line { Breaker }
 
 fn told(room: ControlRoom) -> List<Text> {
-  room.trips.first.map(
-    trip => "{clock_text(trip.time)} {full_name(trip.line, trip.is_bypass)}: {explain(trip.surge)}"
-  )
+  room.trips.first.map(trip => "{clock_text(trip.time)} {trip.line.name()}: {explain(trip.surge)}")
 }
 
 test "a cascade is traced to the order that began it, and then to the trip" {

@@ -1,27 +1,16 @@
 // What the player has in hand, which is a chosen line or the loose end of a bypass, and the
 // forecast of what they're about to do with it.
 import shading { Vec2, vec2 }
+import ../game/line_key { LineKey }
 import ../game/map { Place }
 import ../game/orders { Order, Refusal }
 import ../grid/grid { Grid }
-import ../grid/line { Line }
 import ../scene/cable { pylon_height }
 import ../session
 import ./picking { line_near, place_near }
 
-// A line's number changes when an earlier bypass is reeled in, so the choice is kept by its ends.
-pub data Choice { from: Size, to: Size, is_bypass: Bool }
-
-fn choices(lines: [Line]) -> List<Choice> {
-  List.filled_by(lines.size, id => Choice {
-    from: lines[id].from,
-    to: lines[id].to,
-    is_bypass: map.is_bypass(id),
-  })
-}
-
-pub var choice: Choice? = none
-pub live chosen_line: Size? = choices(session.game.grid.lines).find_where(line => line == @choice)
+pub var choice: LineKey? = none
+pub live chosen_line: Size? = @choice?.number_in(session.game.grid.lines)
 
 // The engineer may reel in the chosen bypass, and a later one may have the same ends.
 task forget_lost_choice {
@@ -76,8 +65,9 @@ fn intended(grid: Grid, line: Size?, would_reel: Bool, start: Place?, end: Place
 }
 
 pub fn choose(line: Size?) {
-  @choice = if line is some(id) and line != @chosen_line {
-    choices(session.game.grid.lines).get(id)
+  lines = session.game.grid.lines
+  @choice = if line is some(id) and id < lines.size and line != @chosen_line {
+    LineKey.of(id, lines)
   } else {
     none
   }

@@ -3,7 +3,6 @@ import icons { Icon }
 import ../game/attempt { Attempt, Ending }
 import ../game/weather { clock_text }
 import ../session
-import ./captions { full_name }
 import ./debrief
 
 pub view Report(attempt: Attempt, ending: Ending) {
@@ -32,7 +31,7 @@ pub view Report(attempt: Attempt, ending: Ending) {
       <ol>
         for at, trip in trips.first key at {
           <li>
-            <b>"{full_name(trip.line, trip.is_bypass)} "</b>
+            <b>"{trip.line.name()} "</b>
             <time>"{clock_text(trip.time)} "</time>
             <span>{debrief.explain(trip.surge)}</span>
           </li>

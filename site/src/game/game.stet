@@ -5,6 +5,7 @@ import ../grid/line { Line, obeys_relay, ticks_per_second }
 import ./crew { Crew }
 import ./history { was_off_for }
 import ./layout
+import ./line_key { LineKey }
 import ./map { Place, Plant }
 import ./orders { Limits, Order }
 import ./score { Score }
@@ -17,7 +18,7 @@ const opening_time = 16 * ticks_per_hour
 
 // Something that happened to a line during a tick.
 pub type Happening = tripped | reclosed | worn | mended(fee: Int)
-pub data News { line: Line, what: Happening, is_bypass: Bool = false }
+pub data News { line: LineKey, what: Happening }
 
 pub type Game {
   pub readonly grid: Grid,
@@ -143,10 +144,12 @@ pub fn Game.tick(edit self) -> List<News> {
 
   if @crew.tick(@wear.jobs, @grid.lines) is some(id) {
     @wear.mend(id)
-    news.push(News { line: @grid.lines[id], what: :mended(@score.add_repair()) })
+    news.push(News { line: LineKey.of(id, @grid.lines), what: :mended(@score.add_repair()) })
   }
 
-  if @wear.tick(@grid.flows) is some(id) { news.push(News { line: @grid.lines[id], what: :worn }) }
+  if @wear.tick(@grid.flows) is some(id) {
+    news.push(News { line: LineKey.of(id, @grid.lines), what: :worn })
+  }
 
   // Even if a line wore out again as it was mended, that would be a new job.
   prove if @score.mended != old @score.mended {
@@ -164,7 +167,7 @@ fn breaker_news(before: [Line], after: [Line]) -> List<News> {
   for id, line in after {
     if line.breaker == before[id].breaker { continue }
     what: Happening = if line.is_closed() { :reclosed } else { :tripped }
-    news.push(News { line, what, is_bypass: map.is_bypass(id) })
+    news.push(News { line: LineKey.of(id, after), what })
   }
 
   news

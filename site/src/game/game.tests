@@ -14,7 +14,7 @@ fn run(edit game: Game, seconds: Int) -> List<News> {
 }
 
 fn names(news: [News], what: Happening) -> List<Text> {
-  news.filter(item => item.what == what).map(item => map.name_of(item.line))
+  news.filter(item => item.what == what).map(item => item.line.name())
 }
 
 test "switching off the dam's trunk in the evening starts a cascade that blacks out districts" {
@@ -253,7 +253,8 @@ test "the news tells of each change to a line, and of nothing else" (seed: u32) 
       }
 
       told = news.filter(
-        item => item.line.joins(line.from, line.to) and item.is_bypass == (id >= first_bypass)
+        item => line.joins(item.line.from.site(), item.line.to.site())
+          and item.line.is_bypass == (id >= first_bypass)
       )
       expect told.map(item => item.what) == expected
     }

@@ -6,7 +6,8 @@ import ./map
 import ./orders { Order, lines_obey }
 
 // A bypass's number changes when an earlier one is reeled in, so it's known by its ends, which no
-// other bypass has (layout.stet).
+// other bypass has (layout.stet). This is kept apart from `LineKey`, so that a slip there can't
+// change what the claims say.
 pub spec type Identity = permanent(id: Int) | bypass(from: Int, to: Int)
 
 pub spec fn identity(id: Int, line: Line) -> Identity {

@@ -78,4 +78,6 @@ pub fn distance(a: Place, b: Place) -> Size {
   F64((a.x - b.x).pow(2) + (a.y - b.y).pow(2)).sqrt().round().to_int_clamped()
 }
 
-pub fn name_of(line: Line) -> Text { "{place_at(line.from).title}–{place_at(line.to).title}" }
+pub fn name_of(line: Line) -> Text { name_between(place_at(line.from), place_at(line.to)) }
+
+pub fn name_between(from: Place, to: Place) -> Text { "{from.title}–{to.title}" }

@@ -2,33 +2,44 @@
 import ../grid/grid { Grid }
 import ../grid/line { Line }
 import ./game { Game, News }
+import ./line_key { LineKey }
+import ./map { Plant }
 import ./orders { Order }
-import ./map
 
 const most_listed = 10
 
-// An order names its line by number, so it's kept with the lines as they were when it was given.
 // `breakers` has all that tripped or closed by themselves at one tick. `drift` is demand, wind or
-// wear.
-pub type Cause = order(Order, lines: List<Line>) | breakers(List<News>) | drift
+// wear. The rest are orders.
+pub type Cause =
+  | switched_off(LineKey)
+  | switched_on(LineKey)
+  | strung(LineKey)
+  | reeled_in(LineKey)
+  | lever(Plant, megawatts: u16)
+  | breakers(List<News>)
+  | drift
+
+// `lines` are as they were when the order was given.
+fn Cause.of(order: Order, lines: [Line]) -> Cause {
+  match order {
+    :switch_off(id) => :switched_off(LineKey.of(id, lines))
+    :switch_on(id) => :switched_on(LineKey.of(id, lines))
+    :string_bypass(from, to, _) => :strung(LineKey.of_bypass(from, to))
+    :reel_in(id) => :reeled_in(LineKey.of(id, lines))
+    :set_target(plant, megawatts) => :lever(plant, megawatts)
+  }
+}
 
 // A line's load going over 100%. One that was open, or not yet strung, was at 0.
 pub data Surge { cause: Cause, before: Int, after: Int }
 
-pub data Trip { time: Size, line: Line, is_bypass: Bool, surge: Surge }
-
-// A line's number changes when an earlier bypass is reeled in, so it's known by its ends.
-data Wire { from: Size, to: Size, is_bypass: Bool }
-
-fn Wire.new(line: Line, is_bypass: Bool) -> Wire {
-  Wire { from: line.from, to: line.to, is_bypass }
-}
+pub data Trip { time: Size, line: LineKey, surge: Surge }
 
 pub type TripLog {
   pub readonly first: List<Trip> = [],
   pub readonly more: Size = 0,
-  loads: Map<Wire, Int> = Map(),
-  surges: Map<Wire, Surge> = Map(),
+  loads: Map<LineKey, Int> = Map(),
+  surges: Map<LineKey, Surge> = Map(),
 }
 
 pub fn TripLog.new(grid: Grid) -> TripLog {
@@ -37,17 +48,17 @@ pub fn TripLog.new(grid: Grid) -> TripLog {
   log
 }
 
-pub fn TripLog.note_order(edit self, order: Order, take before: List<Line>, after: Grid) {
-  @note_loads(after, :order(order, before))
+pub fn TripLog.note_order(edit self, order: Order, before: [Line], after: Grid) {
+  @note_loads(after, Cause.of(order, before))
 }
 
 // `game` is as the tick has left it.
 pub fn TripLog.note_tick(edit self, game: Game, news: [News]) {
   for item in news {
     if item.what != :tripped { continue }
-    surge = @surges.get(Wire(item.line, item.is_bypass)) else panic("only an overload trips a line")
+    surge = @surges.get(item.line) else panic("only an overload trips a line")
     if @first.size < most_listed {
-      @first.push(Trip { time: game.time, line: item.line, is_bypass: item.is_bypass, surge })
+      @first.push(Trip { time: game.time, line: item.line, surge })
     } else {
       @more += 1
     }
@@ -59,10 +70,10 @@ pub fn TripLog.note_tick(edit self, game: Game, news: [News]) {
 
 fn TripLog.note_loads(edit self, grid: Grid, cause: Cause) {
   earlier = replace(edit @loads, Map())
-  for id, line in grid.lines {
-    wire = Wire(line, map.is_bypass(id))
-    (before, after) = (earlier.get(wire) else 0, grid.load_percent(id))
-    if before <= 100 < after { @surges[wire] = Surge { cause, before, after } }
-    @loads[wire] = after
+  for id in 0..grid.lines.size {
+    line = LineKey.of(id, grid.lines)
+    (before, after) = (earlier.get(line) else 0, grid.load_percent(id))
+    if before <= 100 < after { @surges[line] = Surge { cause, before, after } }
+    @loads[line] = after
   }
 }

@@ -1,6 +1,6 @@
 // Where a line runs in the picture: from pylon to pylon, sagging more as it heats.
 import shading { Vec2, fract }
-import ../game/map { place_at }
+import ../game/line_key { LineKey }
 import ../grid/line { Line, tripping_heat }
 import ./sketch { above }
 
@@ -18,11 +18,14 @@ pub fn Cable.new(from: Vec2, to: Vec2, is_bypass: Bool, heat: F32 = 0) -> Cable 
 }
 
 pub fn cables(lines: [Line]) -> List<Cable> {
-  List.filled_by(lines.size, id => Cable.of(lines[id], map.is_bypass(id)))
+  List.filled_by(
+    lines.size,
+    id => Cable.of(LineKey.of(id, lines), heat: F32(lines[id].heat) / tripping_heat),
+  )
 }
 
-pub fn Cable.of(line: Line, is_bypass: Bool) -> Cable {
-  Cable(place_at(line.from).at(), place_at(line.to).at(), is_bypass, F32(line.heat) / tripping_heat)
+pub fn Cable.of(line: LineKey, heat: F32 = 0) -> Cable {
+  Cable(line.from.at(), line.to.at(), line.is_bypass, heat)
 }
 
 pub fn Cable.length(self) -> F32 { (@to - @from).length() }

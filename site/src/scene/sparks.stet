@@ -15,7 +15,7 @@ pub type Sparks { flying: List<Spark> = [], seed: Int = 0 }
 pub fn Sparks.new() -> Sparks { Sparks {} }
 
 pub fn Sparks.announce(edit self, news: News) {
-  wire = Cable.of(news.line, news.is_bypass)
+  wire = Cable.of(news.line)
   match news.what {
     :tripped => @burst(wire, 90, 22, ember * 2)
     :mended(_) => @burst(wire, 60, 14, rgb(0.6, 5, 1.6))

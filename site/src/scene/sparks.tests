@@ -1,10 +1,11 @@
+import ../game/line_key { LineKey }
 import ../game/map { Place }
 import ./cable
 
 test "a bypass that trips throws its own sparks, and the line beside it doesn't" {
   lines = map.lines + [map.bypass(:highfell, :elk_ford)]
   var sparks = Sparks()
-  sparks.announce(News { line: lines[17], what: :tripped, is_bypass: true })
+  sparks.announce(News { line: LineKey.of_bypass(:highfell, :elk_ford), what: :tripped })
   expect fly_from(cable.cables(lines)[17], sparks)
 }
 
@@ -23,7 +24,7 @@ test "any news of any line is shown on that line" {
   what = each(Happening.tripped, Happening.reclosed, Happening.worn, Happening.mended(500))
   for id, wire in cable.cables(lines) {
     var sparks = Sparks()
-    sparks.announce(News { line: lines[id], what, is_bypass: map.is_bypass(id) })
+    sparks.announce(News { line: LineKey.of(id, lines), what })
     expect fly_from(wire, sparks)
   }
 }
