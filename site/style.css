@@ -2,9 +2,34 @@
 
 @palette { color: #ffc93c; gray: cool }
 
-:root { --font-size: 14px; --desk-width: 310px; }
+:root {
+  --font-size: 14px;
+  --font-title: Georgia, serif;
+  --desk-width: 310px;
 
-body, main { margin: 0; background: #080e20; }
+  /* The palette above is worked out by the build, so it can't name this. */
+  --gold: #ffc93c;
+  --gold-glow: color-mix(in srgb, var(--gold) 40%, transparent);
+  --gold-edge: color-mix(in srgb, var(--gold) 25.1%, transparent);
+  --gold-wash: color-mix(in srgb, var(--gold) 9.41%, transparent);
+
+  /* Titles are cream, figures are frost, and small print is slate. */
+  --cream: #ffe9b8;
+  --frost: #b4c6e4;
+  --slate: #93a5c8;
+
+  --night: #080e20;
+  --recess: #0b1329;
+  --edge: #ffffff1f;
+  --faint-edge: #ffffff14;
+
+  --good: #4ade80;
+  --bad: #ff6b5c;
+  --bad-text: #ffd5cf;
+  --alarm: #b81d14;
+}
+
+body, main { margin: 0; background: var(--night); }
 
 main {
   display: grid;
@@ -14,7 +39,10 @@ main {
 .window { grid-area: stage; overflow: auto hidden; }
 .stage { position: relative; height: 100%; container-type: size; overflow: hidden; }
 canvas { position: absolute; inset: 0; width: 100%; height: 100%; }
-.no-gpu { grid-area: stage; z-index: 1; place-self: center; padding: 1rem; text-align: center; background: #080e20; }
+.no-gpu { grid-area: stage; z-index: 1; place-self: center; padding: 1rem; text-align: center; background: var(--night); }
+
+/* These are the small headings of the desk, a briefing and a report. */
+aside h2, aside dt, .terms dt, .trips h3 { font-size: 0.7rem; font-weight: 600; letter-spacing: 0.1em; text-transform: uppercase; }
 
 dialog, .toast, .floating-panel { background: #151f3d; }
 .toasts { --toasts-inset: auto 0.6rem 0.6rem auto; width: 290px; font-size: 0.8rem; }

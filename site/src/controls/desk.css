@@ -5,43 +5,42 @@ aside {
   gap: clamp(0.5rem, 1.5dvh, 1.1rem);
   padding: 1rem;
   overflow-y: auto;
-  border-left: 1px solid #ffffff14;
-  background: linear-gradient(#0e1630, #080e20);
+  border-left: 1px solid var(--faint-edge);
+  background: linear-gradient(#0e1630, var(--night));
   font-variant-numeric: tabular-nums;
 }
 
 header { display: grid; grid-template-columns: 1fr auto auto auto; align-items: center; row-gap: 0.2rem; }
 .shifts { grid-column: span 3; }
-h1 { margin: 0; font: 600 1.3rem/1.3 Georgia, serif; color: #ffe9b8; }
+h1 { margin: 0; font: 600 1.3rem/1.3 var(--font-title); color: var(--cream); }
 p, dl, dd { margin: 0; }
 section { display: grid; gap: 0.4rem; }
-small, dt, h2, .clock { color: #93a5c8; }
+small, dt, h2, .clock { color: var(--slate); }
 
 h2, .job, .island { display: flex; justify-content: space-between; align-items: center; gap: 0.5rem; }
-h2, dt { font-size: 0.7rem; font-weight: 600; letter-spacing: 0.1em; text-transform: uppercase; }
-h2 { padding-top: 0.8rem; border-top: 1px solid #ffffff14; }
+h2 { padding-top: 0.8rem; border-top: 1px solid var(--faint-edge); }
 h2 span { font-size: 0.8rem; font-weight: 400; letter-spacing: 0; text-transform: none; }
 
 dl { display: grid; grid-template-columns: 1fr 1fr 1.3fr; }
 dd { font-size: 1.5rem; font-weight: 300; }
 
-.shift { grid-template-columns: minmax(0, 1fr); gap: 0.3rem; padding: 0.5rem 0.6rem; border: 1px solid #ffc93c40; border-radius: 8px; }
+.shift { grid-template-columns: minmax(0, 1fr); gap: 0.3rem; padding: 0.5rem 0.6rem; border: 1px solid var(--gold-edge); border-radius: 8px; }
 .shift .title { display: flex; align-items: center; gap: 0.3rem; }
-.shift h3 { flex: 1; margin: 0; font: 600 0.95rem/1.3 Georgia, serif; color: #ffe9b8; }
+.shift h3 { flex: 1; margin: 0; font: 600 0.95rem/1.3 var(--font-title); color: var(--cream); }
 .shift progress { width: 100%; height: 3px; }
 .shift ul { margin: 0; padding: 0; font-size: 0.75rem; line-height: 1.4; }
-.shift li { display: flex; align-items: center; gap: 0.4rem; margin: 0; color: #ffc93c; }
+.shift li { display: flex; align-items: center; gap: 0.4rem; margin: 0; color: var(--gold); }
 .shift li span { overflow: hidden; white-space: nowrap; text-overflow: ellipsis; }
-.shift li.met { color: #93a5c8; }
+.shift li.met { color: var(--slate); }
 .shift li i { display: flex; }
-.shift li.met i { color: #4ade80; }
+.shift li.met i { color: var(--good); }
 
 .job { min-height: 2.2rem; padding: 0.3rem 0.6rem; border-radius: 6px; font-size: 0.8rem; }
-button.job { color: #ffc93c; background: #ffc93c18; cursor: pointer; }
+button.job { color: var(--gold); background: var(--gold-wash); cursor: pointer; }
 .job small { white-space: nowrap; }
 .job progress { width: 5rem; }
 
-.speech { min-height: 2.7rem; font: italic 0.95rem/1.4 Georgia, serif; }
+.speech { min-height: 2.7rem; font: italic 0.95rem/1.4 var(--font-title); }
 
 .lever { display: grid; grid-template-columns: 2.8rem minmax(0, 1fr) 5.6rem; align-items: center; align-content: center; gap: 0.4rem; height: 1.6rem; }
 .figures { line-height: 0.95; text-align: right; white-space: nowrap; }

@@ -13,7 +13,7 @@
   font-size: 0.85rem;
   font-variant-numeric: tabular-nums;
   color: white;
-  background: #b81d14;
+  background: var(--alarm);
   box-shadow: 0 0 14px #ff3b2f99;
   cursor: pointer;
 }

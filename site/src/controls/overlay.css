@@ -44,12 +44,12 @@
   gap: 0.3em;
   min-height: 0;
   padding: 0.1em 0.55em;
-  border: 1px solid #ffffff1f;
+  border: 1px solid var(--edge);
   border-radius: 1em;
   font-size: 1em;
   white-space: nowrap;
   font-variant-numeric: tabular-nums;
-  color: #b4c6e4;
+  color: var(--frost);
   background: #070d1fc4;
   cursor: pointer;
 
@@ -58,9 +58,9 @@
 }
 
 .reading b { color: white; }
-.reading.open { border: 1px dashed #b4c6e4; color: white; }
-.reading.worn { border-color: #ffc93c; color: #ffc93c; box-shadow: 0 0 12px #ffc93c66; }
-.reading.over { background: #b81d14; color: white; }
+.reading.open { border: 1px dashed var(--frost); color: white; }
+.reading.worn { border-color: var(--gold); color: var(--gold); box-shadow: 0 0 12px var(--gold-glow); }
+.reading.over { background: var(--alarm); color: white; }
 .reading:hover, .chosen .reading { border-color: white; }
 
 .caption {
@@ -76,8 +76,8 @@
   pointer-events: none;
 }
 
-.tone-good { border-color: #4ade80; color: #c9f7d9; }
-.tone-bad { border-color: #ff6b5c; color: #ffd5cf; }
+.tone-good { border-color: var(--good); color: #c9f7d9; }
+.tone-bad { border-color: var(--bad); color: var(--bad-text); }
 
 /* On a phone a drag scrolls the map, and a bypass is strung with two taps. */
 @media (max-width: 860px) {

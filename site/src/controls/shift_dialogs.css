@@ -1,9 +1,9 @@
-.shift-dialog { width: min(31rem, 100vw - 1.5rem); max-width: none; border: 1px solid #ffffff1f; }
-.shift-dialog h2 { font: 600 1.5rem/1.3 Georgia, serif; color: #ffe9b8; }
+.shift-dialog { width: min(31rem, 100vw - 1.5rem); max-width: none; border: 1px solid var(--edge); }
+.shift-dialog h2 { font: 600 1.5rem/1.3 var(--font-title); color: var(--cream); }
 .shift-dialog p, .shift-dialog dl, .shift-dialog dd { margin: 0; }
 .shift-dialog header { display: flex; align-items: start; justify-content: space-between; gap: 0.5rem; }
-.shift-dialog hgroup p, .shift-dialog small, .shift-dialog dt { color: #93a5c8; }
-.shift-dialog .speech { font: italic 1.05rem/1.45 Georgia, serif; }
+.shift-dialog hgroup p, .shift-dialog small, .shift-dialog dt { color: var(--slate); }
+.shift-dialog .speech { font: italic 1.05rem/1.45 var(--font-title); }
 
 .choices { display: grid; gap: 0.4rem; }
 
@@ -12,23 +12,22 @@
   align-items: center;
   gap: 0.8rem;
   padding: 0.55rem 0.8rem;
-  border: 1px solid #ffffff14;
+  border: 1px solid var(--faint-edge);
   border-radius: 8px;
   text-align: start;
-  background: #0b1329;
+  background: var(--recess);
   cursor: pointer;
 }
 
-.choice:hover { border-color: #ffc93c; background: #ffc93c18; }
-.numeral { display: grid; place-items: center; flex: 0 0 1.6rem; font: 600 1.3rem/1 Georgia, serif; color: #ffc93c; }
+.choice:hover { border-color: var(--gold); background: var(--gold-wash); }
+.numeral { display: grid; place-items: center; flex: 0 0 1.6rem; font: 600 1.3rem/1 var(--font-title); color: var(--gold); }
 .about { display: grid; flex: 1; }
 .about span { white-space: nowrap; }
 .best { display: grid; justify-items: end; gap: 0.15rem; white-space: nowrap; }
 
 .terms { display: grid; grid-template-columns: auto 1fr; align-items: baseline; gap: 0.45rem 1rem; }
-.terms dt { font-size: 0.7rem; font-weight: 600; letter-spacing: 0.1em; text-transform: uppercase; }
 
 /* A long report scrolls, and its buttons stay in view. */
 .report[open] { display: flex; flex-direction: column; gap: 0.5rem; overflow: hidden; }
 .report .pages { min-height: 0; overflow-y: auto; }
-.report footer { display: flex; flex-wrap: wrap; justify-content: center; gap: 0.5rem; margin: 0; padding-top: 1rem; border-top: 1px solid #ffffff1f; }
+.report footer { display: flex; flex-wrap: wrap; justify-content: center; gap: 0.5rem; margin: 0; padding-top: 1rem; border-top: 1px solid var(--edge); }
