@@ -4,6 +4,9 @@ import ../game/map { Place }
 import ../grid/line { Line }
 import ../scene/cable { Cable }
 
+// The id of a line's label, by which the page finds it.
+pub fn label_id(line: Size) -> HtmlName { "label-{line}" }
+
 // The kilometers that a label with a forecast takes up, when the map is small.
 const label_size = vec2(17.5, 4.4)
 
@@ -49,7 +52,7 @@ const caption_height = 86
 const widest_gap = 200
 
 // The pixels that the widest label takes up, with a wrench and two figures of four digits. Its
-// font follows the map's size, as in overlay.css.
+// font follows the map's size, as in viewport.css.
 pub fn widest_label(pixels_per_km: F32) -> Vec2 {
   vec2(11, 1.85) * (pixels_per_km * 1.54).clamp(10, 15)
 }

@@ -1,14 +1,3 @@
-/* This is the same rectangle that scene/camera.stet fits the map into. */
-.map {
-  position: absolute;
-  inset: 0;
-  margin: auto;
-  width: min(100cqw, 140cqh);
-  height: min(100cqh, 100cqw / 1.4);
-  font-size: clamp(10px, min(1.1cqw, 1.54cqh), 15px);
-  user-select: none;
-}
-
 .surface { position: absolute; inset: 0; touch-action: none; }
 .surface.over-place { cursor: crosshair; }
 
@@ -36,7 +25,7 @@
 /* labels.stet finds room for the buttons by these sizes, and by the map's font size. */
 .orders { position: absolute; left: 50%; top: 50%; translate: -50% -50%; display: grid; gap: 4px; }
 .orders button { width: 84px; height: 26px; min-height: 0; padding: 0; font-size: 13px; }
-.for-touch .orders button { height: 36px; font-size: 14px; }
+.orders.for-touch button { height: 36px; font-size: 14px; }
 
 .reading {
   display: flex;

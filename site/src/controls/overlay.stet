@@ -1,6 +1,6 @@
 // The labels and buttons that lie over the map.
 import icons { Icon }
-import page { Rect }
+import page
 import shading { Vec2, vec2 }
 import ../game/map { Place }
 import ../game/orders
@@ -8,52 +8,25 @@ import ../grid/grid { Grid }
 import ../session
 import ./captions { line_name }
 import ./hand
-import ./labels { Patch }
+import ./labels
 import ./picking
 import ./touches
+import ./viewport { MapFrame }
+
+// A chosen line's buttons. `offset` is in pixels, from the middle of its label.
+data Buttons { offset: Vec2, is_for_touch: Bool }
 
 pub view Overlay() {
-  var pixels_per_km: F32 = 5
-  var window = Patch { low: vec2(0, 0), high: vec2(0, 0) }
   var is_for_touch = Window.matches_media("(pointer: coarse)")
   live spots = labels.spots(session.game.grid.lines)
-  live buttons_offset = hand.chosen_line.map(
-    id => labels.buttons_offset(id, @spots, @pixels_per_km, @is_for_touch, @window)
-  )
+  live buttons = hand.chosen_line.map(id => Buttons {
+    offset: labels.buttons_offset(
+      id, @spots, viewport.pixels_per_km, @is_for_touch, viewport.window,
+    ),
+    is_for_touch: @is_for_touch,
+  })
 
-  fn measure(found: Rect?) {
-    box = found else return
-    (width, height) = Window.size()
-    low = vec2(F32(-box.x), F32(-box.y))
-    @pixels_per_km = F32(box.width / map.width)
-    @window = Patch { low, high: low + vec2(F32(width), F32(height)) }
-  }
-
-  task follow_map { await page.watch_rect(".map", found => measure(found)) }
-
-  // On a phone, a line that's chosen from the desk may be out of view. Its number can change while
-  // it's chosen, which is no reason to scroll.
-  task show_chosen_line {
-    restart on hand.choice
-
-    id = hand.chosen_line else return
-    measure(page.rect(".map"))
-    await next_draw()
-    if is_cut_off("#label-{id}", 0.5) or is_cut_off(".orders", 0.02) {
-      Window.scroll_into_view("label-{id}")
-    }
-  }
-
-  task show_first_job {
-    restart on session.games_started
-
-    await next_draw()
-    if session.game.wear.jobs.first() is some(job) and is_cut_off("#label-{job.line}", 0.5) {
-      Window.scroll_into_view("label-{job.line}")
-    }
-  }
-
-  <div class="map" class.for-touch={@is_for_touch}>
+  <MapFrame>
     <div
       class="surface"
       class.over-place={hand.pointer is some(point) and picking.place_near(point) is not none}
@@ -69,21 +42,9 @@ pub view Overlay() {
     ></div>
     for place in Place.all { <PlaceName place={place}/> }
     for id, spot in @spots key id {
-      <LineTag
-        id={id}
-        at={spot}
-        buttons_at={if hand.chosen_line == id { @buttons_offset } else { none }}
-      />
+      <LineTag id={id} at={spot} buttons={if hand.chosen_line == id { @buttons } else { none }}/>
     }
-  </div>
-}
-
-// Whether more than this share of an element's width or height is beyond an edge of the window.
-fn is_cut_off(selector: Str, share: F64) -> Bool {
-  box = page.rect(selector) else return false
-  (width, height) = Window.size()
-  max(-box.x, box.x + box.width - F64(width)) > box.width * share
-    or max(-box.y, box.y + box.height - F64(height)) > box.height * share
+  </MapFrame>
 }
 
 // A name stands for its place. Its size on the map depends on the font and the window.
@@ -115,7 +76,7 @@ view PlaceName(place: Place) {
   </button>
 }
 
-view LineTag(id: Size, at: Vec2, buttons_at: Vec2?) {
+view LineTag(id: Size, at: Vec2, buttons: Buttons?) {
   grid = session.game.grid
   line = grid.lines.get(id) else return
   (now, next) = (reading(id, grid), reading(id, hand.forecast))
@@ -129,7 +90,7 @@ view LineTag(id: Size, at: Vec2, buttons_at: Vec2?) {
     style.top="{at.y * 100 / map.height}%"
   >
     <button
-      id="label-{id}"
+      id={labels.label_id(id)}
       class="plain reading"
       class.worn={is_worn}
       class.open={not line.is_closed()}
@@ -144,8 +105,13 @@ view LineTag(id: Size, at: Vec2, buttons_at: Vec2?) {
       if is_worn { <Icon name={icons.wrench}/> }
       if now == next { {now} } else { <span>"{now} → " <b>{next}</b></span> }
     </button>
-    if buttons_at is some(offset) {
-      <div class="orders" style.margin-left="{offset.x}px" style.margin-top="{offset.y}px">
+    if buttons is some(Buttons { offset, is_for_touch }) {
+      <div
+        class="orders"
+        class.for-touch={is_for_touch}
+        style.margin-left="{offset.x}px"
+        style.margin-top="{offset.y}px"
+      >
         <button class="primary small" on.click={hand.finish(orders.flip(id, session.game.grid))}>
           if line.breaker == :off { "Switch on" } else { "Switch off" }
         </button>
