@@ -4,11 +4,12 @@ import gpu
 import graphics
 import widgets/toasts
 import widgets/tooltips
+import ./controls/caption_bar { CaptionBar }
 import ./controls/desk { Desk }
 import ./controls/hand
 import ./controls/help { Help }
 import ./controls/markers { Markers }
-import ./controls/overlay { CaptionBar, Overlay }
+import ./controls/overlay { Overlay }
 import ./controls/shift_dialogs { ShiftDialogs }
 import ./controls/tips
 import ./controls/touches

@@ -86,6 +86,11 @@ pub fn undo_tip(order: Order, game: Game) -> Text {
 
 pub fn line_name(id: Size, grid: Grid) -> Text { LineKey.of(id, grid.lines).name() }
 
+// What a line's label says.
+pub fn reading(id: Size, grid: Grid) -> Text {
+  if grid.lines[id].is_closed() { "{grid.load_percent(id)}%" } else { grid.lines[id].breaker.name }
+}
+
 pub fn prediction(intentions: [Order], grid: Grid, limits: Limits) -> Caption {
   // The player is never told that all will hold, and then finds an overload or a dark district.
   claim if result.tone == :good { all_holds(outcome(grid, intentions, limits)) }

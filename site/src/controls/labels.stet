@@ -4,8 +4,10 @@ import ../game/map { Place }
 import ../grid/line { Line }
 import ../scene/cable { Cable }
 
-// The id of a line's label, by which the page finds it.
+// The page finds a line's label and a place's name by these ids.
 pub fn label_id(line: Size) -> HtmlName { "label-{line}" }
+
+pub fn name_id(place: Place) -> HtmlName { "name-{place.name}" }
 
 // The kilometers that a label with a forecast takes up, when the map is small.
 const label_size = vec2(17.5, 4.4)

@@ -2,8 +2,7 @@
 import icons { Icon }
 import ../grid/grid { Grid }
 import ../session
-import ./captions { line_name }
-import ./overlay { reading }
+import ./captions { line_name, reading }
 import ./viewport { Side }
 
 data Marker { key side: Side, line: Size, name: Text, figure: Text }

@@ -1,6 +1,3 @@
-.surface { position: absolute; inset: 0; touch-action: none; }
-.surface.over-place { cursor: crosshair; }
-
 .place, .tag { position: absolute; white-space: nowrap; }
 
 /* The surface takes the pointer, so that a drag can start on a name. The keyboard still works. */
@@ -51,25 +48,3 @@
 .reading.worn { border-color: var(--gold); color: var(--gold); box-shadow: 0 0 12px var(--gold-glow); }
 .reading.over { background: var(--alarm); color: white; }
 .reading:hover, .chosen .reading { border-color: white; }
-
-.caption {
-  grid-area: stage;
-  place-self: end center;
-  z-index: 2;
-  margin: 0.6rem;
-  padding: 0.4rem 1.1rem;
-  border: 1px solid #ffffff26;
-  border-radius: 1.2rem;
-  text-align: center;
-  background: #070d1fdd;
-  pointer-events: none;
-}
-
-.tone-good { border-color: var(--good); color: #c9f7d9; }
-.tone-bad { border-color: var(--bad); color: var(--bad-text); }
-
-/* On a phone a drag scrolls the map, and a bypass is strung with two taps. */
-@media (max-width: 860px) {
-  .surface { touch-action: manipulation; }
-  .caption { grid-area: caption; place-self: stretch; min-height: 4rem; align-content: center; }
-}

@@ -1,16 +1,14 @@
 // The labels and buttons that lie over the map.
 import icons { Icon }
-import page
-import shading { Vec2, vec2 }
+import shading { Vec2 }
 import ../game/map { Place }
 import ../game/orders
-import ../grid/grid { Grid }
 import ../session
-import ./captions { line_name }
+import ./captions { line_name, reading }
 import ./hand
 import ./labels
 import ./picking
-import ./touches
+import ./surface { Surface }
 import ./viewport { MapFrame }
 
 // A chosen line's buttons. `offset` is in pixels, from the middle of its label.
@@ -27,19 +25,7 @@ pub view Overlay() {
   })
 
   <MapFrame>
-    <div
-      class="surface"
-      class.over-place={hand.pointer is some(point) and picking.place_near(point) is not none}
-      on.pointerdown={if event.button == 0 { hand.press(event.id, point_of(event)) }}
-      on.pointermove={hand.move_to(point_of(event))}
-      on.pointerup={
-        if event.touch and touches.has_landed_mid_scroll { return hand.cancel_press() }
-        if event.button == 0 { hand.lift(event.id, point_of(event)) }
-      }
-      on.pointercancel={hand.cancel_press()}
-      on.pointerleave={hand.move_to(none)}
-      on.touchend={touches.forgo_click(event.handle)}
-    ></div>
+    <Surface/>
     for place in Place.all { <PlaceName place={place}/> }
     for id, spot in @spots key id {
       <LineTag id={id} at={spot} buttons={if hand.chosen_line == id { @buttons } else { none }}/>
@@ -47,22 +33,11 @@ pub view Overlay() {
   </MapFrame>
 }
 
-// A name stands for its place. Its size on the map depends on the font and the window.
-fn point_of(event: PointerEvent) -> Vec2 {
-  for place in Place.all {
-    name = page.rect("#name-{place.name}") else panic("every place has its name on the map")
-    (x, y) = (event.client_x - name.x, event.client_y - name.y)
-    if 0.0 <= x <= name.width and 0.0 <= y <= name.height { return place.at() }
-  }
-
-  vec2(F32(event.x / event.width * map.width), F32(event.y / event.height * map.height))
-}
-
 view PlaceName(place: Place) {
   live dark = session.game.grid.districts.count(it => it.site == place.site() and not it.is_lit)
 
   <button
-    id="name-{place.name}"
+    id={labels.name_id(place)}
     class="plain place"
     aria-pressed={hand.bypass_start == place}
     style.left="{place.at().x * 100 / map.width}%"
@@ -130,15 +105,4 @@ view LineTag(id: Size, at: Vec2, buttons: Buttons?) {
       </div>
     }
   </div>
-}
-
-pub fn reading(id: Size, grid: Grid) -> Text {
-  if grid.lines[id].is_closed() { "{grid.load_percent(id)}%" } else { grid.lines[id].breaker.name }
-}
-
-pub view CaptionBar() {
-  live loose_from = if hand.bypass_end is none { hand.bypass_start } else { none }
-  live caption = captions.caption(session.game, hand.intentions, @loose_from)
-
-  <p class="caption tone-{@caption.tone.name}">{@caption.text}</p>
 }
