@@ -14,7 +14,7 @@ import ./debrief
 import ./hand
 import ./help
 import ./shift_dialogs
-import ./touches
+import ./touches { Slider }
 
 pub view Desk() {
   <aside class.in-shift={session.attempt is not none}>
@@ -149,36 +149,7 @@ view WornLines() {
   </section>
 }
 
-// A browser moves a slider as soon as a finger lands on it, though the finger may go on to scroll.
-// So what it has `asked` for waits until it lifts, or slides sideways. The mouse and the keys have
-// a `free` hand.
-type Grip = free | undecided(asked: u16?) | scrolling
-
-// A finger may waver by this many pixels before a browser decides whether it's scrolling.
-const waver = 16.0
-
 view Lever(plant: Plant) {
-  var grip = Grip.free
-  var landed_at = (0.0, 0.0)
-
-  fn ask_for(megawatts: u16) {
-    match @grip {
-      :free => session.give(:set_target(plant, megawatts))
-      :undecided(_) => @grip = :undecided(megawatts)
-      :scrolling => {}
-    }
-  }
-
-  fn set_free() {
-    if @grip is :undecided(some(megawatts)) { session.give(:set_target(plant, megawatts)) }
-    @grip = :free
-  }
-
-  fn follow(pointer: PointerEvent) {
-    (across, down) = (pointer.client_x - @landed_at.0, pointer.client_y - @landed_at.1)
-    if @grip is :undecided(_) and across.abs() > max(waver, down.abs()) { set_free() }
-  }
-
   station = session.game.grid.stations[Int(plant)]
   is_off_target = plant != :dam and station.output != station.target
 
@@ -187,21 +158,14 @@ view Lever(plant: Plant) {
     if plant == :dam {
       <small>"makes up the rest"</small>
     } else {
-      <input
-        type="range"
+      <Slider
         aria-label={plant.title}
         min="0"
         max={plant.capacity}
         step="5"
-        value={station.target}
+        setting={station.target}
         disabled={session.is_over}
-        on.input={ask_for(value)}
-        on.pointerdown={@landed_at = (event.client_x, event.client_y)}
-        on.touchstart={@grip = :undecided(none)}
-        on.pointermove={follow(event)}
-        on.pointercancel={if @grip != :free { @grip = :scrolling }}
-        on.touchend={if touches.has_landed_mid_scroll { @grip = :free } else { set_free() }}
-        on.touchcancel={@grip = :free}
+        on.set={session.give(:set_target(plant, value))}
       />
     }
     <div class="figures">
