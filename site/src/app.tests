@@ -1,5 +1,9 @@
 import test_tabs { BoundingBox, BrowserTab, TestColor, becomes_true, css, role, wait }
 import ./controls/labels
+import ./game/line_numbers {
+  gannet_head_to_skarvik, highfell_to_elk_ford, norwick_to_ensom, raven_pass_to_havnby,
+  seal_point_to_sundby, timberly_to_birkelund,
+}
 import ./game/map { Place }
 import ./game/orders { free_play }
 import ./page_play { caption, is_within, open_game, phone_width, switch_off, whole_window }
@@ -95,12 +99,14 @@ test "each station stands in its place, and its pulses leave in its own color" {
   expect colors_along(tab, (13.0, 82.4), (18.0, 82.4)).any(color => color.b > 220)
   expect colors_along(tab, (127.0, 84.2), (132.0, 84.2)).any(is_lamplit)
 
-  expect colors_of_line(tab, 1).any(is_from_dam)
-  expect not colors_of_line(tab, 11).any(is_from_dam)
-  expect colors_of_line(tab, 14)
+  expect colors_of_line(tab, highfell_to_elk_ford).any(is_from_dam)
+  expect not colors_of_line(tab, seal_point_to_sundby).any(is_from_dam)
+  expect colors_of_line(tab, gannet_head_to_skarvik)
     .any(color => color.g > 230 and color.g > max(color.r, color.b) + 10)
-  expect colors_of_line(tab, 11).any(color => color.b > 230 and color.r > color.g + 10)
-  expect colors_of_line(tab, 8).any(color => color.r > 230 and color.g > color.b + 10)
+  expect colors_of_line(tab, seal_point_to_sundby)
+    .any(color => color.b > 230 and color.r > color.g + 10)
+  expect colors_of_line(tab, timberly_to_birkelund)
+    .any(color => color.r > 230 and color.g > color.b + 10)
 }
 
 test "the helicopter leaves its pad, and hovers over the worn line" {
@@ -126,7 +132,7 @@ test "switching off a town's only line darkens it as forecast, and a bypass ligh
   look(tab)
   expect tab.texts(css(".place em")) == ["2 dark"]
   expect not colors_along(tab, (46.0, 34.0), (58.0, 34.0)).any(is_lamplit)
-  expect colors_of_line(tab, 16).all(color => color.g < 180)
+  expect colors_of_line(tab, norwick_to_ensom).all(color => color.g < 180)
 
   point_at(tab, 77.0, 21.0)
   tab.pointer_down()
@@ -226,7 +232,8 @@ test "an overload is forecast, then glows red, and then trips its line" {
   wait(2s)
   look(tab)
   expect caption(tab) == "Raven Pass–Havnby is overloaded, and heating up."
-  expect colors_of_line(tab, 4).any(is_red) and not colors_of_line(tab, 16).any(is_red)
+  expect colors_of_line(tab, raven_pass_to_havnby).any(is_red)
+    and not colors_of_line(tab, norwick_to_ensom).any(is_red)
 
   wait(4s)
   expect tab.texts("Raven Pass–Havnby") == ["tripped"]
@@ -327,7 +334,7 @@ test "two taps string a bypass, which is still there when a lost GPU comes back"
   wait(3s)
   look(tab)
   expect tab.texts(css(".cable")) == ["71 of 100 km"]
-  expect colors_of_line(tab, 1).any(is_from_dam)
+  expect colors_of_line(tab, highfell_to_elk_ford).any(is_from_dam)
 }
 
 test "a phone shows the first job, and only the map scrolls sideways" {

@@ -1,26 +1,24 @@
 import random
 import ../game/drawn_play { drawn_games, drawn_order }
+import ../game/line_numbers {
+  elk_ford_to_birkelund, first_bypass, gannet_head_to_skarvik, havnby_to_sundby,
+  highfell_to_elk_ford, raven_pass_to_havnby, raven_pass_to_norwick,
+}
 import ../game/weather { ticks_per_hour }
 import ../grid/balances { list_islands }
 
-const trunk = 1
-const raven_pass_to_havnby = 4
-const first_job = 6
-const havnby_to_sundby = 10
-const first_bypass = 17
-
 test "a forecast names the line that would be worst off, until enough is done for it" {
   var game = Game(time: 18 * ticks_per_hour)
-  expect prediction([:switch_off(trunk)], game.grid, game.limits) == Caption {
+  expect prediction([:switch_off(highfell_to_elk_ford)], game.grid, game.limits) == Caption {
     text: "If you switch off Highfell–Elk Ford, Raven Pass–Havnby will be at 183%.",
     tone: :bad,
   }
 
   game.obey(:set_target(:gas, 80))
   game.obey(:set_target(:wood, 60))
-  expect prediction([:switch_off(trunk)], game.grid, game.limits).tone == :bad
+  expect prediction([:switch_off(highfell_to_elk_ford)], game.grid, game.limits).tone == :bad
   game.obey(:string_bypass(:highfell, :elk_ford, :on))
-  expect prediction([:switch_off(trunk)], game.grid, game.limits).tone == :good
+  expect prediction([:switch_off(highfell_to_elk_ford)], game.grid, game.limits).tone == :good
 }
 
 test "a forecast says if the cable won't reach" {
@@ -104,9 +102,9 @@ test "a forecast and its caption are what then happens" (seed: u32) {
 
 test "the caption doesn't call every line sound as one wears out" {
   var game = Game()
-  game.obey(:switch_off(first_job))
-  while game.wear.is_worn(first_job) { _ = game.tick() }
-  game.obey(:switch_on(first_job))
+  game.obey(:switch_off(elk_ford_to_birkelund))
+  while game.wear.is_worn(elk_ford_to_birkelund) { _ = game.tick() }
+  game.obey(:switch_on(elk_ford_to_birkelund))
   expect situation(game).text == "Every line is sound."
 
   while game.wear.jobs.is_empty() { _ = game.tick() }
@@ -119,7 +117,7 @@ test "the caption stops asking for a line to be switched off once it is, even in
   expect situation(game).text
     == "The crew are waiting. Choose Elk Ford–Birkelund to see if it can be switched off."
 
-  game.obey(:switch_off(first_job))
+  game.obey(:switch_off(elk_ford_to_birkelund))
   expect situation(game).text.ends_with("Keep it off until they're done.")
 }
 
@@ -138,7 +136,7 @@ test "the caption only says that a line can be switched back on if the grid woul
 
 test "each island is listed with its own balance" {
   var game = Game(time: 18 * ticks_per_hour)
-  for id in [3, 14] { game.obey(:switch_off(id)) }
+  for id in [raven_pass_to_norwick, gannet_head_to_skarvik] { game.obey(:switch_off(id)) }
   expect list_islands(game.grid).map(row => (island_name(row), row.generated, row.used))
     == [("Highfell and 9 more", 408, 408), ("Gannet Head and 2 more", 65, 65)]
 }
@@ -159,7 +157,7 @@ fn expect_refused(edit game: Game, order: Order, words: Str) {
 
 test "a tripped line that's switched off can't be switched on until it's cold" {
   var game = Game()
-  game.obey(:switch_off(trunk))
+  game.obey(:switch_off(highfell_to_elk_ford))
   run(edit game, 42)
   expect game.grid.lines[raven_pass_to_havnby].breaker == :on
   run(edit game, 1)
@@ -180,7 +178,7 @@ test "a tripped line that's switched off can't be switched on until it's cold" {
 fn with_hot_bypass() -> Game {
   var game = Game()
   game.obey(:string_bypass(:highfell, :elk_ford, :on))
-  game.obey(:switch_off(trunk))
+  game.obey(:switch_off(highfell_to_elk_ford))
   run(edit game, 50)
   game
 }
@@ -191,7 +189,7 @@ test "a bypass that's on can't be reeled in until it's cold" {
   expect_refused(edit game, :reel_in(first_bypass), words)
   expect orders.cable_left(game.grid.lines, game.limits) == 68
 
-  game.obey(:switch_on(trunk))
+  game.obey(:switch_on(highfell_to_elk_ford))
   run(edit game, 33)
   expect_refused(edit game, :reel_in(first_bypass), words)
   run(edit game, 1)
@@ -210,9 +208,9 @@ test "a hot bypass that's tripped or off can't be reeled in either, and the wait
 
 test "switching off a hot line comes with a warning, and the caption waits until it's cold" {
   var game = Game()
-  game.obey(:switch_off(trunk))
+  game.obey(:switch_off(highfell_to_elk_ford))
   run(edit game, 20)
-  game.obey(:switch_on(trunk))
+  game.obey(:switch_on(highfell_to_elk_ford))
   expect prediction([:switch_off(raven_pass_to_havnby)], game.grid, game.limits).text
     == "If you switch off Raven Pass–Havnby, every line will hold. "
       + "Raven Pass–Havnby is hot, so it must then stay off for 6 seconds."
@@ -260,9 +258,9 @@ test "the helicopter's air comes before the cable, and the end of a shift before
 
 test "a chosen line's forecast only gives way to the cable while the grid is well" {
   var game = Game()
-  chosen = [Order.switch_off(first_job)]
+  chosen = [Order.switch_off(elk_ford_to_birkelund)]
   expect caption(game, chosen, :ensom).text
     == "Take the cable from Ensom to another town or station."
-  game.obey(:switch_off(trunk))
+  game.obey(:switch_off(highfell_to_elk_ford))
   expect caption(game, chosen, :ensom).text.starts_with("If you switch off Elk Ford–Birkelund")
 }

@@ -1,8 +1,12 @@
 import random
 import ../game/control_room { ControlRoom }
 import ../game/drawn_play { drawn_order }
+import ../game/line_numbers {
+  elk_ford_to_havnby, first_bypass, highfell_to_elk_ford, lines_from_the_dam, norwick_to_ensom,
+  raven_pass_to_havnby,
+}
 import ../game/orders { Order, Refusal }
-import ../game/shift_play { burn, run_to, shared_load, switch_off, switch_on }
+import ../game/shift_play { burn, run_to, shared_load }
 import ../game/shifts { Shift }
 import ../game/weather { clock_text }
 import ../grid/grid { Grid }
@@ -14,7 +18,7 @@ fn told(room: ControlRoom) -> List<Text> {
 
 test "a cascade is traced to the order that began it, and then to the trip" {
   var room = ControlRoom.of_shift(:share_the_load)
-  switch_off(edit room, "Raven Pass–Havnby")
+  room.obey(:switch_off(raven_pass_to_havnby))
   run_to(edit room, 175)
   expect told(room) == [
     "Day 1, 18:20 Elk Ford–Havnby: It went from 75% to 104% when Raven Pass–Havnby was switched off.",
@@ -25,7 +29,7 @@ test "a cascade is traced to the order that began it, and then to the trip" {
 
 test "a line that creeps over is put down to demand, wind or wear" {
   var room = ControlRoom.of_shift(:wait_for_night)
-  switch_off(edit room, "Highfell–Elk Ford")
+  room.obey(:switch_off(highfell_to_elk_ford))
   run_to(edit room, 60)
   expect told(room).map(text => text.cut_text("0 ").1 else "") == [
     "Raven Pass–Havnby: It went from 72% to 188% when Highfell–Elk Ford was switched off.",
@@ -39,8 +43,8 @@ test "a bypass keeps its own name once it's reeled in, and another has taken its
   room.obey(:string_bypass(:highfell, :havnby, :on))
   room.obey(:set_target(:gas, 90))
   room.obey(:set_target(:wood, 60))
-  switch_off(edit room, "Elk Ford–Havnby")
-  room.obey(:reel_in(17))
+  room.obey(:switch_off(elk_ford_to_havnby))
+  room.obey(:reel_in(first_bypass))
   room.obey(:string_bypass(:ensom, :skarvik, :on))
   run_to(edit room, 100)
   expect told(room)[0].ends_with("when Highfell–Havnby bypass was reeled in.")
@@ -48,13 +52,13 @@ test "a bypass keeps its own name once it's reeled in, and another has taken its
 
 test "a bypass that's overloaded as it's strung was at 0%, and its trip outlasts it" {
   var room = ControlRoom.of_shift(:big_three)
-  for id in 0..3 { room.obey(:switch_off(id)) }
+  for id in lines_from_the_dam { room.obey(:switch_off(id)) }
   room.obey(:string_bypass(:highfell, :havnby, :on))
-  load = room.game.grid.load_percent(17)
+  load = room.game.grid.load_percent(first_bypass)
   run_to(edit room, 30)
-  room.obey(:switch_off(17))
+  room.obey(:switch_off(first_bypass))
   run_to(edit room, 160)
-  room.obey(:reel_in(17))
+  room.obey(:reel_in(first_bypass))
   bypass = "Highfell–Havnby bypass"
   expect told(room)
     .has("Day 4, 18:10 {bypass}: It went from 0% to {load}% when {bypass} was strung.")
@@ -62,7 +66,7 @@ test "a bypass that's overloaded as it's strung was at 0%, and its trip outlasts
 
 test "an undo reads as the order that it amounts to" {
   var room = ControlRoom.of_shift(:share_the_load)
-  switch_off(edit room, "Raven Pass–Havnby")
+  room.obey(:switch_off(raven_pass_to_havnby))
   for gas in [u16(80), 100] { room.obey(:set_target(:gas, gas)) }
   run_to(edit room, 10)
   room.undo()
@@ -165,19 +169,19 @@ test "a win's report says what cost a star" {
   expect findings_of(shared_load(157)) == ["No line got hot, and no district went dark."]
 
   var room = ControlRoom.of_shift(:share_the_load)
-  switch_off(edit room, "Raven Pass–Havnby")
+  room.obey(:switch_off(raven_pass_to_havnby))
   run_to(edit room, 10)
   burn(edit room, 100, 70)
   var expected: List<Text> = ["A line got hot, which cost a star."]
   if each(false, true) {
-    switch_off(edit room, "Norwick–Ensom")
+    room.obey(:switch_off(norwick_to_ensom))
     run_to(edit room, 11)
-    switch_on(edit room, "Norwick–Ensom")
+    room.obey(:switch_on(norwick_to_ensom))
     expected.insert(0, "A district went dark, which leaves one star.")
   }
 
   run_to(edit room, 157)
-  switch_on(edit room, "Raven Pass–Havnby")
+  room.obey(:switch_on(raven_pass_to_havnby))
   run_to(edit room, 158)
   expect findings_of(room) == expected
 }
@@ -185,14 +189,14 @@ test "a win's report says what cost a star" {
 test "a loss's report says all that was left undone, and the caption asks for nothing more" {
   var room = ControlRoom.of_shift(:share_the_load)
   burn(edit room, 100, 70)
-  switch_off(edit room, "Raven Pass–Havnby")
+  room.obey(:switch_off(raven_pass_to_havnby))
   run_to(edit room, 400)
   expect findings_of(room) == ["Raven Pass–Havnby is still off."]
   expect captions.situation(room.game).text == "The shift is over."
 
   room = ControlRoom.of_shift(:end_of_the_line)
   room.obey(:string_bypass(:ostdal, :elk_ford, :on))
-  for name in ["Highfell–Elk Ford", "Norwick–Ensom"] { switch_off(edit room, name) }
+  for id in [highfell_to_elk_ford, norwick_to_ensom] { room.obey(:switch_off(id)) }
   while room.trips.first.is_empty() { _ = room.tick() }
   room.give_up()
   expect findings_of(room) == [

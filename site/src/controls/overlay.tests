@@ -1,7 +1,8 @@
 import test_tabs { BrowserTab, css, role, wait }
 import ../game/control_room { ControlRoom }
+import ../game/line_numbers { highfell_to_elk_ford }
 import ../game/map
-import ../game/shift_play { line_named, run_to }
+import ../game/shift_play { run_to }
 import ../page_play {
   begin_shift, caption, is_within, open_game, phone_width, switch_off, tap_at, whole_window,
 }
@@ -84,7 +85,7 @@ test "one tap on a wire that's being mended doesn't cost the repair" {
   progress = tab.attribute(css(".job progress"), "value")
   expect progress is some(ticks) and ticks != "0"
   for step in 3..=8 {
-    (x, y) = on_wire(tab, line_named("Highfell–Elk Ford"), F32(step) / 10)
+    (x, y) = on_wire(tab, highfell_to_elk_ford, F32(step) / 10)
     tap_at(tab, x, y)
     expect tab.texts("Highfell–Elk Ford")[0].starts_with("off")
     expect tab.attribute(css(".job progress"), "value") == progress
@@ -172,12 +173,11 @@ test "any line's open tooltip has its flow and rating at that tick, by pointer o
   tab = start_cascade()
   if is_by_keyboard { tab.press("tab") }
   var room = ControlRoom.of_shift(:wait_for_night)
-  worn = line_named("Highfell–Elk Ford")
-  room.obey(:switch_off(worn))
+  room.obey(:switch_off(highfell_to_elk_ford))
 
   // The worn line comes last, and its tooltip stays open until it has its full rating back.
   var looks = List.filled_by(map.lines.size, id => (id, 2))
-  looks.push((worn, 10))
+  looks.push((highfell_to_elk_ford, 10))
   for (id, count) in looks {
     name = map.name_of(map.lines[id])
     if is_by_keyboard { tab.focus(name) } else { tab.hover(name) }

@@ -1,15 +1,16 @@
 import ./control_room { ControlRoom }
-import ./shift_play { burn, run_to, shared_load, switch_off, switch_on }
+import ./line_numbers { gannet_head_to_skarvik, raven_pass_to_havnby }
+import ./shift_play { burn, run_to, shared_load }
 
 fn attempt_in(room: ControlRoom) -> Attempt { room.attempt else panic("it's a shift") }
 
 fn two_stars_at_158() -> Attempt {
   var room = ControlRoom.of_shift(:share_the_load)
-  switch_off(edit room, "Raven Pass–Havnby")
+  room.obey(:switch_off(raven_pass_to_havnby))
   run_to(edit room, 10)
   burn(edit room, 100, 70)
   run_to(edit room, 157)
-  switch_on(edit room, "Raven Pass–Havnby")
+  room.obey(:switch_on(raven_pass_to_havnby))
   run_to(edit room, 158)
   attempt_in(room)
 }
@@ -32,9 +33,9 @@ test "one move of Ingrid's sets no best, nor does a loss, but hints are free" {
   room.ask_for_hint()
   if how == "move" { room.obey_engineer(:set_target(:wind, 60), "") }
   room.obey(:set_target(:wind, 40))
-  switch_off(edit room, "Gannet Head–Skarvik")
+  room.obey(:switch_off(gannet_head_to_skarvik))
   run_to(edit room, 199)
-  switch_on(edit room, "Gannet Head–Skarvik")
+  room.obey(:switch_on(gannet_head_to_skarvik))
   if how == "loss" { room.give_up() }
   run_to(edit room, 200)
   expect bests.record(attempt_in(room)) == (how == "hint")

@@ -1,6 +1,7 @@
+import ./line_numbers { elk_ford_to_birkelund, elk_ford_to_havnby, highfell_to_raven_pass }
 import ./orders { Refusal }
 
-const switch_off_first_job = Order.switch_off(6)
+const switch_off_first_job = Order.switch_off(elk_ford_to_birkelund)
 
 fn with_hint() -> ControlRoom {
   var room = ControlRoom(Game())
@@ -16,7 +17,6 @@ test "a hint goes at the first tick when its move would overload a line" {
 
   _ = room.tick()
   expect room.remark == :greeting
-  elk_ford_to_havnby = 5
   expect orders.forecast(
     room.game.grid,
     [switch_off_first_job],
@@ -38,7 +38,7 @@ test "a hint stays gone until it's asked for, even if its move is safe again" {
 
 test "a refused order leaves the hint, and one that's obeyed takes it away" {
   var room = with_hint()
-  expect room.obey(:reel_in(0)) fails Refusal.permanent_line
+  expect room.obey(:reel_in(highfell_to_raven_pass)) fails Refusal.permanent_line
   expect room.remark == :hint(switch_off_first_job)
   room.obey(:set_target(:gas, 35))
   expect room.remark == :greeting

@@ -1,3 +1,7 @@
+import ./line_numbers {
+  elk_ford_to_havnby, first_bypass, highfell_to_elk_ford, highfell_to_raven_pass,
+  raven_pass_to_havnby,
+}
 import ./shifts { Shift }
 import ./control_room { ControlRoom }
 import ./drawn_play { drawn_games }
@@ -34,7 +38,7 @@ test "the first three jobs need nothing, a lever and a bypass, in that order" {
 
 test "her advice overloads no line while another is still tripped" {
   var game = Game()
-  trunk = each(1, 5)
+  trunk = each(highfell_to_elk_ford, elk_ford_to_havnby)
   game.obey(:switch_off(trunk))
   while not game.tick().any(news => news.what == :tripped) {}
   game.obey(:switch_on(trunk))
@@ -46,25 +50,24 @@ test "her advice overloads no line while another is still tripped" {
 
 test "she doesn't advise switching a line back on until it's cold" {
   var game = Game()
-  (trunk, heated) = (1, 4)
-  game.obey(:switch_off(trunk))
+  game.obey(:switch_off(highfell_to_elk_ford))
   for _ in 0..20 { _ = game.tick() }
-  game.obey(:switch_on(trunk))
-  game.obey(:switch_off(heated))
+  game.obey(:switch_on(highfell_to_elk_ford))
+  game.obey(:switch_off(raven_pass_to_havnby))
   for _ in 0..57 {
-    expect advice(game) != :switch_on(heated)
+    expect advice(game) != :switch_on(raven_pass_to_havnby)
     _ = game.tick()
   }
 
-  expect advice(game) == :switch_on(heated)
+  expect advice(game) == :switch_on(raven_pass_to_havnby)
 }
 
 test "a bypass that's too hot to reel in doesn't keep her from another saving" {
   var game = Game()
   game.obey(:string_bypass(:highfell, :elk_ford, :on))
-  game.obey(:switch_off(1))
+  game.obey(:switch_off(highfell_to_elk_ford))
   for _ in 0..50 { _ = game.tick() }
-  game.obey(:switch_on(1))
+  game.obey(:switch_on(highfell_to_elk_ford))
   game.obey(:set_target(:gas, 65))
   expect saving(game.grid, game.grid, game.limits) == :set_target(:gas, 60)
 }
@@ -110,7 +113,7 @@ test "when only a bypass stands in the way of a win, she says to reel it in" {
     game.obey(order)
   }
 
-  for id in [5, 0, 1] {
+  for id in [elk_ford_to_havnby, highfell_to_raven_pass, highfell_to_elk_ford] {
     game.obey(:switch_off(id))
     while game.wear.is_worn(id) { _ = game.tick() }
     game.obey(:switch_on(id))
@@ -119,6 +122,6 @@ test "when only a bypass stands in the way of a win, she says to reel it in" {
   // Without the bypass, this leaves a line fuller than she'd like in free play.
   game.obey(:set_target(:gas, 15))
   game.obey(:set_target(:wood, 40))
-  expect strain(forecast(game.grid, [:reel_in(17)], game.limits), comfortable_percent) > 0
-  expect advice(game) == :reel_in(17)
+  expect strain(forecast(game.grid, [:reel_in(first_bypass)], game.limits), comfortable_percent) > 0
+  expect advice(game) == :reel_in(first_bypass)
 }

@@ -1,11 +1,12 @@
 import ./drawn_play { drawn_games }
+import ./line_numbers {
+  elk_ford_to_birkelund, elk_ford_to_havnby, first_bypass, highfell_to_elk_ford, lines_from_the_dam,
+  norwick_to_ensom, raven_pass_to_havnby,
+}
 import ./orders { Refusal, cable_left }
 
-const trunk = 1
-const first_job = 6
-const second_job = 4
-const spur_to_ensom = 16
-const first_bypass = 17
+// They're the first three lines to wear out in free play.
+const lessons = [elk_ford_to_birkelund, raven_pass_to_havnby, norwick_to_ensom]
 
 fn run(edit game: Game, seconds: Int) -> List<News> {
   var news = List<News>()
@@ -19,7 +20,7 @@ fn names(news: [News], what: Happening) -> List<Text> {
 
 test "switching off the dam's trunk in the evening starts a cascade that blacks out districts" {
   var game = Game(time: 18 * ticks_per_hour)
-  game.obey(:switch_off(trunk))
+  game.obey(:switch_off(highfell_to_elk_ford))
   expect names(run(edit game, 2), :tripped) == []
   expect game.grid.dark_count() == 0
 
@@ -31,7 +32,7 @@ test "switching off the dam's trunk in the evening starts a cascade that blacks 
 test "a bypass keeps a town lit while its only line is off, until it's reeled in" {
   var game = Game()
   game.obey(:string_bypass(:raven_pass, :ensom, :on))
-  game.obey(:switch_off(spur_to_ensom))
+  game.obey(:switch_off(norwick_to_ensom))
   expect (game.grid.dark_count(), cable_left(game.grid.lines, game.limits)) == (0, 72)
 
   game.obey(:reel_in(first_bypass))
@@ -62,29 +63,31 @@ test "the chosen bypass is the one that's reeled in, and the others keep their o
 
 test "switching on a hot line that's already on is obeyed, and doesn't put off its trip" {
   var left_alone = Game(time: 18 * ticks_per_hour)
-  left_alone.obey(:switch_off(trunk))
+  left_alone.obey(:switch_off(highfell_to_elk_ford))
   var pressed = copy left_alone
   for _ in 0..39 {
-    pressed.obey(:switch_on(second_job))
+    pressed.obey(:switch_on(raven_pass_to_havnby))
     expect pressed.tick() == left_alone.tick() and pressed.grid == left_alone.grid
   }
 
-  expect pressed.grid.lines[second_job].breaker == :tripped
+  expect pressed.grid.lines[raven_pass_to_havnby].breaker == :tripped
 }
 
 test "an overloaded line's switch can't be flicked, from its first tick until it trips" {
   var game = Game(time: 18 * ticks_per_hour)
-  game.obey(:switch_off(trunk))
+  game.obey(:switch_off(highfell_to_elk_ford))
   for _ in 0..each(1..=39) { _ = game.tick() }
-  game.obey(:switch_off(second_job))
-  expect game.obey(:switch_on(second_job)) fails Refusal.too_hot_to_switch_on(second_job)
+  game.obey(:switch_off(raven_pass_to_havnby))
+  expect game.obey(:switch_on(raven_pass_to_havnby)) fails Refusal.too_hot_to_switch_on(
+    raven_pass_to_havnby
+  )
 }
 
 test "an overloaded bypass trips after exactly three seconds, though it's renumbered meanwhile" {
   var game = Game()
   game.obey(:string_bypass(:raven_pass, :ensom, :on))
   game.obey(:string_bypass(:highfell, :elk_ford, :on))
-  for id in 0..3 { game.obey(:switch_off(id)) }
+  for id in lines_from_the_dam { game.obey(:switch_off(id)) }
   for _ in 0..29 { _ = game.tick() }
 
   // A new bypass takes the hot one's number, and mustn't take its count.
@@ -109,66 +112,67 @@ test "orders that make no sense are refused" {
   expect game.obey(:string_bypass(:ensom, :raven_pass, :on)) fails Refusal.already_strung
   expect game.obey(:string_bypass(:ensom, :ensom, :on)) fails Refusal.same_place
   expect game.obey(:string_bypass(:highfell, :skarvik, :on)) fails Refusal.not_enough_cable
-  expect game.obey(:reel_in(spur_to_ensom)) fails Refusal.permanent_line
+  expect game.obey(:reel_in(norwick_to_ensom)) fails Refusal.permanent_line
   expect game.obey(:switch_off(first_bypass + 1)) fails Refusal.no_such_line
 }
 
 test "the crew wait at a worn line for as long as it's live, while its rating falls" {
   var game = Game()
   _ = run(edit game, 60)
-  expect game.crew.duty == :waiting(first_job)
-  expect (game.grid.lines[first_job].rating, game.score.mended) == (36, 0)
+  expect game.crew.duty == :waiting(elk_ford_to_birkelund)
+  expect (game.grid.lines[elk_ford_to_birkelund].rating, game.score.mended) == (36, 0)
 }
 
 test "a line that's off is mended in twelve seconds, and then the next one wears out" {
   var game = Game()
   _ = run(edit game, 10)
-  game.obey(:switch_off(first_job))
+  game.obey(:switch_off(elk_ford_to_birkelund))
   expect run(edit game, 11) == []
   expect names(run(edit game, 1), :mended(500)) == ["Elk Ford–Birkelund"]
   expect names(run(edit game, 4), :worn) == ["Raven Pass–Havnby"]
-  expect (game.grid.lines[first_job].rating, game.score.streak) == (45, 1)
+  expect (game.grid.lines[elk_ford_to_birkelund].rating, game.score.streak) == (45, 1)
 }
 
 test "a job that's taken out of order is the one that's mended, and the live ones stay worn" {
   var game = Game()
   _ = run(edit game, 150)
-  expect game.wear.jobs.map(job => job.line) == [first_job, second_job, spur_to_ensom]
+  expect game.wear.jobs.map(job => job.line) == lessons
 
-  game.obey(:switch_off(spur_to_ensom))
+  game.obey(:switch_off(norwick_to_ensom))
   expect names(run(edit game, 20), :mended(500)) == ["Norwick–Ensom"]
-  expect game.wear.jobs.map(job => job.line) == [first_job, second_job]
-  expect [first_job, second_job, spur_to_ensom].map(id => game.grid.lines[id].rating)
-    == [24, 48, 40]
+  expect game.wear.jobs.map(job => job.line) == [elk_ford_to_birkelund, raven_pass_to_havnby]
+  expect lessons.map(id => game.grid.lines[id].rating) == [24, 48, 40]
 }
 
 test "switching a line on in the middle of a repair loses the work" {
   var game = Game()
-  game.obey(:switch_off(first_job))
+  game.obey(:switch_off(elk_ford_to_birkelund))
   _ = run(edit game, 10)
-  game.obey(:switch_on(first_job))
-  expect game.crew.duty == :waiting(first_job)
-  game.obey(:switch_off(first_job))
+  game.obey(:switch_on(elk_ford_to_birkelund))
+  expect game.crew.duty == :waiting(elk_ford_to_birkelund)
+  game.obey(:switch_off(elk_ford_to_birkelund))
   _ = run(edit game, 1)
-  expect game.crew.duty == :mending(first_job, 10)
+  expect game.crew.duty == :mending(elk_ford_to_birkelund, 10)
 }
 
 test "the crew carry on if their line is too hot to be switched on" {
   var game = Game()
   _ = run(edit game, 5)
-  game.obey(:switch_off(5))
+  game.obey(:switch_off(elk_ford_to_havnby))
   _ = run(edit game, 2)
-  game.obey(:switch_off(first_job))
+  game.obey(:switch_off(elk_ford_to_birkelund))
   _ = run(edit game, 1)
-  expect game.obey(:switch_on(first_job)) fails Refusal.too_hot_to_switch_on(first_job)
-  expect game.crew.duty == :mending(first_job, 10)
+  expect game.obey(:switch_on(elk_ford_to_birkelund)) fails Refusal.too_hot_to_switch_on(
+    elk_ford_to_birkelund
+  )
+  expect game.crew.duty == :mending(elk_ford_to_birkelund, 10)
 }
 
 test "a blackout ends the streak, but the repairs still count" {
   var game = Game()
-  game.obey(:switch_off(first_job))
+  game.obey(:switch_off(elk_ford_to_birkelund))
   _ = run(edit game, 15)
-  game.obey(:switch_off(spur_to_ensom))
+  game.obey(:switch_off(norwick_to_ensom))
   _ = game.tick()
   expect (game.score.mended, game.score.streak) == (1, 0)
 }
@@ -181,7 +185,7 @@ test "each repair in a streak pays more, up to the fifth" {
 
 test "an hour earns what's sold, less the fuel and the fines" {
   var game = Game(), tally = Score()
-  game.obey(:switch_off(spur_to_ensom))
+  game.obey(:switch_off(norwick_to_ensom))
   for _ in 0..ticks_per_hour { tally.tick(game.grid) }
   sold = game.grid.districts.sum(district => district.use())
   unserved = game.grid.districts.sum(district => Int(district.demand)) - sold
@@ -219,7 +223,7 @@ test "no run of orders overdraws the reel or loses a permanent line" (moves: [Mo
 test "a grid that nobody mends has three worn lines at most, and trips within three days" {
   var game = Game()
   news = run(edit game, 720)
-  expect game.wear.jobs.map(job => job.line) == [6, 4, 16]
+  expect game.wear.jobs.map(job => job.line) == lessons
   expect names(news, :tripped).size > 0 and names(news, :reclosed).size > 0
 }
 

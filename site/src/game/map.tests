@@ -1,4 +1,5 @@
 import ./game { Game }
+import ./line_numbers { highfell_to_elk_ford, highfell_to_ostdal, norwick_to_ensom }
 import ./weather { ticks_per_day, ticks_per_hour }
 
 test "in good repair, the grid lights every town and overloads nothing for the first two days" {
@@ -14,6 +15,8 @@ expect name_of(lines[0]) == "Highfell–Raven Pass"
 
 test "a line conducts less the longer it is, and a trunk twice as much" {
   // These are a trunk of 32 km, and ordinary lines of 37 km and 23 km.
-  expect [1, 2, 16].map(id => lines[id].conductance) == [187, 81, 130]
+  expect [highfell_to_elk_ford, highfell_to_ostdal, norwick_to_ensom].map(
+    id => lines[id].conductance
+  ) == [187, 81, 130]
   expect bypass(:highfell, :elk_ford).conductance == 93
 }

@@ -3,16 +3,17 @@ import ./bests { Best, Bests }
 import ./control_room { ControlRoom }
 import ./drawn_play { drawn_order }
 import ./game { Game }
+import ./line_numbers {
+  elk_ford_to_havnby, first_bypass, highfell_to_elk_ford, highfell_to_raven_pass,
+  lines_from_the_dam, norwick_to_ensom, raven_pass_to_havnby,
+}
 import ./map { Plant }
 import ./orders { Refusal, cable_left }
-import ./shift_play { burn, line_named, run_to, switch_off, switch_on }
+import ./shift_play { burn, run_to }
 import ./shifts { Shift }
 import ./weather { clock_text }
 
-const first_bypass = 17
-const worn_line = "Raven Pass–Havnby"
-
-fn load_of(name: Str, room: ControlRoom) -> Int { room.game.grid.load_percent(line_named(name)) }
+fn load_of(line: Size, room: ControlRoom) -> Int { room.game.grid.load_percent(line) }
 
 fn lever(plant: Plant, room: ControlRoom) -> Int { room.game.grid.stations[Int(plant)].target }
 
@@ -21,9 +22,9 @@ fn cable(room: ControlRoom) -> Int { cable_left(room.game.grid.lines, room.game.
 test "a switch goes back, and there's no second step and no redo" {
   var room = ControlRoom.of_shift(:share_the_load)
   start = copy room.game.grid
-  expect room.undoing is none and load_of("Elk Ford–Havnby", room) == 75
-  switch_off(edit room, worn_line)
-  expect load_of("Elk Ford–Havnby", room) == 104
+  expect room.undoing is none and load_of(elk_ford_to_havnby, room) == 75
+  room.obey(:switch_off(raven_pass_to_havnby))
+  expect load_of(elk_ford_to_havnby, room) == 104
   for _ in 0..2 {
     room.undo()
     expect room.undoing is none and room.game.grid == start
@@ -32,18 +33,18 @@ test "a switch goes back, and there's no second step and no redo" {
 
 test "a line that was switched on goes back off, even if it has tripped since" {
   var room = ControlRoom.of_shift(:wait_for_night)
-  for name in [worn_line, "Highfell–Elk Ford"] { switch_off(edit room, name) }
-  switch_on(edit room, worn_line)
+  for id in [raven_pass_to_havnby, highfell_to_elk_ford] { room.obey(:switch_off(id)) }
+  room.obey(:switch_on(raven_pass_to_havnby))
   run_to(edit room, 60)
-  expect room.game.grid.lines[line_named(worn_line)].breaker == :tripped
+  expect room.game.grid.lines[raven_pass_to_havnby].breaker == :tripped
   room.undo()
-  expect room.game.grid.lines[line_named(worn_line)].breaker == :off
+  expect room.game.grid.lines[raven_pass_to_havnby].breaker == :off
 }
 
 test "moves of one lever count as one, unless another order is obeyed between them" {
   var room = ControlRoom.of_shift(:share_the_load)
   room.obey(:set_target(:gas, 80))
-  expect room.obey(:reel_in(0)) fails Refusal.permanent_line
+  expect room.obey(:reel_in(highfell_to_raven_pass)) fails Refusal.permanent_line
   run_to(edit room, 5)
   room.obey(:set_target(:gas, 100))
   room.undo()
@@ -58,10 +59,10 @@ test "moves of one lever count as one, unless another order is obeyed between th
 test "an old order can be undone, its repair stays done, and the win is a best" {
   var room = ControlRoom.of_shift(:share_the_load), bests = Bests()
   burn(edit room, 100, 70)
-  switch_off(edit room, worn_line)
+  room.obey(:switch_off(raven_pass_to_havnby))
   run_to(edit room, 157)
   room.undo()
-  expect room.game.grid.lines[line_named(worn_line)].is_closed() and room.game.score.mended == 1
+  expect room.game.grid.lines[raven_pass_to_havnby].is_closed() and room.game.score.mended == 1
   run_to(edit room, 158)
   expect clock_text(room.game.time) == "Day 1, 18:30"
   expect bests.record(room.attempt else panic("it's a shift"))
@@ -86,27 +87,26 @@ test "a bypass that was reeled in comes back, on or off as it was" {
   room.obey(:reel_in(first_bypass))
   room.undo()
   expect room.game.grid == before and cable(room) == 2
-  expect (load_of("Norwick–Ensom", room) == 50) == is_off
+  expect (load_of(norwick_to_ensom, room) == 50) == is_off
 }
 
 test "an undo doesn't switch on a hot line, but works once that's cold" {
   var room = ControlRoom.of_shift(:wait_for_night)
-  switch_off(edit room, "Highfell–Elk Ford")
+  room.obey(:switch_off(highfell_to_elk_ford))
   run_to(edit room, each(10, 60))
-  switch_off(edit room, worn_line)
-  id = line_named(worn_line)
-  while room.game.grid.lines[id].is_hot() {
-    expect room.undo() fails Refusal.too_hot_to_switch_on(id)
+  room.obey(:switch_off(raven_pass_to_havnby))
+  while room.game.grid.lines[raven_pass_to_havnby].is_hot() {
+    expect room.undo() fails Refusal.too_hot_to_switch_on(raven_pass_to_havnby)
     _ = room.tick()
   }
 
   room.undo()
-  expect room.game.grid.lines[id].is_closed()
+  expect room.game.grid.lines[raven_pass_to_havnby].is_closed()
 }
 
 test "an undo doesn't reel in a hot bypass" {
   var room = ControlRoom.of_shift(:big_three)
-  for id in 0..3 { room.obey(:switch_off(id)) }
+  for id in lines_from_the_dam { room.obey(:switch_off(id)) }
   room.obey(:string_bypass(:highfell, :havnby, :on))
   run_to(edit room, 1)
   expect room.undo() fails Refusal.too_hot_to_reel_in(first_bypass)
@@ -131,11 +131,11 @@ test "Ingrid's move can be undone, and still counts as help" {
 test "an undo that switches on the crew's line makes them start again" {
   var room = ControlRoom.of_shift(:share_the_load)
   burn(edit room, 100, 70)
-  switch_off(edit room, worn_line)
+  room.obey(:switch_off(raven_pass_to_havnby))
   run_to(edit room, 100)
   expect room.game.crew.duty is :mending(_, _)
   room.undo()
-  expect room.game.crew.duty == :waiting(line_named(worn_line))
+  expect room.game.crew.duty == :waiting(raven_pass_to_havnby)
 }
 
 // A slow model notes in words how everything was set before each order.

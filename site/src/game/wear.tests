@@ -1,10 +1,12 @@
+import ./line_numbers { elk_ford_to_birkelund }
+
 const no_flows: List<Int> = List.filled(map.lines.size, 0)
 
 test "a worn line loses a hundredth of its rating every three seconds, down to 55%" {
   (seconds, rating) = each((2, 45), (3, 44), (60, 36), (135, 24), (900, 24))
   var wear = Wear(0)
   for _ in 0..seconds * 10 { _ = wear.tick(no_flows) }
-  expect wear.rating(6) == rating
+  expect wear.rating(elk_ford_to_birkelund) == rating
 }
 
 test "no line has two jobs, or wears out again straight after its repair" (

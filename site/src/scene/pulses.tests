@@ -1,4 +1,5 @@
 import ../game/game { Game }
+import ../game/line_numbers { first_bypass, highfell_to_elk_ford }
 
 test "each line's pulses are as dense as its flow" {
   grid = Game().grid
@@ -18,7 +19,7 @@ test "the pulses on a line go at once when it's switched off or reeled in" {
   var game = Game()
   game.obey(:string_bypass(:highfell, :havnby, :on))
   var pulses = Pulses(game.grid)
-  line = each(1, 17)
+  line = each(highfell_to_elk_ford, first_bypass)
   expect pulses.running.any(pulse => pulse.line == line)
 
   game.obey(if map.is_bypass(line) { :reel_in(line) } else { :switch_off(line) })

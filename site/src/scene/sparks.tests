@@ -1,4 +1,5 @@
 import ../game/line_key { LineKey }
+import ../game/line_numbers { first_bypass }
 import ../game/map { Place }
 import ./cable
 
@@ -6,7 +7,7 @@ test "a bypass that trips throws its own sparks, and the line beside it doesn't"
   lines = map.lines + [map.bypass(:highfell, :elk_ford)]
   var sparks = Sparks()
   sparks.announce(News { line: LineKey.of_bypass(:highfell, :elk_ford), what: :tripped })
-  expect fly_from(cable.cables(lines)[17], sparks)
+  expect fly_from(cable.cables(lines)[first_bypass], sparks)
 }
 
 fn fly_from(wire: cable.Cable, sparks: Sparks) -> Bool {
