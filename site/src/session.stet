@@ -5,15 +5,12 @@ import ./controls/captions
 import ./game/attempt { Attempt }
 import ./game/bests { Bests }
 import ./game/control_room { ControlRoom }
-import ./game/engineer
+import ./game/engineer { ticks_per_move }
 import ./game/game { Game, News }
 import ./game/orders { Order, Refusal }
 import ./game/shifts { Shift }
 import ./game/trips { TripLog }
 import ./grid/line { ticks_per_second }
-
-// The engineer takes her time, so that someone who's watching can follow her.
-const ticks_per_move = 2 * ticks_per_second
 
 var room = free_play()
 pub var games_started = 1

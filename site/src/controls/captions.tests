@@ -1,5 +1,6 @@
 import random
 import ../game/drawn_play { drawn_games, drawn_order }
+import ../game/game_play { run_ticks, with_hot_bypass, with_hot_line }
 import ../game/line_numbers {
   elk_ford_to_birkelund, first_bypass, gannet_head_to_skarvik, havnby_to_sundby,
   highfell_to_elk_ford, raven_pass_to_havnby, raven_pass_to_norwick,
@@ -113,7 +114,7 @@ test "the caption doesn't call every line sound as one wears out" {
 
 test "the caption stops asking for a line to be switched off once it is, even in a pause" {
   var game = Game()
-  for _ in 0..50 { _ = game.tick() }
+  _ = run_ticks(edit game, 50)
   expect situation(game).text
     == "The crew are waiting. Choose Elk Ford–Birkelund to see if it can be switched off."
 
@@ -141,10 +142,6 @@ test "each island is listed with its own balance" {
     == [("Highfell and 9 more", 408, 408), ("Gannet Head and 2 more", 65, 65)]
 }
 
-fn run(edit game: Game, ticks: Int) {
-  for _ in 0..ticks { _ = game.tick() }
-}
-
 // The forecast and the refusal both have these words, and nothing changes.
 fn expect_refused(edit game: Game, order: Order, words: Str) {
   before = copy game.grid
@@ -158,9 +155,9 @@ fn expect_refused(edit game: Game, order: Order, words: Str) {
 test "a tripped line that's switched off can't be switched on until it's cold" {
   var game = Game()
   game.obey(:switch_off(highfell_to_elk_ford))
-  run(edit game, 42)
+  _ = run_ticks(edit game, 42)
   expect game.grid.lines[raven_pass_to_havnby].breaker == :on
-  run(edit game, 1)
+  _ = game.tick()
   expect game.grid.lines[raven_pass_to_havnby].breaker == :tripped
 
   close = Order.switch_on(raven_pass_to_havnby)
@@ -168,19 +165,11 @@ test "a tripped line that's switched off can't be switched on until it's cold" {
   expect_refused(edit game, close, "{too_hot} It will be cold in 13 seconds.")
   game.obey(:switch_off(raven_pass_to_havnby))
   expect_refused(edit game, close, "{too_hot} It will be cold in 13 seconds.")
-  run(edit game, 124)
+  _ = run_ticks(edit game, 124)
   expect_refused(edit game, close, "{too_hot} It will be cold in 1 second.")
-  run(edit game, 1)
+  _ = game.tick()
   game.obey(close)
   expect game.grid.lines[raven_pass_to_havnby].breaker == :on
-}
-
-fn with_hot_bypass() -> Game {
-  var game = Game()
-  game.obey(:string_bypass(:highfell, :elk_ford, :on))
-  game.obey(:switch_off(highfell_to_elk_ford))
-  run(edit game, 50)
-  game
 }
 
 test "a bypass that's on can't be reeled in until it's cold" {
@@ -190,16 +179,16 @@ test "a bypass that's on can't be reeled in until it's cold" {
   expect orders.cable_left(game.grid.lines, game.limits) == 68
 
   game.obey(:switch_on(highfell_to_elk_ford))
-  run(edit game, 33)
+  _ = run_ticks(edit game, 33)
   expect_refused(edit game, :reel_in(first_bypass), words)
-  run(edit game, 1)
+  _ = game.tick()
   game.obey(:reel_in(first_bypass))
   expect orders.cable_left(game.grid.lines, game.limits) == 100
 }
 
 test "a hot bypass that's tripped or off can't be reeled in either, and the wait is given" {
   var game = with_hot_bypass()
-  while game.grid.lines[first_bypass].is_closed() { run(edit game, 1) }
+  while game.grid.lines[first_bypass].is_closed() { _ = game.tick() }
   words = "Highfell–Elk Ford bypass is too hot to reel in. It will be cold in 13 seconds."
   expect_refused(edit game, :reel_in(first_bypass), words)
   game.obey(:switch_off(first_bypass))
@@ -207,10 +196,7 @@ test "a hot bypass that's tripped or off can't be reeled in either, and the wait
 }
 
 test "switching off a hot line comes with a warning, and the caption waits until it's cold" {
-  var game = Game()
-  game.obey(:switch_off(highfell_to_elk_ford))
-  run(edit game, 20)
-  game.obey(:switch_on(highfell_to_elk_ford))
+  var game = with_hot_line()
   expect prediction([:switch_off(raven_pass_to_havnby)], game.grid, game.limits).text
     == "If you switch off Raven Pass–Havnby, every line will hold. "
       + "Raven Pass–Havnby is hot, so it must then stay off for 6 seconds."
@@ -229,7 +215,7 @@ test "switching off a hot line comes with a warning, and the caption waits until
 
     expect situation(game).text.starts_with(news)
     expect game.obey(:switch_on(raven_pass_to_havnby)) fails Refusal.too_hot_to_switch_on(_)
-    run(edit game, 1)
+    _ = game.tick()
   }
 
   game.obey(:switch_on(raven_pass_to_havnby))

@@ -1,9 +1,13 @@
 // An engineer who can suggest a move, or play by herself. She can't steer the power any more than
 // the player can, so she tries each move in a forecast and takes the one that looks best.
 import ../grid/grid { Grid, all_holds }
+import ../grid/line { ticks_per_second }
 import ./game { Game }
 import ./map { Place, Plant }
 import ./orders { Limits, Order, Refusal, forecast, objection, outcome }
+
+// On duty she takes her time, so that someone who's watching can follow her.
+pub const ticks_per_move = 2 * ticks_per_second
 
 // She acts on any load above the first of these, and only undoes a precaution if all stay below the
 // second. The gap keeps her from going back and forth.

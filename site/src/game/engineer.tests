@@ -1,20 +1,23 @@
+import ./control_room { ControlRoom }
+import ./drawn_play { drawn_games }
+import ./game_play { with_hot_bypass, with_hot_line }
 import ./line_numbers {
   elk_ford_to_havnby, first_bypass, highfell_to_elk_ford, highfell_to_raven_pass,
   raven_pass_to_havnby,
 }
 import ./shifts { Shift }
-import ./control_room { ControlRoom }
-import ./drawn_play { drawn_games }
 import ./weather { ticks_per_day }
 
-data Played { game: Game, given: List<Order> = [], trips: Int = 0 }
+data Played { room: ControlRoom, given: List<Order> = [], trips: Int = 0 }
 
-fn play(seed: Int, ticks: Int) -> Played {
-  var played = Played { game: Game(seed) }
+// She plays for this many ticks, or until the shift is over. A refused move fails the test.
+fn let_her_play(take room: ControlRoom, ticks: Int) -> Played {
+  var played = Played { room }
   for tick in 1..=ticks {
-    played.trips += played.game.tick().count(news => news.what == :tripped)
-    if tick % 20 == 0 and advice(played.game) is some(order) {
-      played.game.obey(order)
+    if played.room.is_over() { break }
+    played.trips += played.room.tick().count(news => news.what == :tripped)
+    if tick % ticks_per_move == 0 and advice(played.room.game) is some(order) {
+      played.room.obey_engineer(order, "")
       played.given.push(order)
     }
   }
@@ -24,7 +27,7 @@ fn play(seed: Int, ticks: Int) -> Played {
 
 test "the first three jobs need nothing, a lever and a bypass, in that order" {
   var needs = List<Text>(), need = "nothing"
-  for order in play(1, 800).given {
+  for order in let_her_play(ControlRoom(Game(seed: 1)), 800).given {
     match order {
       :switch_off(_) => needs.push(replace(edit need, "nothing"))
       :set_target(_, _) => if need == "nothing" { need = "a lever" }
@@ -49,10 +52,7 @@ test "her advice overloads no line while another is still tripped" {
 }
 
 test "she doesn't advise switching a line back on until it's cold" {
-  var game = Game()
-  game.obey(:switch_off(highfell_to_elk_ford))
-  for _ in 0..20 { _ = game.tick() }
-  game.obey(:switch_on(highfell_to_elk_ford))
+  var game = with_hot_line()
   game.obey(:switch_off(raven_pass_to_havnby))
   for _ in 0..57 {
     expect advice(game) != :switch_on(raven_pass_to_havnby)
@@ -63,10 +63,7 @@ test "she doesn't advise switching a line back on until it's cold" {
 }
 
 test "a bypass that's too hot to reel in doesn't keep her from another saving" {
-  var game = Game()
-  game.obey(:string_bypass(:highfell, :elk_ford, :on))
-  game.obey(:switch_off(highfell_to_elk_ford))
-  for _ in 0..50 { _ = game.tick() }
+  var game = with_hot_bypass()
   game.obey(:switch_on(highfell_to_elk_ford))
   game.obey(:set_target(:gas, 65))
   expect saving(game.grid, game.grid, game.limits) == :set_target(:gas, 60)
@@ -75,31 +72,21 @@ test "a bypass that's too hot to reel in doesn't keep her from another saving" {
 // Her claim would allow an engineer who never dares to move.
 test "she takes over from careless play, and gets the lines back on and the repairs going" {
   set_time_limit(120s)
-  var game = copy drawn_games(each(0..12), 30)[29]
-  mended = copy game.score.mended
-  for tick in 1..=1800 {
-    _ = game.tick()
-    if tick % 20 == 0 and advice(game) is some(order) { game.obey(order) }
-  }
-
-  expect game.score.mended > mended and game.grid.lines.count(line => line.breaker == :off) <= 1
+  careless = copy drawn_games(each(0..12), 30)[29]
+  game = let_her_play(ControlRoom(careless), 1800).room.game
+  expect game.score.mended > careless.score.mended
+  expect game.grid.lines.count(line => line.breaker == :off) <= 1
 }
 
 test "the game can be played well, right into the depth of winter" {
   set_time_limit(120s)
-  played = play(each(1, 2, 3), 8 * ticks_per_day)
-  expect played.game.score.mended >= 80 and played.trips == 0
+  played = let_her_play(ControlRoom(Game(seed: each(1, 2, 3))), 8 * ticks_per_day)
+  expect played.room.game.score.mended >= 80 and played.trips == 0
 }
 
 test "she wins each shift that she plays from the start, and none of her moves is refused" {
-  var room = ControlRoom.of_shift(each(Shift.all))
-  while not room.is_over() {
-    _ = room.tick()
-    if room.game.time % 20 == 0 and advice(room.game) is some(order) {
-      room.obey_engineer(order, "")
-    }
-  }
-
+  shift = each(Shift.all)
+  room = let_her_play(ControlRoom.of_shift(shift), shift.ticks()).room
   expect room.attempt?.ending == :won and room.attempt?.was_helped == true
 }
 

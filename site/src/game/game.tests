@@ -1,4 +1,5 @@
 import ./drawn_play { drawn_games }
+import ./game_play { run_seconds, run_ticks }
 import ./line_numbers {
   elk_ford_to_birkelund, elk_ford_to_havnby, first_bypass, highfell_to_elk_ford, lines_from_the_dam,
   norwick_to_ensom, raven_pass_to_havnby,
@@ -8,12 +9,6 @@ import ./orders { Refusal, cable_left }
 // They're the first three lines to wear out in free play.
 const lessons = [elk_ford_to_birkelund, raven_pass_to_havnby, norwick_to_ensom]
 
-fn run(edit game: Game, seconds: Int) -> List<News> {
-  var news = List<News>()
-  for _ in 0..seconds * 10 { news.append(game.tick()) }
-  news
-}
-
 fn names(news: [News], what: Happening) -> List<Text> {
   news.filter(item => item.what == what).map(item => item.line.name())
 }
@@ -21,10 +16,10 @@ fn names(news: [News], what: Happening) -> List<Text> {
 test "switching off the dam's trunk in the evening starts a cascade that blacks out districts" {
   var game = Game(time: 18 * ticks_per_hour)
   game.obey(:switch_off(highfell_to_elk_ford))
-  expect names(run(edit game, 2), :tripped) == []
+  expect names(run_seconds(edit game, 2), :tripped) == []
   expect game.grid.dark_count() == 0
 
-  tripped = names(run(edit game, 12), :tripped)
+  tripped = names(run_seconds(edit game, 12), :tripped)
   expect tripped.first() == "Raven Pass–Havnby" and tripped.size >= 3
   expect game.grid.island_count() > 1 and game.grid.dark_count() > 0
 }
@@ -76,7 +71,7 @@ test "switching on a hot line that's already on is obeyed, and doesn't put off i
 test "an overloaded line's switch can't be flicked, from its first tick until it trips" {
   var game = Game(time: 18 * ticks_per_hour)
   game.obey(:switch_off(highfell_to_elk_ford))
-  for _ in 0..each(1..=39) { _ = game.tick() }
+  _ = run_ticks(edit game, each(1..=39))
   game.obey(:switch_off(raven_pass_to_havnby))
   expect game.obey(:switch_on(raven_pass_to_havnby)) fails Refusal.too_hot_to_switch_on(
     raven_pass_to_havnby
@@ -88,7 +83,7 @@ test "an overloaded bypass trips after exactly three seconds, though it's renumb
   game.obey(:string_bypass(:raven_pass, :ensom, :on))
   game.obey(:string_bypass(:highfell, :elk_ford, :on))
   for id in lines_from_the_dam { game.obey(:switch_off(id)) }
-  for _ in 0..29 { _ = game.tick() }
+  _ = run_ticks(edit game, 29)
 
   // A new bypass takes the hot one's number, and mustn't take its count.
   game.obey(:reel_in(first_bypass))
@@ -118,28 +113,28 @@ test "orders that make no sense are refused" {
 
 test "the crew wait at a worn line for as long as it's live, while its rating falls" {
   var game = Game()
-  _ = run(edit game, 60)
+  _ = run_seconds(edit game, 60)
   expect game.crew.duty == :waiting(elk_ford_to_birkelund)
   expect (game.grid.lines[elk_ford_to_birkelund].rating, game.score.mended) == (36, 0)
 }
 
 test "a line that's off is mended in twelve seconds, and then the next one wears out" {
   var game = Game()
-  _ = run(edit game, 10)
+  _ = run_seconds(edit game, 10)
   game.obey(:switch_off(elk_ford_to_birkelund))
-  expect run(edit game, 11) == []
-  expect names(run(edit game, 1), :mended(500)) == ["Elk Ford–Birkelund"]
-  expect names(run(edit game, 4), :worn) == ["Raven Pass–Havnby"]
+  expect run_seconds(edit game, 11) == []
+  expect names(run_seconds(edit game, 1), :mended(500)) == ["Elk Ford–Birkelund"]
+  expect names(run_seconds(edit game, 4), :worn) == ["Raven Pass–Havnby"]
   expect (game.grid.lines[elk_ford_to_birkelund].rating, game.score.streak) == (45, 1)
 }
 
 test "a job that's taken out of order is the one that's mended, and the live ones stay worn" {
   var game = Game()
-  _ = run(edit game, 150)
+  _ = run_seconds(edit game, 150)
   expect game.wear.jobs.map(job => job.line) == lessons
 
   game.obey(:switch_off(norwick_to_ensom))
-  expect names(run(edit game, 20), :mended(500)) == ["Norwick–Ensom"]
+  expect names(run_seconds(edit game, 20), :mended(500)) == ["Norwick–Ensom"]
   expect game.wear.jobs.map(job => job.line) == [elk_ford_to_birkelund, raven_pass_to_havnby]
   expect lessons.map(id => game.grid.lines[id].rating) == [24, 48, 40]
 }
@@ -147,21 +142,21 @@ test "a job that's taken out of order is the one that's mended, and the live one
 test "switching a line on in the middle of a repair loses the work" {
   var game = Game()
   game.obey(:switch_off(elk_ford_to_birkelund))
-  _ = run(edit game, 10)
+  _ = run_seconds(edit game, 10)
   game.obey(:switch_on(elk_ford_to_birkelund))
   expect game.crew.duty == :waiting(elk_ford_to_birkelund)
   game.obey(:switch_off(elk_ford_to_birkelund))
-  _ = run(edit game, 1)
+  _ = run_seconds(edit game, 1)
   expect game.crew.duty == :mending(elk_ford_to_birkelund, 10)
 }
 
 test "the crew carry on if their line is too hot to be switched on" {
   var game = Game()
-  _ = run(edit game, 5)
+  _ = run_seconds(edit game, 5)
   game.obey(:switch_off(elk_ford_to_havnby))
-  _ = run(edit game, 2)
+  _ = run_seconds(edit game, 2)
   game.obey(:switch_off(elk_ford_to_birkelund))
-  _ = run(edit game, 1)
+  _ = run_seconds(edit game, 1)
   expect game.obey(:switch_on(elk_ford_to_birkelund)) fails Refusal.too_hot_to_switch_on(
     elk_ford_to_birkelund
   )
@@ -171,7 +166,7 @@ test "the crew carry on if their line is too hot to be switched on" {
 test "a blackout ends the streak, but the repairs still count" {
   var game = Game()
   game.obey(:switch_off(elk_ford_to_birkelund))
-  _ = run(edit game, 15)
+  _ = run_seconds(edit game, 15)
   game.obey(:switch_off(norwick_to_ensom))
   _ = game.tick()
   expect (game.score.mended, game.score.streak) == (1, 0)
@@ -214,7 +209,7 @@ test "no run of orders overdraws the reel or loses a permanent line" (moves: [Mo
     }
 
     game.obey(order) catch Refusal(_) { continue }
-    _ = run(edit game, 1)
+    _ = run_seconds(edit game, 1)
     expect 0 <= cable_left(game.grid.lines, game.limits) <= 100
     for id, line in map.lines { expect game.grid.lines[id].joins(line.from, line.to) }
   }
@@ -222,7 +217,7 @@ test "no run of orders overdraws the reel or loses a permanent line" (moves: [Mo
 
 test "a grid that nobody mends has three worn lines at most, and trips within three days" {
   var game = Game()
-  news = run(edit game, 720)
+  news = run_seconds(edit game, 720)
   expect game.wear.jobs.map(job => job.line) == lessons
   expect names(news, :tripped).size > 0 and names(news, :reclosed).size > 0
 }
@@ -233,7 +228,7 @@ test "once the worn lines are off, they're all mended within a minute" (seed: u3
   var game = copy drawn_games(seed, 150)[Int(seed) % 150]
   (jobs, mended) = (copy game.wear.jobs, game.score.mended)
   for job in jobs { game.obey(:switch_off(job.line)) }
-  _ = run(edit game, 60)
+  _ = run_seconds(edit game, 60)
   expect game.score.mended >= mended + jobs.size and game.wear.jobs.all(job => job.age < 600)
 }
 

@@ -1,4 +1,5 @@
 import ./game { Game }
+import ./game_play { run_ticks }
 import ./line_numbers { raven_pass_to_havnby }
 import ./orders { Refusal, cable_left }
 import ./map
@@ -30,11 +31,11 @@ test "each shift starts as its row says, with all well, the usual levers and the
 
 test "a shift's lines weaken as usual, and no other wears out, even once they're mended" {
   var game = Game.of_shift(:share_the_load)
-  for _ in 0..900 { _ = game.tick() }
+  _ = run_ticks(edit game, 900)
   expect game.wear.jobs.size == 1 and game.grid.lines[raven_pass_to_havnby].rating == 49
 
   game.obey(:switch_off(raven_pass_to_havnby))
-  for _ in 0..900 { _ = game.tick() }
+  _ = run_ticks(edit game, 900)
   expect game.wear.jobs.is_empty() and game.score.mended == 1
 }
 
