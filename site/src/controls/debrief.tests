@@ -3,10 +3,11 @@ import ../game/control_room { ControlRoom }
 import ../game/drawn_play { drawn_order }
 import ../game/line_numbers {
   elk_ford_to_havnby, first_bypass, highfell_to_elk_ford, lines_from_the_dam, norwick_to_ensom,
-  raven_pass_to_havnby,
 }
 import ../game/orders { Order, Refusal }
-import ../game/shift_play { burn, run_to, shared_load }
+import ../game/shift_play {
+  attempt_in, cascade, finished, good_opening, late_opening, rash_opening, run_to,
+}
 import ../game/shifts { Shift }
 import ../game/weather { clock_text }
 import ../grid/grid { Grid }
@@ -17,8 +18,7 @@ fn told(room: ControlRoom) -> List<Text> {
 }
 
 test "a cascade is traced to the order that began it, and then to the trip" {
-  var room = ControlRoom.of_shift(:share_the_load)
-  room.obey(:switch_off(raven_pass_to_havnby))
+  var room = rash_opening()
   run_to(edit room, 175)
   expect told(room) == [
     "Day 1, 18:20 Elk Ford–Havnby: It went from 75% to 104% when Raven Pass–Havnby was switched off.",
@@ -28,8 +28,7 @@ test "a cascade is traced to the order that began it, and then to the trip" {
 }
 
 test "a line that creeps over is put down to demand, wind or wear" {
-  var room = ControlRoom.of_shift(:wait_for_night)
-  room.obey(:switch_off(highfell_to_elk_ford))
+  var room = cascade()
   run_to(edit room, 60)
   expect told(room).map(text => text.cut_text("0 ").1 else "") == [
     "Raven Pass–Havnby: It went from 72% to 188% when Highfell–Elk Ford was switched off.",
@@ -65,8 +64,7 @@ test "a bypass that's overloaded as it's strung was at 0%, and its trip outlasts
 }
 
 test "an undo reads as the order that it amounts to" {
-  var room = ControlRoom.of_shift(:share_the_load)
-  room.obey(:switch_off(raven_pass_to_havnby))
+  var room = rash_opening()
   for gas in [u16(80), 100] { room.obey(:set_target(:gas, gas)) }
   run_to(edit room, 10)
   room.undo()
@@ -161,17 +159,12 @@ test "names are listed as in a sentence" {
     and listed(["A", "B", "C"]) == "A, B and C"
 }
 
-fn findings_of(room: ControlRoom) -> List<Text> {
-  findings(room.attempt else panic("it's a shift"), room.game)
-}
+fn findings_of(room: ControlRoom) -> List<Text> { findings(attempt_in(room), room.game) }
 
 test "a win's report says what cost a star" {
-  expect findings_of(shared_load(157)) == ["No line got hot, and no district went dark."]
+  expect findings_of(finished(good_opening())) == ["No line got hot, and no district went dark."]
 
-  var room = ControlRoom.of_shift(:share_the_load)
-  room.obey(:switch_off(raven_pass_to_havnby))
-  run_to(edit room, 10)
-  burn(edit room, 100, 70)
+  var room = late_opening(10)
   var expected: List<Text> = ["A line got hot, which cost a star."]
   if each(false, true) {
     room.obey(:switch_off(norwick_to_ensom))
@@ -180,16 +173,11 @@ test "a win's report says what cost a star" {
     expected.insert(0, "A district went dark, which leaves one star.")
   }
 
-  run_to(edit room, 157)
-  room.obey(:switch_on(raven_pass_to_havnby))
-  run_to(edit room, 158)
-  expect findings_of(room) == expected
+  expect findings_of(finished(room)) == expected
 }
 
 test "a loss's report says all that was left undone, and the caption asks for nothing more" {
-  var room = ControlRoom.of_shift(:share_the_load)
-  burn(edit room, 100, 70)
-  room.obey(:switch_off(raven_pass_to_havnby))
+  var room = good_opening()
   run_to(edit room, 400)
   expect findings_of(room) == ["Raven Pass–Havnby is still off."]
   expect captions.situation(room.game).text == "The shift is over."

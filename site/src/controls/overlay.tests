@@ -1,8 +1,7 @@
 import test_tabs { BrowserTab, css, role, wait }
-import ../game/control_room { ControlRoom }
 import ../game/line_numbers { highfell_to_elk_ford }
 import ../game/map
-import ../game/shift_play { run_to }
+import ../game/shift_play { cascade, run_to }
 import ../page_play {
   begin_shift, caption, is_within, open_game, phone_width, switch_off, tap_at, whole_window,
 }
@@ -172,8 +171,7 @@ test "any line's open tooltip has its flow and rating at that tick, by pointer o
   is_by_keyboard = each(false, true)
   tab = start_cascade()
   if is_by_keyboard { tab.press("tab") }
-  var room = ControlRoom.of_shift(:wait_for_night)
-  room.obey(:switch_off(highfell_to_elk_ford))
+  var room = cascade()
 
   // The worn line comes last, and its tooltip stays open until it has its full rating back.
   var looks = List.filled_by(map.lines.size, id => (id, 2))

@@ -4,19 +4,17 @@ import ./line_numbers {
   highfell_to_raven_pass, norwick_to_ensom, raven_pass_to_havnby,
 }
 import ./orders { Order, Refusal }
-import ./shift_play { burn, run_to, shared_load }
+import ./shift_play { attempt_in, burn, finished, good_opening, late_opening, run_to }
 import ./weather
 
 fn standing(room: ControlRoom) -> Text {
-  attempt = room.attempt else panic("it's a shift")
+  attempt = attempt_in(room)
   ending = attempt.ending else return "playing"
   "{ending.name} at tick {attempt.ticks}, {weather.clock_text(room.game.time)}, with {attempt.stars() else 0}"
 }
 
 test "a mended line has to be back on for a tick to win" {
-  var room = ControlRoom.of_shift(:share_the_load)
-  burn(edit room, 100, 70)
-  room.obey(:switch_off(raven_pass_to_havnby))
+  var room = good_opening()
   run_to(edit room, 156)
   expect room.game.score.mended == 0
   run_to(edit room, 157)
@@ -28,13 +26,11 @@ test "a mended line has to be back on for a tick to win" {
 }
 
 test "the tick that reaches the deadline can still win" {
-  expect standing(shared_load(399)) == "won at tick 400, Day 1, 21:00, with 3"
+  expect standing(finished(good_opening(), ready: 399)) == "won at tick 400, Day 1, 21:00, with 3"
 }
 
 test "otherwise it loses, and then nothing changes" {
-  var room = ControlRoom.of_shift(:share_the_load)
-  burn(edit room, 100, 70)
-  room.obey(:switch_off(raven_pass_to_havnby))
+  var room = good_opening()
   run_to(edit room, 399)
   expect standing(room) == "playing"
   run_to(edit room, 500)
@@ -56,14 +52,7 @@ test "otherwise it loses, and then nothing changes" {
 
 test "a line that got hot costs a star, but an overload that no tick saw costs nothing" {
   (delay, stars) = each((10, 2), (0, 3))
-  var room = ControlRoom.of_shift(:share_the_load)
-  room.obey(:switch_off(raven_pass_to_havnby))
-  expect not room.game.grid.is_well()
-  run_to(edit room, delay)
-  burn(edit room, 100, 70)
-  run_to(edit room, 157)
-  room.obey(:switch_on(raven_pass_to_havnby))
-  run_to(edit room, 158)
+  room = finished(late_opening(delay))
   expect standing(room) == "won at tick 158, Day 1, 18:30, with {stars}"
 }
 
@@ -129,9 +118,7 @@ test "the big three can be mended in turn, with one bypass" {
 }
 
 test "giving up loses at once, even if the next tick would win, and the hint goes" {
-  var room = ControlRoom.of_shift(:share_the_load)
-  burn(edit room, 100, 70)
-  room.obey(:switch_off(raven_pass_to_havnby))
+  var room = good_opening()
   run_to(edit room, 157)
   room.ask_for_hint()
   expect room.remark == :hint(:switch_on(raven_pass_to_havnby))

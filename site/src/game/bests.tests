@@ -1,29 +1,20 @@
 import ./control_room { ControlRoom }
-import ./line_numbers { gannet_head_to_skarvik, raven_pass_to_havnby }
-import ./shift_play { burn, run_to, shared_load }
+import ./line_numbers { gannet_head_to_skarvik }
+import ./shift_play { attempt_in, finished, good_opening, late_opening, run_to }
 
-fn attempt_in(room: ControlRoom) -> Attempt { room.attempt else panic("it's a shift") }
+fn two_stars_at_158() -> Attempt { attempt_in(finished(late_opening(10))) }
 
-fn two_stars_at_158() -> Attempt {
-  var room = ControlRoom.of_shift(:share_the_load)
-  room.obey(:switch_off(raven_pass_to_havnby))
-  run_to(edit room, 10)
-  burn(edit room, 100, 70)
-  run_to(edit room, 157)
-  room.obey(:switch_on(raven_pass_to_havnby))
-  run_to(edit room, 158)
-  attempt_in(room)
-}
+fn three_stars_at(tick: Int) -> Attempt { attempt_in(finished(good_opening(), ready: tick - 1)) }
 
 test "more stars are better, and then fewer ticks, and a tie sets no new best" {
   var bests = Bests()
   expect bests.record(two_stars_at_158())
-  expect bests.record(attempt_in(shared_load(399)))
+  expect bests.record(three_stars_at(400))
   expect not bests.record(two_stars_at_158())
   expect bests.at(:share_the_load) == Best { stars: 3, ticks: 400 }
 
-  expect bests.record(attempt_in(shared_load(157)))
-  expect not bests.record(attempt_in(shared_load(each(157, 399))))
+  expect bests.record(three_stars_at(158))
+  expect not bests.record(three_stars_at(each(158, 400)))
   expect bests.at(:share_the_load) == Best { stars: 3, ticks: 158 } and bests.at(:big_three) is none
 }
 

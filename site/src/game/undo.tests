@@ -9,7 +9,7 @@ import ./line_numbers {
 }
 import ./map { Plant }
 import ./orders { Refusal, cable_left }
-import ./shift_play { burn, run_to }
+import ./shift_play { attempt_in, burn, cascade, good_opening, run_to }
 import ./shifts { Shift }
 import ./weather { clock_text }
 
@@ -57,15 +57,13 @@ test "moves of one lever count as one, unless another order is obeyed between th
 }
 
 test "an old order can be undone, its repair stays done, and the win is a best" {
-  var room = ControlRoom.of_shift(:share_the_load), bests = Bests()
-  burn(edit room, 100, 70)
-  room.obey(:switch_off(raven_pass_to_havnby))
+  var room = good_opening(), bests = Bests()
   run_to(edit room, 157)
   room.undo()
   expect room.game.grid.lines[raven_pass_to_havnby].is_closed() and room.game.score.mended == 1
   run_to(edit room, 158)
   expect clock_text(room.game.time) == "Day 1, 18:30"
-  expect bests.record(room.attempt else panic("it's a shift"))
+  expect bests.record(attempt_in(room))
   expect bests.at(:share_the_load) == Best { stars: 3, ticks: 158 }
 }
 
@@ -91,8 +89,7 @@ test "a bypass that was reeled in comes back, on or off as it was" {
 }
 
 test "an undo doesn't switch on a hot line, but works once that's cold" {
-  var room = ControlRoom.of_shift(:wait_for_night)
-  room.obey(:switch_off(highfell_to_elk_ford))
+  var room = cascade()
   run_to(edit room, each(10, 60))
   room.obey(:switch_off(raven_pass_to_havnby))
   while room.game.grid.lines[raven_pass_to_havnby].is_hot() {
@@ -129,9 +126,7 @@ test "Ingrid's move can be undone, and still counts as help" {
 }
 
 test "an undo that switches on the crew's line makes them start again" {
-  var room = ControlRoom.of_shift(:share_the_load)
-  burn(edit room, 100, 70)
-  room.obey(:switch_off(raven_pass_to_havnby))
+  var room = good_opening()
   run_to(edit room, 100)
   expect room.game.crew.duty is :mending(_, _)
   room.undo()
