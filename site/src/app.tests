@@ -6,7 +6,10 @@ import ./game/line_numbers {
 }
 import ./game/map { Place }
 import ./game/orders { free_play }
-import ./page_play { caption, is_within, open_game, phone_width, switch_off, whole_window }
+import ./page_play {
+  Screen, caption, is_within, laptop, open_game, phone, phone_on_its_side, shortest_phone,
+  small_window, switch_off,
+}
 import ./scene/cable
 
 with test_tabs
@@ -339,14 +342,14 @@ test "two taps string a bypass, which is still there when a lost GPU comes back"
 
 test "a phone shows the first job, and only the map scrolls sideways" {
   set_time_limit(15m)
-  tab = open_game(width: phone_width)
+  tab = open_game(shortest_phone)
   expect 0.0 < tab.bounding_box(css(".worn")).x < 340.0
   expect not tab.overflows_horizontally(css("html"))
 }
 
 test "labels lie over the things that they name, in a wide window and in a tall one" {
   set_time_limit(15m)
-  tab = open_game(width: each(900, 1400))
+  tab = open_game(Screen { width: each(900, 1400), height: 600 })
   for (label, x, y) in [("Elk Ford–Birkelund", 96.0, 64.0), ("Sundby", 55.0, 91.0)] {
     (box, (left, top)) = (tab.bounding_box(label), pixel_of(tab, x, y))
     expect (box.x + box.width / 2.0 - left).abs() < 3.0 and (box.y - top).abs() < 3.0
@@ -355,7 +358,7 @@ test "labels lie over the things that they name, in a wide window and in a tall 
 
 test "on a phone, a bypass along the south shore can be reeled in" {
   set_time_limit(15m)
-  tab = open_game(width: phone_width)
+  tab = open_game(shortest_phone)
   tap(tab, 92.0, 81.0)
   tap(tab, 124.0, 85.0)
   tab.tap("Birkelund–Timberly bypass")
@@ -376,7 +379,7 @@ fn expect_buttons_in_view(tab: BrowserTab) {
 
 test "the buttons of every line and of every possible bypass are in full view, and cover no label" {
   set_time_limit(60m)
-  tab = open_game(width: each(phone_width, 1100))
+  tab = open_game(each(shortest_phone, small_window))
   for line in map.lines {
     tab.press_in(map.name_of(line), "enter")
     expect_buttons_in_view(tab)
@@ -443,7 +446,7 @@ fn put_finger(tab: BrowserTab, finger: Int, x: F64, y: F64) {
 
 test "a pinch that starts on a town doesn't leave the cable in hand" {
   set_time_limit(15m)
-  tab = open_game(width: phone_width)
+  tab = open_game(shortest_phone)
   put_finger(tab, 1, 100.0, 47.0)
   expect not has_empty_hand(tab)
   put_finger(tab, 2, 112.0, 60.0)
@@ -535,7 +538,7 @@ test "a drag from the end of one name to the end of another strings a bypass" {
 
 test "every name stands for its place, from one end to the other" {
   set_time_limit(15m)
-  tab = open_game(width: each(900, 1400))
+  tab = open_game(Screen { width: each(900, 1400), height: 600 })
   for place in Place.all {
     for across in [0.05, 0.5, 0.95] {
       point_at_name(tab, place, across)
@@ -549,7 +552,7 @@ test "every name stands for its place, from one end to the other" {
 
 test "a bypass's label doesn't hide the forecast for the line beside it" {
   set_time_limit(15m)
-  tab = open_game(width: each(phone_width, 900))
+  tab = open_game(each(shortest_phone, Screen { width: 900, height: 600 }))
   for place in ["Havnby", "Raven Pass"] { tab.press_in(place, "enter") }
   tab.press_in("Highfell–Elk Ford", "enter")
   expect not tab.bounding_box("Havnby–Raven Pass bypass")
@@ -616,15 +619,15 @@ test "a lost GPU isn't blamed on the browser, and the game goes on from where it
 
 test "however long and often the GPU is away, the player can read why, and no tick passes" {
   set_time_limit(15m)
-  width = each(phone_width, 1100)
-  tab = open_game(width)
+  device = each(shortest_phone, small_window)
+  tab = open_game(device)
   for away in [0s, 3s, 30s] {
     // The crowns change at almost every tick.
     before = tab.texts(css("aside"))
     tab.lose_gpu(away)
     while not tab.is_visible(css("aside")) {
       expect tab.texts(css(".no-gpu")) == [waiting_for_gpu]
-      expect is_within(tab.bounding_box(css(".no-gpu")), whole_window(width))
+      expect is_within(tab.bounding_box(css(".no-gpu")), device.box())
       wait(200ms)
     }
 
@@ -636,7 +639,7 @@ test "however long and often the GPU is away, the player can read why, and no ti
 
 test "a line's button doesn't hide the forecast for its own bypass" {
   set_time_limit(15m)
-  tab = open_game(width: 1366, height: 768)
+  tab = open_game(laptop)
   (from, to) = each(
     ("Highfell", "Ostdal"),
     ("Gannet Head", "Skarvik"),
@@ -652,8 +655,9 @@ test "a line's button doesn't hide the forecast for its own bypass" {
 
 test "labels and buttons are no larger than the room that's left for them" {
   set_time_limit(15m)
-  (width, height) = each((phone_width, 844), (900, 600), (1366, 768), (1920, 1080))
-  tab = open_game(width, height)
+  device =
+    each(phone, Screen { width: 900, height: 600 }, laptop, Screen { width: 1920, height: 1080 })
+  tab = open_game(device)
   for line in ["Highfell–Raven Pass", "Elk Ford–Havnby"] { switch_off(tab, line) }
   tab.press_in("Highfell–Ostdal", "enter")
 
@@ -664,12 +668,12 @@ test "labels and buttons are no larger than the room that's left for them" {
   expect label.width * 8.0 / 7.0 <= room.x and label.height <= room.y
 
   button = tab.bounding_box("Switch off")
-  expect (button.width, button.height) == (84.0, if width == phone_width { 36.0 } else { 26.0 })
+  expect (button.width, button.height) == (84.0, if device.has_touch { 36.0 } else { 26.0 })
 }
 
 test "each trip of a cascade is announced, clear of the desk, the caption and the labels" {
   set_time_limit(15m)
-  tab = open_game(width: 1366, height: 768)
+  tab = open_game(laptop)
   switch_off(tab, "Highfell–Elk Ford")
 
   var announced = Set<Text>()
@@ -679,7 +683,7 @@ test "each trip of a cascade is announced, clear of the desk, the caption and th
     for text in tab.texts(css(".toast")) { announced.add(text.cut_text(" has tripped.").0) }
     others = tab.bounding_boxes(css("aside, .caption, .reading"))
     for toast in tab.bounding_boxes(css(".toast")) {
-      expect is_within(toast, whole_window(1366, 768))
+      expect is_within(toast, laptop.box())
       expect not others.any(other => other.overlaps(toast))
     }
   }
@@ -690,7 +694,7 @@ test "each trip of a cascade is announced, clear of the desk, the caption and th
 
 test "a lever shows its setting too, whenever its station gives less or more than that" {
   set_time_limit(15m)
-  tab = open_game(width: 1366, height: 768)
+  tab = open_game(laptop)
   tab.click("Pause")
   expect tab.texts(css(".figures")) == ["260 MW", "gives 92 MW set to 130 MW", "60 MW", "40 MW"]
 
@@ -717,12 +721,11 @@ fn pause_in_cascade(tab: BrowserTab, after: Duration) {
 
 test "on a phone, a marker brings a hidden overload into view, and gives no order" {
   set_time_limit(15m)
-  tab = open_game(width: phone_width, height: 844)
-  glass = whole_window(phone_width, 844)
+  tab = open_game(phone)
   expect not tab.is_visible(css(".marker"))
   pause_in_cascade(tab, 14s)
 
-  expect not tab.bounding_box("Seal Point–Skarvik").overlaps(glass)
+  expect not tab.bounding_box("Seal Point–Skarvik").overlaps(phone.box())
   expect tab.texts(css(".marker")) == ["107%"]
   marker = tab.bounding_box("Show Seal Point–Skarvik")
   expect marker.x < 10.0 and is_within(marker, tab.bounding_box(css(".window")))
@@ -730,18 +733,18 @@ test "on a phone, a marker brings a hidden overload into view, and gives no orde
   before = (readings(tab), tab.texts(css("aside")))
   tab.tap("Show Seal Point–Skarvik")
   wait(400ms)
-  expect is_within(tab.bounding_box("Seal Point–Skarvik"), glass)
+  expect is_within(tab.bounding_box("Seal Point–Skarvik"), phone.box())
   expect (readings(tab), tab.texts(css("aside"))) == before and has_empty_hand(tab)
 
   // That has hidden the tripped lines in the east.
   expect tab.texts(css(".marker")) == ["tripped"] and tab.bounding_box(css(".marker")).x > 280.0
   tab.tap("Show Highfell–Ostdal")
-  expect is_within(tab.bounding_box("Highfell–Ostdal"), glass)
+  expect is_within(tab.bounding_box("Highfell–Ostdal"), phone.box())
 }
 
 test "of the lines that are hidden on one side, the marker is for the most overloaded" {
   set_time_limit(15m)
-  tab = open_game(width: phone_width, height: 844)
+  tab = open_game(phone)
   pause_in_cascade(tab, 8s)
 
   // Raven Pass–Norwick has tripped, and comes before both of these on the map's list.
@@ -749,22 +752,22 @@ test "of the lines that are hidden on one side, the marker is for the most overl
     expect tab.texts(css(".at-left")) == [load]
     tab.tap("Show {line}")
     wait(400ms)
-    expect is_within(tab.bounding_box(line), whole_window(phone_width, 844))
+    expect is_within(tab.bounding_box(line), phone.box())
   }
 }
 
 test "a phone on its side gets markers below and above, and a whole map gets none" {
   set_time_limit(15m)
-  tab = open_game(width: 844, height: phone_width)
+  tab = open_game(Screen { ..phone_on_its_side, has_touch: false })
   pause_in_cascade(tab, 8s)
   for (side, line) in [(".at-bottom", "Seal Point–Sundby"), (".at-top", "Raven Pass–Norwick")] {
     expect tab.name_of(css(side)) == "Show {line}" and tab.count(css(".marker")) == 1
     tab.click(css(side))
     wait(400ms)
-    expect is_within(tab.bounding_box(line), whole_window(844, phone_width))
+    expect is_within(tab.bounding_box(line), phone_on_its_side.box())
   }
 
-  tab.resize(1366, 768)
+  tab.resize(laptop.width, laptop.height)
   wait(400ms)
   expect not tab.is_visible(css(".marker"))
 }

@@ -1,14 +1,25 @@
 // The steps that tests of the page have in common.
 import test_tabs { BoundingBox, BrowserTab, css, open_blank_tab, wait }
 
-pub const phone_width = 390
+pub data Screen { width: Int, height: Int, has_touch: Bool = false }
+
+pub const small_window = Screen { width: 1100, height: 600 }
+pub const laptop = Screen { width: 1366, height: 768 }
+pub const phone = Screen { width: 390, height: 844, has_touch: true }
+pub const short_phone = Screen { ..phone, height: 664 }
+pub const shortest_phone = Screen { ..phone, height: 600 }
+pub const phone_on_its_side = Screen { ..phone, width: 844, height: 390 }
+
+pub fn Screen.box(self) -> BoundingBox {
+  BoundingBox { x: 0.0, y: 0.0, width: F64(@width), height: F64(@height) }
+}
 
 // The GPU is drawn in software, so it only draws when a test looks.
-pub fn open_game(width: Int = 1100, height: Int = 600, is_touch: Bool = false) -> BrowserTab {
+pub fn open_game(screen: Screen = small_window) -> BrowserTab {
   tab = open_blank_tab()
   tab.add_gpu()
-  if is_touch or width == phone_width { tab.add_touch_screen() }
-  tab.resize(width, height)
+  if screen.has_touch { tab.add_touch_screen() }
+  tab.resize(screen.width, screen.height)
   tab.set_frame_rate(5)
   tab.set_gpu_drawing(false)
   tab.visit("/")
@@ -23,10 +34,6 @@ pub fn is_within(inner: BoundingBox, outer: BoundingBox) -> Bool {
     and outer.y <= inner.y <= outer.y + outer.height - inner.height
 }
 
-pub fn whole_window(width: Int, height: Int = 600) -> BoundingBox {
-  BoundingBox { x: 0.0, y: 0.0, width: F64(width), height: F64(height) }
-}
-
 pub fn switch_off(tab: BrowserTab, line: Str) {
   for button in [line, "Switch off"] { tab.press_in(button, "enter") }
 }
@@ -38,6 +45,13 @@ pub fn switch_on(tab: BrowserTab, line: Str) {
 // It's left paused, with its briefing read.
 pub fn begin_shift(tab: BrowserTab, title: Str) {
   for button in ["Shifts", title, "To the grid"] { tab.click(button) }
+}
+
+// Starts "Wait for night" with its trunk switched off, so that other lines will trip.
+pub fn start_cascade(tab: BrowserTab) {
+  begin_shift(tab, "Wait for night")
+  switch_off(tab, "Highfell–Elk Ford")
+  tab.click("Start")
 }
 
 // `x` and `y` are in the window. Unlike `tab.tap`, these scroll nothing into view first.

@@ -1,7 +1,7 @@
 import test_tabs { BrowserTab, css, role, wait }
 import ../page_play {
-  begin_shift, is_within, open_game, phone_width, scroll_of, switch_off, wait_for_tick,
-  whole_window,
+  Screen, begin_shift, is_within, laptop, open_game, phone, scroll_of, short_phone, start_cascade,
+  switch_off, wait_for_tick,
 }
 
 with test_tabs
@@ -46,7 +46,7 @@ test "U puts a lever back while it has the focus, and a new game has nothing to 
 
 test "a whole drag of a lever is undone" {
   set_time_limit(15m)
-  tab = open_game(width: 1366, height: 768)
+  tab = open_game(laptop)
   box = tab.bounding_box("Gas")
   tab.point_at("Gas", box.width * 0.3, box.height / 2.0)
   tab.pointer_down()
@@ -100,9 +100,7 @@ test "the tooltip follows Ingrid's move, which can be undone while she stays on 
 test "an undo that would be refused says why, before and after it's pressed" {
   set_time_limit(15m)
   tab = open_game()
-  begin_shift(tab, "Wait for night")
-  switch_off(tab, "Highfell–Elk Ford")
-  tab.click("Start")
+  start_cascade(tab)
   wait(1s)
   tab.click("Pause")
   line = "Raven Pass–Havnby"
@@ -118,15 +116,13 @@ test "an undo that would be refused says why, before and after it's pressed" {
 
 test "a phone shows only the newest toast, clear of the buttons, and the help hides any toast" {
   set_time_limit(15m)
-  (width, height, count) = each((phone_width, 844, 1), (1366, 768, 3))
-  tab = open_game(width, height)
-  begin_shift(tab, "Wait for night")
-  switch_off(tab, "Highfell–Elk Ford")
-  tab.click("Start")
+  (screen, count) = each((phone, 1), (laptop, 3))
+  tab = open_game(screen)
+  start_cascade(tab)
   wait(6s)
   for button in ["Undo", "Pause", "Give up"] {
     box = tab.bounding_box(button)
-    expect is_within(box, whole_window(width, height))
+    expect is_within(box, screen.box())
     expect not tab.bounding_boxes(css(".toast")).any(toast => toast.overlaps(box))
   }
 
@@ -141,7 +137,7 @@ test "a phone shows only the newest toast, clear of the buttons, and the help hi
 
 test "a swipe up from a lever only scrolls, and a tap there sets it" {
   set_time_limit(15m)
-  tab = open_game(phone_width, 844)
+  tab = open_game(phone)
   begin_shift(tab, "Share the load")
   tab.click("Start")
   box = tab.bounding_box("Gas")
@@ -179,8 +175,8 @@ fn read_desk(tab: BrowserTab) -> (Text, Text?) { (tab.screen(), tab.attribute("U
 
 test "no swipe that scrolls gives an order, even for a moment, whichever control it starts on" {
   set_time_limit(30m)
-  (width, height) = each((phone_width, 664), (1100, 500))
-  tab = open_game(width, height, is_touch: true)
+  screen = each(short_phone, Screen { width: 1100, height: 500, has_touch: true })
+  tab = open_game(screen)
   tab.press("p")
   tab.type("Wood", "45")
   tab.click("Ask for a hint")
@@ -194,7 +190,12 @@ test "no swipe that scrolls gives an order, even for a moment, whichever control
 
       // Near the window's top or bottom, it may have to go the other way.
       landed = tab.bounding_box(control).y + y
-      way = if swipe.all(((_, down)) => 0.0 < landed + down < F64(height)) { 1.0 } else { -1.0 }
+      way = if swipe.all(((_, down)) => 0.0 < landed + down < F64(screen.height)) {
+        1.0
+      } else {
+        -1.0
+      }
+
       for (across, down) in swipe { tab.finger_move(control, x + across, y + down * way) }
       expect read_desk(tab) == before
       tab.finger_up()
@@ -205,7 +206,7 @@ test "no swipe that scrolls gives an order, even for a moment, whichever control
 
 test "a lever follows a sideways drag as it goes, and the keys and the mouse work after a swipe" {
   set_time_limit(15m)
-  tab = open_game(phone_width, 844)
+  tab = open_game(phone)
   tab.press("p")
   box = tab.bounding_box("Gas")
   (x, y) = (box.width - 30.0, box.height / 2.0)
@@ -229,7 +230,7 @@ test "a lever follows a sideways drag as it goes, and the keys and the mouse wor
 // A test's page never coasts after a swipe, so here another finger keeps it scrolling.
 test "a finger that lands on a lever while the page is scrolling doesn't set it" {
   set_time_limit(15m)
-  tab = open_game(phone_width, 844)
+  tab = open_game(phone)
   tab.press("p")
   tab.finger_down(css(".plant-wood"), 10.0, 10.0)
   tab.finger_move(css(".plant-wood"), 10.0, -60.0)
@@ -245,16 +246,14 @@ test "a finger that lands on a lever while the page is scrolling doesn't set it"
 
 // Leaves Undo offering to switch on a line that will be cold in 7 seconds, with the clock running.
 fn make_undo_too_hot(tab: BrowserTab) {
-  begin_shift(tab, "Wait for night")
-  switch_off(tab, "Highfell–Elk Ford")
-  tab.click("Start")
+  start_cascade(tab)
   wait(2s)
   switch_off(tab, "Raven Pass–Havnby")
 }
 
 test "after a refused undo, the page stays at the levers, and Undo keeps the focus" {
   set_time_limit(15m)
-  tab = open_game(phone_width, 664)
+  tab = open_game(short_phone)
   make_undo_too_hot(tab)
   tab.tap("Undo")
   expect tab.has_text(css(".toasts"), "It will be cold in 7 seconds.")
@@ -264,8 +263,7 @@ test "after a refused undo, the page stays at the levers, and Undo keeps the foc
   for _ in 0..15 {
     before = scroll_of(tab)
     wait(200ms)
-    expect scroll_of(tab) >= before
-      and is_within(tab.bounding_box("Gas"), whole_window(phone_width, 664))
+    expect scroll_of(tab) >= before and is_within(tab.bounding_box("Gas"), short_phone.box())
   }
 
   expect tab.is_focused("Undo")
@@ -273,8 +271,7 @@ test "after a refused undo, the page stays at the levers, and Undo keeps the foc
 
 test "only the player scrolls the page, whatever has the focus or is chosen while Ingrid plays" {
   set_time_limit(30m)
-  (width, height) = each((phone_width, 664), (1100, 400))
-  tab = open_game(width, height)
+  tab = open_game(each(short_phone, Screen { width: 1100, height: 400 }))
   for place in ["Ensom", "Havnby", "Norwick", "Skarvik"] { tab.press_in(place, "enter") }
   tab.press("i")
   if each(true, false) {
@@ -312,7 +309,7 @@ test "after a refused undo, its tooltip counts down, and Enter works once the li
 
 test "on duty, Ingrid makes a move every two seconds, and says what it is" {
   set_time_limit(15m)
-  tab = open_game(1366, 768)
+  tab = open_game(laptop)
   begin_shift(tab, "Too much wind")
   for button in ["Let her play", "Start"] { tab.click(button) }
   for (tick, words, wind) in [
@@ -328,7 +325,7 @@ test "on duty, Ingrid makes a move every two seconds, and says what it is" {
 
 test "the help holds the clock, and in free play another line wears out soon after a repair" {
   set_time_limit(15m)
-  tab = open_game(1366, 768)
+  tab = open_game(laptop)
   switch_off(tab, "Elk Ford–Birkelund")
   tab.click("Help")
   wait(5s)

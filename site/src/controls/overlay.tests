@@ -3,21 +3,20 @@ import ../game/line_numbers { highfell_to_elk_ford }
 import ../game/map
 import ../game/shift_play { cascade, run_to }
 import ../page_play {
-  begin_shift, caption, is_within, open_game, phone_width, switch_off, tap_at, whole_window,
+  Screen, begin_shift, caption, is_within, laptop, open_game, phone, phone_on_its_side,
+  start_cascade, switch_off, tap_at,
 }
 import ../scene/cable
 
 with test_tabs
 
-const phone_height = 844
-
 fn is_in_view(tab: BrowserTab, target: Str) -> Bool {
-  is_within(tab.bounding_box(target), whole_window(phone_width, phone_height))
+  is_within(tab.bounding_box(target), phone.box())
 }
 
 test "on a phone, a tapped line's buttons are in view, and nothing scrolls" {
   set_time_limit(15m)
-  tab = open_game(phone_width, phone_height)
+  tab = open_game(phone)
   tab.click("Pause")
   for _ in 0..3 {
     stage = tab.bounding_box(css(".stage"))
@@ -40,7 +39,7 @@ test "on a phone, a tapped line's buttons are in view, and nothing scrolls" {
 
 test "on a phone, a shift opens on its worn line, and a job that's chosen on the desk comes into view" {
   set_time_limit(15m)
-  tab = open_game(phone_width, phone_height)
+  tab = open_game(phone)
   begin_shift(tab, "The end of the line")
   wait(200ms)
   expect is_in_view(tab, "Norwick–Ensom") and not is_in_view(tab, "Highfell–Ostdal")
@@ -52,7 +51,7 @@ test "on a phone, a shift opens on its worn line, and a job that's chosen on the
 
 test "one tap on a wire shows its forecast, and it takes a second to switch it" {
   set_time_limit(15m)
-  tab = open_game(phone_width, phone_height)
+  tab = open_game(phone)
   tab.press("p")
   tap_at(tab, 220.0, 132.0)
   expect tab.is_disabled("Undo") and tab.name_of(css(".chosen .reading")) == "Highfell–Elk Ford"
@@ -75,10 +74,8 @@ fn let_go(tab: BrowserTab) {
 
 test "one tap on a wire that's being mended doesn't cost the repair" {
   set_time_limit(15m)
-  tab = open_game(phone_width, phone_height)
-  begin_shift(tab, "Wait for night")
-  switch_off(tab, "Highfell–Elk Ford")
-  tab.click("Start")
+  tab = open_game(phone)
+  start_cascade(tab)
   wait(11s)
   tab.press("p")
   progress = tab.attribute(css(".job progress"), "value")
@@ -95,15 +92,15 @@ test "one tap on a wire that's being mended doesn't cost the repair" {
 // Undo is enabled by any order, so it tells whether there has been one.
 test "a tap along any wire picks one thing and gives no order, whatever appears under the finger" {
   set_time_limit(30m)
-  (width, height) = each((phone_width, phone_height), (phone_height, phone_width), (1180, 820))
-  tab = open_game(width, height, is_touch: true)
+  screen = each(phone, phone_on_its_side, Screen { width: 1180, height: 820, has_touch: true })
+  tab = open_game(screen)
   tab.press("p")
   var taps = 0
   for id in 0..map.lines.size {
     for along in [F32(0.3), 0.42, 0.7] {
       // Choosing a line may scroll to its label.
       (x, y) = on_wire(tab, id, along)
-      if not (0.0 < x < F64(width) and 0.0 < y < F64(height)) { continue }
+      if not (0.0 < x < F64(screen.width) and 0.0 < y < F64(screen.height)) { continue }
       tap_at(tab, x, y)
       expect tab.is_disabled("Undo")
       expect tab.count(css(".map [aria-pressed=true]")) == 1
@@ -117,7 +114,7 @@ test "a tap along any wire picks one thing and gives no order, whatever appears 
 
 test "a tap on a town hides no warning, and a shift with no cable never asks for it" {
   set_time_limit(15m)
-  tab = open_game(phone_width, phone_height)
+  tab = open_game(phone)
   begin_shift(tab, "Share the load")
   switch_off(tab, "Raven Pass–Havnby")
   tab.click("Start")
@@ -136,7 +133,7 @@ test "a tap on a town hides no warning, and a shift with no cable never asks for
 
 test "the caption asks for the cable's other end, unless there's a blackout to report" {
   set_time_limit(15m)
-  tab = open_game(1366, 768)
+  tab = open_game(laptop)
   begin_shift(tab, "The end of the line")
   tab.press_in("Raven Pass", "enter")
   expect caption(tab) == "Take the cable from Raven Pass to another town or station."
@@ -148,17 +145,10 @@ test "the caption asks for the cable's other end, unless there's a blackout to r
   expect tab.texts(css(".cable")) == ["2 of 30 km"]
 }
 
-fn start_cascade() -> BrowserTab {
-  tab = open_game(1366, 768)
-  begin_shift(tab, "Wait for night")
-  switch_off(tab, "Highfell–Elk Ford")
-  tab.click("Start")
-  tab
-}
-
 test "a line's tooltip follows it through an overload and a trip, while the pointer rests" {
   set_time_limit(15m)
-  tab = start_cascade()
+  tab = open_game(laptop)
+  start_cascade(tab)
   tab.hover("Havnby–Sundby")
   for (time, megawatts) in [(1s, 1), (6s, 65), (2s, 0)] {
     wait(time)
@@ -169,7 +159,8 @@ test "a line's tooltip follows it through an overload and a trip, while the poin
 test "any line's open tooltip has its flow and rating at that tick, by pointer or by keyboard" {
   set_time_limit(30m)
   is_by_keyboard = each(false, true)
-  tab = start_cascade()
+  tab = open_game(laptop)
+  start_cascade(tab)
   if is_by_keyboard { tab.press("tab") }
   var room = cascade()
 
@@ -195,7 +186,7 @@ test "any line's open tooltip has its flow and rating at that tick, by pointer o
 
 test "the caption forecasts a bypass and a chosen line's switch together" {
   set_time_limit(15m)
-  tab = open_game(1366, 768)
+  tab = open_game(laptop)
   tab.click("Pause")
   tab.click("Highfell–Elk Ford")
   tab.press_in("Highfell", "enter")
@@ -206,7 +197,7 @@ test "the caption forecasts a bypass and a chosen line's switch together" {
 
 test "a bypass's open tooltip goes with it when it's undone" {
   set_time_limit(15m)
-  tab = open_game(1366, 768)
+  tab = open_game(laptop)
   for place in ["Ensom", "Havnby"] { tab.press_in(place, "enter") }
   tab.hover("Ensom–Havnby bypass")
   wait(1s)

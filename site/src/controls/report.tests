@@ -1,10 +1,17 @@
 import test_tabs { BrowserTab, css, role, wait }
 import ../page_play {
-  begin_shift, caption, is_within, open_game, phone_width, switch_off, switch_on, tick_of,
-  wait_for_tick, whole_window,
+  begin_shift, caption, is_within, laptop, open_game, shortest_phone, start_cascade, switch_off,
+  switch_on, tick_of, wait_for_tick,
 }
 
 with test_tabs
+
+// In "Share the load", this sets the levers for three stars and switches off the worn line.
+fn play_good_opening(tab: BrowserTab) {
+  tab.type("Gas", "100")
+  tab.type("Wood", "70")
+  switch_off(tab, "Raven Pass–Havnby")
+}
 
 test "giving up opens a report of the cascade, and another try starts with every line on" {
   set_time_limit(15m)
@@ -33,9 +40,7 @@ test "the deadline stops the clock, and the map can be seen but not changed" {
   set_time_limit(15m)
   tab = open_game()
   begin_shift(tab, "Share the load")
-  tab.type("Gas", "100")
-  tab.type("Wood", "70")
-  switch_off(tab, "Raven Pass–Havnby")
+  play_good_opening(tab)
   tab.click("Start")
   wait(41s)
   expect tab.texts(css(".result h2, .result p"))
@@ -59,15 +64,13 @@ test "the deadline stops the clock, and the map can be seen but not changed" {
 
 test "on a phone, a long report lists ten trips, counts the rest, and keeps its buttons in view" {
   set_time_limit(15m)
-  tab = open_game(width: phone_width)
-  begin_shift(tab, "Wait for night")
-  switch_off(tab, "Highfell–Elk Ford")
-  tab.click("Start")
+  tab = open_game(shortest_phone)
+  start_cascade(tab)
   wait(25s)
   tab.press_in("Give up", "enter")
   expect tab.count(css(".trips li")) == 10 and tab.texts(css(".trips p")) == ["And 6 more trips."]
   for part in [".result h2", ".report footer"] {
-    expect is_within(tab.bounding_box(css(part)), whole_window(phone_width))
+    expect is_within(tab.bounding_box(css(part)), shortest_phone.box())
   }
 
   expect not tab.overflows_horizontally(css(".pages"))
@@ -83,9 +86,7 @@ test "on a phone, a long report lists ten trips, counts the rest, and keeps its 
 
 // Plays "Share the load" for three stars, and switches the line back on after this long.
 fn share_the_load(tab: BrowserTab, ready: Duration) {
-  tab.type("Gas", "100")
-  tab.type("Wood", "70")
-  switch_off(tab, "Raven Pass–Havnby")
+  play_good_opening(tab)
   tab.click("Start")
   wait(ready)
   switch_on(tab, "Raven Pass–Havnby")
@@ -171,11 +172,9 @@ test "a better win in another tab isn't written over, even if this one hasn't he
 
 test "giving up with every goal met still loses, and Ingrid then has no hint" {
   set_time_limit(15m)
-  tab = open_game(1366, 768)
+  tab = open_game(laptop)
   begin_shift(tab, "Share the load")
-  tab.type("Gas", "100")
-  tab.type("Wood", "70")
-  switch_off(tab, "Raven Pass–Havnby")
+  play_good_opening(tab)
   tab.click("Ask for a hint")
   expect tab.texts(css(".speech")) == ["I'd wait for now."]
 
@@ -199,7 +198,7 @@ test "giving up with every goal met still loses, and Ingrid then has no hint" {
 
 test "a win with one star says why, and lists the trips that a lever caused" {
   set_time_limit(30m)
-  tab = open_game(1366, 768)
+  tab = open_game(laptop)
   begin_shift(tab, "Wait for night")
   tab.type("Gas", "160")
   tab.click("Start")

@@ -1,5 +1,5 @@
 import test_tabs { BrowserTab, css, role, wait }
-import ../page_play { begin_shift, caption, open_game, switch_off, switch_on }
+import ../page_play { begin_shift, caption, laptop, open_game, switch_off, switch_on }
 
 with test_tabs
 
@@ -79,7 +79,7 @@ test "the keyboard can choose a shift and start it, and the help explains shifts
 
 test "a briefing gives the cable's terms, and the goals count several bypasses and overloads" {
   set_time_limit(15m)
-  tab = open_game(1366, 768)
+  tab = open_game(laptop)
   for button in ["Shifts", "The big three"] { tab.click(button) }
   expect tab.texts(css(".terms dd"))[2] == "60 km, but never beside a permanent line"
   tab.click("To the grid")
