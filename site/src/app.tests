@@ -1,11 +1,14 @@
+import shading { Vec2, vec2 }
 import test_tabs { BoundingBox, BrowserTab, TestColor, becomes_true, css, role, wait }
 import ./controls/labels
+import ./game/line_key { LineKey }
 import ./game/line_numbers {
   gannet_head_to_skarvik, highfell_to_elk_ford, norwick_to_ensom, raven_pass_to_havnby,
   seal_point_to_sundby, timberly_to_birkelund,
 }
 import ./game/map { Place }
 import ./game/orders { free_play }
+import ./map_play { click_map, move_finger, move_mouse, put_finger, ruler_of }
 import ./page_play {
   Screen, caption, is_within, laptop, open_game, phone, phone_on_its_side, shortest_phone,
   small_window, switch_off,
@@ -20,30 +23,22 @@ fn look(tab: BrowserTab) {
   tab.set_gpu_drawing(false)
 }
 
-// Where a point on the map is on the canvas.
-fn pixel_of(tab: BrowserTab, x: F64, y: F64) -> (F64, F64) {
-  box = tab.bounding_box(css("canvas"))
-  scale = min(box.width / 140.0, box.height / 100.0)
-  (box.width / 2.0 + (x - 70.0) * scale, box.height / 2.0 + (y - 50.0) * scale)
+fn colors_at(tab: BrowserTab, points: [Vec2]) -> List<TestColor> {
+  ruler = ruler_of(tab, origin: css("canvas"))
+  points.map(point => {
+    (x, y) = ruler.pixel_of(point)
+    tab.color_at(css("canvas"), x, y)
+  })
 }
 
-fn brightness(tab: BrowserTab, x: F64, y: F64) -> Int {
-  (left, top) = pixel_of(tab, x, y)
-  color = tab.color_at(css("canvas"), left, top)
+fn brightness(tab: BrowserTab, point: Vec2) -> Int {
+  color = colors_at(tab, [point])[0]
   Int(color.r) + color.g + color.b
 }
 
-// The colors at some points along a line on the map.
-fn colors_along(tab: BrowserTab, from: (F64, F64), to: (F64, F64)) -> List<TestColor> {
-  (start, end) = (pixel_of(tab, from.0, from.1), pixel_of(tab, to.0, to.1))
-  List.filled_by(24, step => {
-    along = F64(step) / 23.0
-    tab.color_at(
-      css("canvas"),
-      start.0 + (end.0 - start.0) * along,
-      start.1 + (end.1 - start.1) * along,
-    )
-  })
+// The colors at some points along a straight line on the map.
+fn colors_along(tab: BrowserTab, from: Vec2, to: Vec2) -> List<TestColor> {
+  colors_at(tab, List.filled_by(24, step => from.mix(to, F32(step) / 23)))
 }
 
 // The colors along the middle of one of the permanent lines, while it's cold.
@@ -52,11 +47,7 @@ fn colors_of_line(tab: BrowserTab, id: Size) -> List<TestColor> {
 }
 
 fn colors_of_cable(tab: BrowserTab, wire: cable.Cable) -> List<TestColor> {
-  List.filled_by(40, step => {
-    point = wire.point(0.25 + F32(step) / 80)
-    (left, top) = pixel_of(tab, point.x, point.y)
-    tab.color_at(css("canvas"), left, top)
-  })
+  colors_at(tab, List.filled_by(40, step => wire.point(0.25 + F32(step) / 80)))
 }
 
 fn is_from_dam(color: TestColor) -> Bool { color.b > 230 and color.g > color.r + 30 }
@@ -67,26 +58,15 @@ fn is_red(color: TestColor) -> Bool {
   color.r > 150 and color.r > color.g + 60 and color.r > color.b + 60
 }
 
-fn point_at(tab: BrowserTab, x: F64, y: F64) {
-  box = tab.bounding_box(css(".surface"))
-  tab.point_at(css(".surface"), x / 140.0 * box.width, y / 100.0 * box.height)
-}
-
-fn tap(tab: BrowserTab, x: F64, y: F64) {
-  point_at(tab, x, y)
-  tab.pointer_down()
-  tab.pointer_up()
-}
-
 test "the fjord, the snow, the woods, the ferry and the towns are where they should be" {
   set_time_limit(15m)
   tab = open_game()
   look(tab)
-  expect 0 < brightness(tab, 8.0, 64.0) * 3 / 2 < brightness(tab, 12.0, 26.0)
-  expect colors_along(tab, (52.0, 92.0), (59.0, 92.0)).any(color => color.b < 60)
-  expect colors_along(tab, (42.5, 66.5), (46.5, 66.5)).any(color => color.r > 200)
-  expect colors_along(tab, (63.0, 58.0), (79.0, 58.0)).any(is_lamplit)
-  expect not colors_along(tab, (36.0, 52.0), (52.0, 58.0)).any(is_lamplit)
+  expect 0 < brightness(tab, vec2(8, 64)) * 3 / 2 < brightness(tab, vec2(12, 26))
+  expect colors_along(tab, vec2(52, 92), vec2(59, 92)).any(color => color.b < 60)
+  expect colors_along(tab, vec2(42.5, 66.5), vec2(46.5, 66.5)).any(color => color.r > 200)
+  expect colors_along(tab, vec2(63, 58), vec2(79, 58)).any(is_lamplit)
+  expect not colors_along(tab, vec2(36, 52), vec2(52, 58)).any(is_lamplit)
 }
 
 test "a browser with no GPU is told so" {
@@ -97,10 +77,10 @@ test "each station stands in its place, and its pulses leave in its own color" {
   set_time_limit(15m)
   tab = open_game()
   look(tab)
-  expect colors_along(tab, (114.0, 10.0), (114.0, 13.0)).any(color => color.b > 200)
-  expect colors_along(tab, (8.5, 26.5), (10.5, 26.5)).any(color => color.b > 130)
-  expect colors_along(tab, (13.0, 82.4), (18.0, 82.4)).any(color => color.b > 220)
-  expect colors_along(tab, (127.0, 84.2), (132.0, 84.2)).any(is_lamplit)
+  expect colors_along(tab, vec2(114, 10), vec2(114, 13)).any(color => color.b > 200)
+  expect colors_along(tab, vec2(8.5, 26.5), vec2(10.5, 26.5)).any(color => color.b > 130)
+  expect colors_along(tab, vec2(13, 82.4), vec2(18, 82.4)).any(color => color.b > 220)
+  expect colors_along(tab, vec2(127, 84.2), vec2(132, 84.2)).any(is_lamplit)
 
   expect colors_of_line(tab, highfell_to_elk_ford).any(is_from_dam)
   expect not colors_of_line(tab, seal_point_to_sundby).any(is_from_dam)
@@ -116,37 +96,37 @@ test "the helicopter leaves its pad, and hovers over the worn line" {
   set_time_limit(15m)
   tab = open_game()
   look(tab)
-  expect colors_along(tab, (110.0, 64.0), (103.0, 58.0)).any(is_red)
-  expect not colors_along(tab, (96.0, 53.5), (96.0, 56.5)).any(is_red)
+  expect colors_along(tab, vec2(110, 64), vec2(103, 58)).any(is_red)
+  expect not colors_along(tab, vec2(96, 53.5), vec2(96, 56.5)).any(is_red)
 
   wait(5s)
   look(tab)
-  expect not colors_along(tab, (110.0, 64.0), (103.0, 58.0)).any(is_red)
-  expect colors_along(tab, (96.0, 53.5), (96.0, 56.5)).any(is_red)
+  expect not colors_along(tab, vec2(110, 64), vec2(103, 58)).any(is_red)
+  expect colors_along(tab, vec2(96, 53.5), vec2(96, 56.5)).any(is_red)
 }
 
 test "switching off a town's only line darkens it as forecast, and a bypass lights it again" {
   set_time_limit(15m)
   tab = open_game()
-  tap(tab, 48.9, 21.0)
+  click_map(tab, vec2(48.9, 21))
   expect caption(tab) == "If you switch off Norwick–Ensom, 2 districts will be dark."
   tab.click("Switch off")
   wait(1s)
   look(tab)
   expect tab.texts(css(".place em")) == ["2 dark"]
-  expect not colors_along(tab, (46.0, 34.0), (58.0, 34.0)).any(is_lamplit)
+  expect not colors_along(tab, vec2(46, 34), vec2(58, 34)).any(is_lamplit)
   expect colors_of_line(tab, norwick_to_ensom).all(color => color.g < 180)
 
-  point_at(tab, 77.0, 21.0)
+  move_mouse(tab, Place.raven_pass.at())
   tab.pointer_down()
-  point_at(tab, 52.0, 34.0)
+  move_mouse(tab, Place.ensom.at())
   expect caption(tab) == "If you string 28 km from Raven Pass to Ensom, every line will hold."
   tab.pointer_up()
   wait(3s)
   look(tab)
   expect tab.texts(css(".place em")) == []
-  expect colors_along(tab, (46.0, 34.0), (58.0, 34.0)).any(is_lamplit)
-  bypass = cable.Cable(map.Place.raven_pass.at(), map.Place.ensom.at(), is_bypass: true)
+  expect colors_along(tab, vec2(46, 34), vec2(58, 34)).any(is_lamplit)
+  bypass = cable.Cable.of(LineKey.of_bypass(:raven_pass, :ensom))
   expect colors_of_cable(tab, bypass).any(is_from_dam)
 
   tab.click("Raven Pass–Ensom bypass")
@@ -166,9 +146,11 @@ test "a repair is shown on the desk from start to finish" {
 
   // The lineworker hangs below the helicopter in yellow overalls, and the torch throws sparks.
   look(tab)
-  expect colors_along(tab, (95.5, 61.0), (96.5, 61.0)).any(color => color.r > 200 and color.g > 180)
+  expect colors_along(tab, vec2(95.5, 61), vec2(96.5, 61))
+    .any(color => color.r > 200 and color.g > 180)
   expect (
-    colors_along(tab, (93.0, 62.0), (99.0, 62.0)) + colors_along(tab, (94.0, 62.5), (98.0, 62.5))
+    colors_along(tab, vec2(93, 62), vec2(99, 62))
+      + colors_along(tab, vec2(94, 62.5), vec2(98, 62.5))
   ).any(color => color.b > 230)
 
   wait(7s)
@@ -229,8 +211,8 @@ test "an overload is forecast, then glows red, and then trips its line" {
 
   // The line that would be overloaded has a red halo, and the chosen one has a white halo.
   look(tab)
-  expect colors_along(tab, (72.0, 32.0), (77.0, 32.0)).any(color => color.r > color.b + 30)
-  expect colors_along(tab, (102.0, 29.5), (108.0, 29.5)).count(color => color.r > 110) >= 6
+  expect colors_along(tab, vec2(72, 32), vec2(77, 32)).any(color => color.r > color.b + 30)
+  expect colors_along(tab, vec2(102, 29.5), vec2(108, 29.5)).count(color => color.r > 110) >= 6
   tab.click("Switch off")
   wait(2s)
   look(tab)
@@ -281,10 +263,10 @@ test "every label's forecast comes true, for a switch either way and for one wit
 
   tab.click("Highfell–Elk Ford")
   (_, without_bypass) = readings(tab)
-  tap(tab, 77.0, 21.0)
-  point_at(tab, 71.0, 56.0)
+  click_map(tab, Place.raven_pass.at())
+  move_mouse(tab, Place.havnby.at())
   (_, with_bypass) = readings(tab)
-  tap(tab, 71.0, 56.0)
+  click_map(tab, Place.havnby.at())
   tab.click("Switch off")
   expect readings(tab).0[..map.lines.size] == with_bypass and with_bypass != without_bypass
 }
@@ -331,8 +313,8 @@ test "the keyboard can string a bypass, let go of a line and open the help" {
 test "two taps string a bypass, which is still there when a lost GPU comes back" {
   set_time_limit(15m)
   tab = open_game()
-  tap(tab, 52.0, 34.0)
-  tap(tab, 71.0, 56.0)
+  click_map(tab, Place.ensom.at())
+  click_map(tab, Place.havnby.at())
   tab.lose_gpu(1s)
   wait(3s)
   look(tab)
@@ -350,8 +332,8 @@ test "a phone shows the first job, and only the map scrolls sideways" {
 test "labels lie over the things that they name, in a wide window and in a tall one" {
   set_time_limit(15m)
   tab = open_game(Screen { width: each(900, 1400), height: 600 })
-  for (label, x, y) in [("Elk Ford–Birkelund", 96.0, 64.0), ("Sundby", 55.0, 91.0)] {
-    (box, (left, top)) = (tab.bounding_box(label), pixel_of(tab, x, y))
+  for (label, point) in [("Elk Ford–Birkelund", vec2(96, 64)), ("Sundby", vec2(55, 91))] {
+    (box, (left, top)) = (tab.bounding_box(label), ruler_of(tab).pixel_of(point))
     expect (box.x + box.width / 2.0 - left).abs() < 3.0 and (box.y - top).abs() < 3.0
   }
 }
@@ -359,8 +341,8 @@ test "labels lie over the things that they name, in a wide window and in a tall 
 test "on a phone, a bypass along the south shore can be reeled in" {
   set_time_limit(15m)
   tab = open_game(shortest_phone)
-  tap(tab, 92.0, 81.0)
-  tap(tab, 124.0, 85.0)
+  click_map(tab, Place.birkelund.at())
+  click_map(tab, Place.timberly.at())
   tab.tap("Birkelund–Timberly bypass")
   expect is_within(tab.bounding_box("Reel in"), tab.bounding_box(css(".stage")))
   tab.tap("Reel in")
@@ -419,7 +401,7 @@ test "whatever the pointer finds out by resting on a place, the focus does too" 
   })
 
   for site, place in Place.all {
-    point_at(tab, F64(place.x), F64(place.y))
+    move_mouse(tab, place.at())
     expect by_keyboard[site] == (caption(tab), readings(tab))
   }
 }
@@ -439,18 +421,13 @@ test "whatever the pointer finds out from a tooltip, the Tab key does too" {
 
 fn has_empty_hand(tab: BrowserTab) -> Bool { tab.count(css(".map [aria-pressed=true]")) == 0 }
 
-fn put_finger(tab: BrowserTab, finger: Int, x: F64, y: F64) {
-  box = tab.bounding_box(css(".surface"))
-  tab.finger_down(css(".surface"), x / 140.0 * box.width, y / 100.0 * box.height, finger: finger)
-}
-
 test "a pinch that starts on a town doesn't leave the cable in hand" {
   set_time_limit(15m)
   tab = open_game(shortest_phone)
-  put_finger(tab, 1, 100.0, 47.0)
+  put_finger(tab, Place.elk_ford.at())
   expect not has_empty_hand(tab)
-  put_finger(tab, 2, 112.0, 60.0)
-  tab.finger_move(css(".surface"), 600.0, 380.0, finger: 2)
+  put_finger(tab, vec2(112, 60), finger: 2)
+  move_finger(tab, vec2(120, 76), finger: 2)
   for finger in [1, 2] { tab.finger_up(finger: finger) }
   expect has_empty_hand(tab)
 }
@@ -458,9 +435,9 @@ test "a pinch that starts on a town doesn't leave the cable in hand" {
 test "a drag that Escape has called off doesn't choose the line where it ends" {
   set_time_limit(15m)
   tab = open_game()
-  point_at(tab, 77.0, 21.0)
+  move_mouse(tab, Place.raven_pass.at())
   tab.pointer_down()
-  point_at(tab, 52.0, 33.0)
+  move_mouse(tab, vec2(52, 33))
   tab.press("escape")
   tab.pointer_up()
   expect has_empty_hand(tab)
@@ -483,14 +460,13 @@ type Interruption = escape | browser | second_finger | second_finger_stays
 test "a press that's interrupted does nothing, wherever it starts and ends" {
   set_time_limit(15m)
   tab = open_game()
-  box = tab.bounding_box(css(".surface"))
 
   // It starts on a town, a line or the snow, and ends on a town or a line.
-  for (x, y) in [(77.0, 21.0), (48.9, 21.0), (62.0, 45.0)] {
-    for (end_x, end_y) in [(100.0, 47.0), (88.0, 17.0)] {
+  for start in [Place.raven_pass.at(), vec2(48.9, 21), vec2(62, 45)] {
+    for end in [Place.elk_ford.at(), vec2(88, 17)] {
       for interruption in Interruption.all {
-        put_finger(tab, 1, x, y)
-        tab.finger_move(css(".surface"), end_x / 140.0 * box.width, end_y / 100.0 * box.height)
+        put_finger(tab, start)
+        move_finger(tab, end)
         match interruption {
           :escape => {
             tab.press("escape")
@@ -498,7 +474,7 @@ test "a press that's interrupted does nothing, wherever it starts and ends" {
           }
           :browser => tab.cancel_touch()
           :second_finger | :second_finger_stays => {
-            put_finger(tab, 2, 71.0, 56.0)
+            put_finger(tab, Place.havnby.at(), finger: 2)
             first = if interruption == :second_finger { 2 } else { 1 }
             for finger in [first, 3 - first] { tab.finger_up(finger: finger) }
           }
@@ -510,8 +486,8 @@ test "a press that's interrupted does nothing, wherever it starts and ends" {
   }
 
   // The same drag still works when it's left alone.
-  put_finger(tab, 1, 77.0, 21.0)
-  tab.finger_move(css(".surface"), 100.0 / 140.0 * box.width, 0.47 * box.height)
+  put_finger(tab, Place.raven_pass.at())
+  move_finger(tab, Place.elk_ford.at())
   tab.finger_up()
   expect tab.is_visible("Raven Pass–Elk Ford bypass")
 }
@@ -664,7 +640,7 @@ test "labels and buttons are no larger than the room that's left for them" {
   // This label has a wrench and two figures of three digits. Two more would add a seventh.
   expect tab.texts(css(".worn")).map(text => text.char_count()) == [11]
   label = tab.bounding_box(css(".worn"))
-  room = labels.widest_label(F32(tab.bounding_box(css(".map")).width / 140.0))
+  room = labels.widest_label(F32(ruler_of(tab).pixels_per_km))
   expect label.width * 8.0 / 7.0 <= room.x and label.height <= room.y
 
   button = tab.bounding_box("Switch off")

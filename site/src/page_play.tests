@@ -54,13 +54,9 @@ pub fn start_cascade(tab: BrowserTab) {
   tab.click("Start")
 }
 
-// `x` and `y` are in the window. Unlike `tab.tap`, these scroll nothing into view first.
-pub fn put_finger_at(tab: BrowserTab, x: F64, y: F64) {
+// A finger's tap, at pixels of the window. Unlike `tab.tap`, it scrolls nothing into view first.
+pub fn tap_window(tab: BrowserTab, x: F64, y: F64) {
   tab.finger_down(css("main"), x, y + scroll_of(tab))
-}
-
-pub fn tap_at(tab: BrowserTab, x: F64, y: F64) {
-  put_finger_at(tab, x, y)
   tab.finger_up()
 }
 

@@ -66,18 +66,18 @@ fn expect_room_for_buttons(lines: [Line], pixels_per_km: F32, is_for_touch: Bool
 
     // A smaller map is more crowded. A phone's has 5 pixels to the kilometer.
     // There's less room still if the window shows only part of it.
-    is_cut_off = window.high.x - window.low.x < 140 * pixels_per_km
-      or window.high.y - window.low.y < 100 * pixels_per_km
+    is_cut_off = window.high.x - window.low.x < map.width * pixels_per_km
+      or window.high.y - window.low.y < map.height * pixels_per_km
     reach: F32 = if is_cut_off { 200 } else if pixels_per_km >= 6.4 { 5 } else { 120 }
     expect buttons.overlaps(Patch { low: own.low - reach, high: own.high + reach })
 
-    expect buttons.low.x >= 0 and buttons.high.x <= 140 * pixels_per_km
+    expect buttons.low.x >= 0 and buttons.high.x <= map.width * pixels_per_km
 
     expect window.low.x <= buttons.low.x and buttons.high.x <= window.high.x
     expect window.low.y <= buttons.low.y and buttons.high.y <= window.high.y
 
     // A caption of three lines may take the last 86 pixels.
-    expect buttons.low.y >= 0 and buttons.high.y <= max(100 * pixels_per_km - 86, own.high.y)
+    expect buttons.low.y >= 0 and buttons.high.y <= max(map.height * pixels_per_km - 86, own.high.y)
   }
 }
 
@@ -85,8 +85,8 @@ test "with at most one bypass, any line's buttons are near its label, and cover 
   set_time_limit(120s)
 
   // The narrowest window that has the desk beside the map leaves it 551 pixels.
-  pixels_per_km = F32(550 + each(0..=30) * 50) / 140
-  whole_map = Patch { low: vec2(0, 0), high: vec2(140, 100) * pixels_per_km }
+  pixels_per_km = F32(550 + each(0..=30) * 50) / map.width
+  whole_map = Patch { low: vec2(0, 0), high: vec2(map.width, map.height) * pixels_per_km }
   expect_room_with_any_bypass(pixels_per_km, each(false, true), whole_map)
 }
 

@@ -2,9 +2,10 @@ import test_tabs { BrowserTab, css, role, wait }
 import ../game/line_numbers { highfell_to_elk_ford }
 import ../game/map
 import ../game/shift_play { cascade, run_to }
+import ../map_play { ruler_of }
 import ../page_play {
   Screen, begin_shift, caption, is_within, laptop, open_game, phone, phone_on_its_side,
-  start_cascade, switch_off, tap_at,
+  start_cascade, switch_off, tap_window,
 }
 import ../scene/cable
 
@@ -53,7 +54,7 @@ test "one tap on a wire shows its forecast, and it takes a second to switch it" 
   set_time_limit(15m)
   tab = open_game(phone)
   tab.press("p")
-  tap_at(tab, 220.0, 132.0)
+  tap_window(tab, 220.0, 132.0)
   expect tab.is_disabled("Undo") and tab.name_of(css(".chosen .reading")) == "Highfell–Elk Ford"
   expect caption(tab)
     .starts_with("If you switch off Highfell–Elk Ford, Raven Pass–Havnby will be at")
@@ -63,8 +64,7 @@ test "one tap on a wire shows its forecast, and it takes a second to switch it" 
 
 // Where a point of a permanent line's wire is in the window, while it's cold.
 fn on_wire(tab: BrowserTab, line: Size, along: F32) -> (F64, F64) {
-  (box, point) = (tab.bounding_box(css(".map")), cable.cables(map.lines)[line].point(along))
-  (box.x + F64(point.x) / map.width * box.width, box.y + F64(point.y) / map.height * box.height)
+  ruler_of(tab).pixel_of(cable.cables(map.lines)[line].point(along))
 }
 
 // A key opens the tooltip of a label that has the focus, and that could cover the next wire.
@@ -82,7 +82,7 @@ test "one tap on a wire that's being mended doesn't cost the repair" {
   expect progress is some(ticks) and ticks != "0"
   for step in 3..=8 {
     (x, y) = on_wire(tab, highfell_to_elk_ford, F32(step) / 10)
-    tap_at(tab, x, y)
+    tap_window(tab, x, y)
     expect tab.texts("Highfell–Elk Ford")[0].starts_with("off")
     expect tab.attribute(css(".job progress"), "value") == progress
     let_go(tab)
@@ -101,7 +101,7 @@ test "a tap along any wire picks one thing and gives no order, whatever appears 
       // Choosing a line may scroll to its label.
       (x, y) = on_wire(tab, id, along)
       if not (0.0 < x < F64(screen.width) and 0.0 < y < F64(screen.height)) { continue }
-      tap_at(tab, x, y)
+      tap_window(tab, x, y)
       expect tab.is_disabled("Undo")
       expect tab.count(css(".map [aria-pressed=true]")) == 1
       let_go(tab)
@@ -119,7 +119,7 @@ test "a tap on a town hides no warning, and a shift with no cable never asks for
   switch_off(tab, "Raven Pass–Havnby")
   tab.click("Start")
   name = tab.bounding_box("Elk Ford")
-  tap_at(tab, name.x + name.width / 2.0, name.y + name.height / 2.0)
+  tap_window(tab, name.x + name.width / 2.0, name.y + name.height / 2.0)
   wait(10s)
   expect caption(tab) == "Elk Ford–Havnby is overloaded, and heating up."
   wait(9s)
