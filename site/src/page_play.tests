@@ -29,6 +29,20 @@ pub fn open_game(screen: Screen = small_window) -> BrowserTab {
 
 pub fn caption(tab: BrowserTab) -> Text { tab.texts(css(".caption")).join("") }
 
+// What each line's label says now, and what it says the line will carry.
+pub fn readings(tab: BrowserTab) -> (List<Text>, List<Text>) {
+  var now = List<Text>(), next = List<Text>()
+  for label in tab.texts(css(".reading")) {
+    (before, after) = label.cut_text(" → ")
+    now.push(before)
+    next.push(after else before)
+  }
+
+  (now, next)
+}
+
+pub fn has_empty_hand(tab: BrowserTab) -> Bool { tab.count(css(".map [aria-pressed=true]")) == 0 }
+
 pub fn is_within(inner: BoundingBox, outer: BoundingBox) -> Bool {
   outer.x <= inner.x <= outer.x + outer.width - inner.width
     and outer.y <= inner.y <= outer.y + outer.height - inner.height
