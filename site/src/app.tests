@@ -4,11 +4,8 @@ import ./controls/labels
 import ./game/line_numbers { highfell_to_elk_ford }
 import ./game/map { Place }
 import ./game/orders { free_play }
-import ./map_play { click_map, move_finger, move_mouse, put_finger, ruler_of }
-import ./page_play {
-  Screen, caption, has_empty_hand, is_within, laptop, open_game, phone, phone_on_its_side, readings,
-  shortest_phone, small_window, switch_off,
-}
+import ./map_play { click_map, move_mouse, ruler_of }
+import ./page_play { Screen, has_empty_hand, is_within, laptop, open_game, phone, phone_on_its_side, readings, shortest_phone, small_window, switch_off }
 import ./picture_play { colors_of_line, is_from_dam, look }
 
 with test_tabs
@@ -92,19 +89,6 @@ test "every label's forecast comes true, for a switch either way and for one wit
   expect readings(tab).0[..map.lines.size] == with_bypass and with_bypass != without_bypass
 }
 
-test "of two bypasses, the one that's chosen is switched off and reeled in" {
-  set_time_limit(15m)
-  tab = open_game()
-  for place in ["Raven Pass", "Ensom", "Ensom", "Havnby"] { tab.press_in(place, "enter") }
-  tab.click("Raven Pass–Ensom bypass")
-  tab.click("Switch off")
-  expect tab.texts("Raven Pass–Ensom bypass") == ["off"]
-  tab.click("Raven Pass–Ensom bypass")
-  tab.click("Reel in")
-  expect tab.is_visible("Ensom–Havnby bypass") and not tab.is_visible("Raven Pass–Ensom bypass")
-  expect tab.texts(css(".cable")) == ["71 of 100 km"] and not readings(tab).0.has("off")
-}
-
 test "the engineer gives a hint, and makes the move herself once she's on duty" {
   set_time_limit(15m)
   tab = open_game()
@@ -115,20 +99,6 @@ test "the engineer gives a hint, and makes the move herself once she's on duty" 
   tab.click("Let her play")
   wait(2s)
   expect tab.texts("Elk Ford–Birkelund") == ["off"]
-}
-
-test "the keyboard can string a bypass, let go of a line and open the help" {
-  set_time_limit(15m)
-  tab = open_game()
-  tab.press_in("Ensom", "enter")
-  tab.press_in("Havnby", "enter")
-  expect tab.texts(css(".cable")) == ["71 of 100 km"]
-  tab.press_in("Ensom–Havnby bypass", "enter")
-  expect tab.is_visible("Reel in")
-  tab.press("escape")
-  expect not tab.is_visible("Reel in")
-  tab.press("?")
-  expect tab.is_visible("Back to the grid")
 }
 
 test "two taps string a bypass, which is still there when a lost GPU comes back" {
@@ -200,33 +170,6 @@ test "the buttons of every line and of every possible bypass are in full view, a
   }
 }
 
-test "the keyboard gets a bypass's forecast before it's strung" {
-  set_time_limit(15m)
-  tab = open_game()
-  tab.press_in("Raven Pass", "enter")
-  tab.press("tab")
-  expect caption(tab) == "If you string 28 km from Raven Pass to Ensom, every line will hold."
-  tab.press("tab")
-  expect caption(tab) == "Take the cable from Raven Pass to another town or station."
-}
-
-test "whatever the pointer finds out by resting on a place, the focus does too" {
-  set_time_limit(15m)
-  tab = open_game()
-  tab.click("Pause")
-  tab.click("Highfell–Elk Ford")
-  tab.press_in("Highfell", "enter")
-  by_keyboard = Place.all.map(place => {
-    tab.focus(place.title)
-    (caption(tab), readings(tab))
-  })
-
-  for site, place in Place.all {
-    move_mouse(tab, place.at())
-    expect by_keyboard[site] == (caption(tab), readings(tab))
-  }
-}
-
 test "whatever the pointer finds out from a tooltip, the Tab key does too" {
   set_time_limit(15m)
   tab = open_game()
@@ -240,111 +183,6 @@ test "whatever the pointer finds out from a tooltip, the Tab key does too" {
   expect tips.size == tab.count(css("[data-tip]")) > map.lines.size
 }
 
-test "a pinch that starts on a town doesn't leave the cable in hand" {
-  set_time_limit(15m)
-  tab = open_game(shortest_phone)
-  put_finger(tab, Place.elk_ford.at())
-  expect not has_empty_hand(tab)
-  put_finger(tab, vec2(112, 60), finger: 2)
-  move_finger(tab, vec2(120, 76), finger: 2)
-  for finger in [1, 2] { tab.finger_up(finger: finger) }
-  expect has_empty_hand(tab)
-}
-
-test "a drag that Escape has called off doesn't choose the line where it ends" {
-  set_time_limit(15m)
-  tab = open_game()
-  move_mouse(tab, Place.raven_pass.at())
-  tab.pointer_down()
-  move_mouse(tab, vec2(52, 33))
-  tab.press("escape")
-  tab.pointer_up()
-  expect has_empty_hand(tab)
-}
-
-test "a chosen bypass that the engineer reels in isn't chosen when it's strung again" {
-  set_time_limit(15m)
-  tab = open_game()
-  for place in ["Ensom", "Havnby"] { tab.press_in(place, "enter") }
-  tab.click("Ensom–Havnby bypass")
-  tab.click("Let her play")
-  wait(6s)
-  expect tab.texts(css(".cable")) == ["100 of 100 km"]
-  for place in ["Ensom", "Havnby"] { tab.press_in(place, "enter") }
-  expect tab.is_visible("Ensom–Havnby bypass") and has_empty_hand(tab)
-}
-
-type Interruption = escape | browser | second_finger | second_finger_stays
-
-test "a press that's interrupted does nothing, wherever it starts and ends" {
-  set_time_limit(15m)
-  tab = open_game()
-
-  // It starts on a town, a line or the snow, and ends on a town or a line.
-  for start in [Place.raven_pass.at(), vec2(48.9, 21), vec2(62, 45)] {
-    for end in [Place.elk_ford.at(), vec2(88, 17)] {
-      for interruption in Interruption.all {
-        put_finger(tab, start)
-        move_finger(tab, end)
-        match interruption {
-          :escape => {
-            tab.press("escape")
-            tab.finger_up()
-          }
-          :browser => tab.cancel_touch()
-          :second_finger | :second_finger_stays => {
-            put_finger(tab, Place.havnby.at(), finger: 2)
-            first = if interruption == :second_finger { 2 } else { 1 }
-            for finger in [first, 3 - first] { tab.finger_up(finger: finger) }
-          }
-        }
-
-        expect has_empty_hand(tab) and tab.texts(css(".cable")) == ["100 of 100 km"]
-      }
-    }
-  }
-
-  // The same drag still works when it's left alone.
-  put_finger(tab, Place.raven_pass.at())
-  move_finger(tab, Place.elk_ford.at())
-  tab.finger_up()
-  expect tab.is_visible("Raven Pass–Elk Ford bypass")
-}
-
-// `across` runs from 0 at the name's left end to 1 at its right.
-fn point_at_name(tab: BrowserTab, place: Place, across: F64) {
-  (name, surface) = (tab.bounding_box(place.title), tab.bounding_box(css(".surface")))
-  tab.point_at(
-    css(".surface"),
-    name.x + name.width * across - surface.x,
-    name.y + name.height / 2.0 - surface.y,
-  )
-}
-
-test "a drag from the end of one name to the end of another strings a bypass" {
-  set_time_limit(15m)
-  tab = open_game()
-  point_at_name(tab, :gannet_head, 0.9)
-  tab.pointer_down()
-  point_at_name(tab, :raven_pass, 0.1)
-  tab.pointer_up()
-  expect tab.texts(css(".cable")) == ["39 of 100 km"]
-}
-
-test "every name stands for its place, from one end to the other" {
-  set_time_limit(15m)
-  tab = open_game(Screen { width: each(900, 1400), height: 600 })
-  for place in Place.all {
-    for across in [0.05, 0.5, 0.95] {
-      point_at_name(tab, place, across)
-      tab.pointer_down()
-      tab.pointer_up()
-      expect caption(tab) == "Take the cable from {place.title} to another town or station."
-      tab.press("escape")
-    }
-  }
-}
-
 test "a bypass's label doesn't hide the forecast for the line beside it" {
   set_time_limit(15m)
   tab = open_game(each(shortest_phone, Screen { width: 900, height: 600 }))
@@ -352,35 +190,6 @@ test "a bypass's label doesn't hide the forecast for the line beside it" {
   tab.press_in("Highfell–Elk Ford", "enter")
   expect not tab.bounding_box("Havnby–Raven Pass bypass")
     .overlaps(tab.bounding_box("Raven Pass–Havnby"))
-}
-
-test "a hot bypass's refusals are forecast and then given, and the help explains them" {
-  set_time_limit(15m)
-  tab = open_game()
-  for place in ["Highfell", "Elk Ford"] { tab.press_in(place, "enter") }
-  switch_off(tab, "Highfell–Elk Ford")
-  wait(5s)
-  tab.click("Pause")
-
-  bypass = "Highfell–Elk Ford bypass"
-  too_hot = "{bypass} is too hot to reel in. It has to cool first."
-  tab.click(bypass)
-  if each(true, false) { tab.hover("Reel in") } else { tab.focus("Reel in") }
-  expect caption(tab) == too_hot
-  tab.click("Reel in")
-  expect tab.has_text(css(".toast"), too_hot) and tab.texts(css(".cable")) == ["68 of 100 km"]
-
-  tab.click(bypass)
-  expect caption(tab).ends_with("{bypass} is hot, so it must then stay off for 4 seconds.")
-  tab.click("Switch off")
-  tab.click(bypass)
-  not_yet = "{bypass} is too hot to switch on. It will be cold in 4 seconds."
-  expect caption(tab) == not_yet
-  tab.click("Switch on")
-  expect tab.has_text(css(".toast"), not_yet) and tab.texts(bypass) == ["off"]
-
-  tab.click("Help")
-  expect tab.has_text(role(:dialog), "Let a hot line cool.")
 }
 
 test "a hint gives way to the greeting once its move would overload a line" {

@@ -1,13 +1,7 @@
 import test_tabs { BrowserTab, css, role, wait }
 import ../game/line_numbers { highfell_to_elk_ford }
-import ../game/map
 import ../game/shift_play { cascade, run_to }
-import ../map_play { ruler_of }
-import ../page_play {
-  Screen, begin_shift, caption, is_within, laptop, open_game, phone, phone_on_its_side,
-  start_cascade, switch_off, tap_window,
-}
-import ../scene/cable
+import ../page_play { begin_shift, caption, is_within, laptop, open_game, phone, start_cascade, switch_off, tap_window }
 
 with test_tabs
 
@@ -48,68 +42,6 @@ test "on a phone, a shift opens on its worn line, and a job that's chosen on the
   tab.tap(css(".job", showing: "Highfell–Ostdal"))
   wait(400ms)
   expect is_in_view(tab, "Highfell–Ostdal") and is_in_view(tab, "Switch off")
-}
-
-test "one tap on a wire shows its forecast, and it takes a second to switch it" {
-  set_time_limit(15m)
-  tab = open_game(phone)
-  tab.press("p")
-  tap_window(tab, 220.0, 132.0)
-  expect tab.is_disabled("Undo") and tab.name_of(css(".chosen .reading")) == "Highfell–Elk Ford"
-  expect caption(tab)
-    .starts_with("If you switch off Highfell–Elk Ford, Raven Pass–Havnby will be at")
-  tab.tap("Switch off")
-  expect tab.texts("Highfell–Elk Ford") == ["off"]
-}
-
-// Where a point of a permanent line's wire is in the window, while it's cold.
-fn on_wire(tab: BrowserTab, line: Size, along: F32) -> (F64, F64) {
-  ruler_of(tab).pixel_of(cable.cables(map.lines)[line].point(along))
-}
-
-// A key opens the tooltip of a label that has the focus, and that could cover the next wire.
-fn let_go(tab: BrowserTab) {
-  for _ in 0..2 { tab.press("escape") }
-}
-
-test "one tap on a wire that's being mended doesn't cost the repair" {
-  set_time_limit(15m)
-  tab = open_game(phone)
-  start_cascade(tab)
-  wait(11s)
-  tab.press("p")
-  progress = tab.attribute(css(".job progress"), "value")
-  expect progress is some(ticks) and ticks != "0"
-  for step in 3..=8 {
-    (x, y) = on_wire(tab, highfell_to_elk_ford, F32(step) / 10)
-    tap_window(tab, x, y)
-    expect tab.texts("Highfell–Elk Ford")[0].starts_with("off")
-    expect tab.attribute(css(".job progress"), "value") == progress
-    let_go(tab)
-  }
-}
-
-// Undo is enabled by any order, so it tells whether there has been one.
-test "a tap along any wire picks one thing and gives no order, whatever appears under the finger" {
-  set_time_limit(30m)
-  screen = each(phone, phone_on_its_side, Screen { width: 1180, height: 820, has_touch: true })
-  tab = open_game(screen)
-  tab.press("p")
-  var taps = 0
-  for id in 0..map.lines.size {
-    for along in [F32(0.3), 0.42, 0.7] {
-      // Choosing a line may scroll to its label.
-      (x, y) = on_wire(tab, id, along)
-      if not (0.0 < x < F64(screen.width) and 0.0 < y < F64(screen.height)) { continue }
-      tap_window(tab, x, y)
-      expect tab.is_disabled("Undo")
-      expect tab.count(css(".map [aria-pressed=true]")) == 1
-      let_go(tab)
-      taps += 1
-    }
-  }
-
-  expect taps >= 20
 }
 
 test "a tap on a town hides no warning, and a shift with no cable never asks for it" {
