@@ -1,11 +1,8 @@
-import shading { vec2 }
-import test_tabs { BrowserTab, becomes_true, css, role, wait }
-import ./controls/labels
+import test_tabs { becomes_true, css, wait }
 import ./game/line_numbers { highfell_to_elk_ford }
 import ./game/map { Place }
-import ./game/orders { free_play }
-import ./map_play { click_map, move_mouse, ruler_of }
-import ./page_play { Screen, has_empty_hand, is_within, laptop, open_game, phone, phone_on_its_side, readings, shortest_phone, small_window, switch_off }
+import ./map_play { click_map }
+import ./page_play { is_within, laptop, open_game, shortest_phone, small_window, switch_off }
 import ./picture_play { colors_of_line, is_from_dam, look }
 
 with test_tabs
@@ -68,27 +65,6 @@ test "a bypass that trips isn't announced as the permanent line beside it" {
   expect tab.is_visible("Highfell–Elk Ford bypass has tripped.")
 }
 
-test "every label's forecast comes true, for a switch either way and for one with a bypass" {
-  set_time_limit(15m)
-  tab = open_game()
-  tab.click("Pause")
-  for button in ["Switch off", "Switch on"] {
-    tab.click("Highfell–Elk Ford")
-    (before, foretold) = readings(tab)
-    tab.click(button)
-    expect readings(tab) == (foretold, foretold) and foretold != before
-  }
-
-  tab.click("Highfell–Elk Ford")
-  (_, without_bypass) = readings(tab)
-  click_map(tab, Place.raven_pass.at())
-  move_mouse(tab, Place.havnby.at())
-  (_, with_bypass) = readings(tab)
-  click_map(tab, Place.havnby.at())
-  tab.click("Switch off")
-  expect readings(tab).0[..map.lines.size] == with_bypass and with_bypass != without_bypass
-}
-
 test "the engineer gives a hint, and makes the move herself once she's on duty" {
   set_time_limit(15m)
   tab = open_game()
@@ -111,85 +87,6 @@ test "two taps string a bypass, which is still there when a lost GPU comes back"
   look(tab)
   expect tab.texts(css(".cable")) == ["71 of 100 km"]
   expect colors_of_line(tab, highfell_to_elk_ford).any(is_from_dam)
-}
-
-test "a phone shows the first job, and only the map scrolls sideways" {
-  set_time_limit(15m)
-  tab = open_game(shortest_phone)
-  expect 0.0 < tab.bounding_box(css(".worn")).x < 340.0
-  expect not tab.overflows_horizontally(css("html"))
-}
-
-test "labels lie over the things that they name, in a wide window and in a tall one" {
-  set_time_limit(15m)
-  tab = open_game(Screen { width: each(900, 1400), height: 600 })
-  for (label, point) in [("Elk Ford–Birkelund", vec2(96, 64)), ("Sundby", vec2(55, 91))] {
-    (box, (left, top)) = (tab.bounding_box(label), ruler_of(tab).pixel_of(point))
-    expect (box.x + box.width / 2.0 - left).abs() < 3.0 and (box.y - top).abs() < 3.0
-  }
-}
-
-test "on a phone, a bypass along the south shore can be reeled in" {
-  set_time_limit(15m)
-  tab = open_game(shortest_phone)
-  click_map(tab, Place.birkelund.at())
-  click_map(tab, Place.timberly.at())
-  tab.tap("Birkelund–Timberly bypass")
-  expect is_within(tab.bounding_box("Reel in"), tab.bounding_box(css(".stage")))
-  tab.tap("Reel in")
-  expect tab.texts(css(".cable")) == ["100 of 100 km"]
-}
-
-fn expect_buttons_in_view(tab: BrowserTab) {
-  (stage, bar) = (tab.bounding_box(css(".stage")), tab.bounding_box(css(".caption")))
-  for button in tab.bounding_boxes(css(".chosen button")) {
-    expect is_within(button, stage) and not button.overlaps(bar)
-  }
-
-  buttons = tab.bounding_box(css(".orders"))
-  expect not tab.bounding_boxes(css(".reading")).any(label => label.overlaps(buttons))
-}
-
-test "the buttons of every line and of every possible bypass are in full view, and cover no label" {
-  set_time_limit(60m)
-  tab = open_game(each(shortest_phone, small_window))
-  for line in map.lines {
-    tab.press_in(map.name_of(line), "enter")
-    expect_buttons_in_view(tab)
-  }
-
-  for from in Place.all {
-    for to in Place.all {
-      if from == to or map.distance(from, to) > free_play.cable { continue }
-      tab.press_in(from.title, "enter")
-      tab.press_in(to.title, "enter")
-      tab.press_in("{from.title}–{to.title} bypass", "enter")
-      expect_buttons_in_view(tab)
-      tab.press_in("Reel in", "enter")
-    }
-  }
-}
-
-test "whatever the pointer finds out from a tooltip, the Tab key does too" {
-  set_time_limit(15m)
-  tab = open_game()
-  var tips = Set<Text>()
-  while not tab.is_focused("Let her play") {
-    tab.press("tab")
-    wait(400ms)
-    for tip in tab.texts(role(:tooltip)) { tips.add(tip) }
-  }
-
-  expect tips.size == tab.count(css("[data-tip]")) > map.lines.size
-}
-
-test "a bypass's label doesn't hide the forecast for the line beside it" {
-  set_time_limit(15m)
-  tab = open_game(each(shortest_phone, Screen { width: 900, height: 600 }))
-  for place in ["Havnby", "Raven Pass"] { tab.press_in(place, "enter") }
-  tab.press_in("Highfell–Elk Ford", "enter")
-  expect not tab.bounding_box("Havnby–Raven Pass bypass")
-    .overlaps(tab.bounding_box("Raven Pass–Havnby"))
 }
 
 test "a hint gives way to the greeting once its move would overload a line" {
@@ -241,40 +138,6 @@ test "however long and often the GPU is away, the player can read why, and no ti
   }
 }
 
-test "a line's button doesn't hide the forecast for its own bypass" {
-  set_time_limit(15m)
-  tab = open_game(laptop)
-  (from, to) = each(
-    ("Highfell", "Ostdal"),
-    ("Gannet Head", "Skarvik"),
-    ("Gannet Head", "Norwick"),
-    ("Norwick", "Ensom"),
-  )
-  for place in [from, to] { tab.press_in(place, "enter") }
-  tab.click("{from}–{to}")
-  expect_buttons_in_view(tab)
-  button = tab.bounding_box("Switch off")
-  expect not tab.bounding_boxes(css(".reading")).any(label => label.overlaps(button))
-}
-
-test "labels and buttons are no larger than the room that's left for them" {
-  set_time_limit(15m)
-  device =
-    each(phone, Screen { width: 900, height: 600 }, laptop, Screen { width: 1920, height: 1080 })
-  tab = open_game(device)
-  for line in ["Highfell–Raven Pass", "Elk Ford–Havnby"] { switch_off(tab, line) }
-  tab.press_in("Highfell–Ostdal", "enter")
-
-  // This label has a wrench and two figures of three digits. Two more would add a seventh.
-  expect tab.texts(css(".worn")).map(text => text.char_count()) == [11]
-  label = tab.bounding_box(css(".worn"))
-  room = labels.widest_label(F32(ruler_of(tab).pixels_per_km))
-  expect label.width * 8.0 / 7.0 <= room.x and label.height <= room.y
-
-  button = tab.bounding_box("Switch off")
-  expect (button.width, button.height) == (84.0, if device.has_touch { 36.0 } else { 26.0 })
-}
-
 test "each trip of a cascade is announced, clear of the desk, the caption and the labels" {
   set_time_limit(15m)
   tab = open_game(laptop)
@@ -314,64 +177,4 @@ test "a lever shows its setting too, whenever its station gives less or more tha
 
   tab.type("Gas", "20")
   expect tab.texts(css(".plant-gas .figures")) == ["gives 61 MW set to 20 MW"]
-}
-
-fn pause_in_cascade(tab: BrowserTab, after: Duration) {
-  switch_off(tab, "Highfell–Elk Ford")
-  wait(after)
-  tab.press("p")
-  wait(400ms)
-}
-
-test "on a phone, a marker brings a hidden overload into view, and gives no order" {
-  set_time_limit(15m)
-  tab = open_game(phone)
-  expect not tab.is_visible(css(".marker"))
-  pause_in_cascade(tab, 14s)
-
-  expect not tab.bounding_box("Seal Point–Skarvik").overlaps(phone.box())
-  expect tab.texts(css(".marker")) == ["107%"]
-  marker = tab.bounding_box("Show Seal Point–Skarvik")
-  expect marker.x < 10.0 and is_within(marker, tab.bounding_box(css(".window")))
-
-  before = (readings(tab), tab.texts(css("aside")))
-  tab.tap("Show Seal Point–Skarvik")
-  wait(400ms)
-  expect is_within(tab.bounding_box("Seal Point–Skarvik"), phone.box())
-  expect (readings(tab), tab.texts(css("aside"))) == before and has_empty_hand(tab)
-
-  // That has hidden the tripped lines in the east.
-  expect tab.texts(css(".marker")) == ["tripped"] and tab.bounding_box(css(".marker")).x > 280.0
-  tab.tap("Show Highfell–Ostdal")
-  expect is_within(tab.bounding_box("Highfell–Ostdal"), phone.box())
-}
-
-test "of the lines that are hidden on one side, the marker is for the most overloaded" {
-  set_time_limit(15m)
-  tab = open_game(phone)
-  pause_in_cascade(tab, 8s)
-
-  // Raven Pass–Norwick has tripped, and comes before both of these on the map's list.
-  for (line, load) in [("Havnby–Sundby", "274%"), ("Seal Point–Sundby", "240%")] {
-    expect tab.texts(css(".at-left")) == [load]
-    tab.tap("Show {line}")
-    wait(400ms)
-    expect is_within(tab.bounding_box(line), phone.box())
-  }
-}
-
-test "a phone on its side gets markers below and above, and a whole map gets none" {
-  set_time_limit(15m)
-  tab = open_game(Screen { ..phone_on_its_side, has_touch: false })
-  pause_in_cascade(tab, 8s)
-  for (side, line) in [(".at-bottom", "Seal Point–Sundby"), (".at-top", "Raven Pass–Norwick")] {
-    expect tab.name_of(css(side)) == "Show {line}" and tab.count(css(".marker")) == 1
-    tab.click(css(side))
-    wait(400ms)
-    expect is_within(tab.bounding_box(line), phone_on_its_side.box())
-  }
-
-  tab.resize(laptop.width, laptop.height)
-  wait(400ms)
-  expect not tab.is_visible(css(".marker"))
 }

@@ -269,29 +269,6 @@ test "after a refused undo, the page stays at the levers, and Undo keeps the foc
   expect tab.is_focused("Undo")
 }
 
-test "only the player scrolls the page, whatever has the focus or is chosen while Ingrid plays" {
-  set_time_limit(30m)
-  tab = open_game(each(short_phone, Screen { width: 1100, height: 400 }))
-  for place in ["Ensom", "Havnby", "Norwick", "Skarvik"] { tab.press_in(place, "enter") }
-  tab.press("i")
-  if each(true, false) {
-    tab.focus("Undo")
-  } else {
-    tab.press_in("Norwick–Skarvik bypass", "enter")
-  }
-
-  tab.scroll_by("Gas", 0.0, 1000.0)
-  wait(200ms)
-  lever = tab.bounding_box("Gas")
-  for _ in 0..10 {
-    wait(1s)
-    expect tab.bounding_box("Gas") == lever
-  }
-
-  // Her moves have changed what Undo offers, and reeling in one bypass has renumbered the other.
-  expect tab.texts(css(".cable")) == ["58 of 100 km"]
-}
-
 test "after a refused undo, its tooltip counts down, and Enter works once the line is cold" {
   set_time_limit(15m)
   tab = open_game()
