@@ -1,10 +1,63 @@
 import test_tabs { BrowserTab, css, role, wait }
 import ../page_play {
-  Screen, begin_shift, is_within, laptop, open_game, phone, scroll_of, short_phone, start_cascade,
-  switch_off, wait_for_tick,
+  begin_shift, is_within, laptop, open_game, scroll_of, short_phone, start_cascade, switch_off,
 }
 
 with test_tabs
+
+// The levers and the islands.
+
+test "a pause stops the clock, and a lever still shifts generation away from the dam" {
+  set_time_limit(15m)
+  tab = open_game()
+  tab.click("Pause")
+  wait(3s)
+  expect tab.texts(css(".clock")) == ["Day 1, 16:00"]
+  expect tab.texts(css(".megawatts")) == ["260 MW", "92 MW", "60 MW", "40 MW"]
+  tab.type("Gas", "100")
+  expect tab.texts(css(".megawatts")) == ["220 MW", "92 MW", "100 MW", "40 MW"]
+  expect tab.texts(css(".island")) == ["Highfell and 12 more 452 = 452 MW"]
+}
+
+test "a lever shows its setting too, whenever its station gives less or more than that" {
+  set_time_limit(15m)
+  tab = open_game(laptop)
+  tab.click("Pause")
+  expect tab.texts(css(".figures")) == ["260 MW", "gives 92 MW set to 130 MW", "60 MW", "40 MW"]
+
+  // The lever mustn't move under the player's hand as the words come and go.
+  lever = tab.bounding_box("Wind")
+  tab.type("Wind", "90")
+  expect tab.texts(css(".plant-wind .figures")) == ["90 MW"] and tab.bounding_box("Wind") == lever
+
+  // Skarvik's six districts want 8 + 11 + 10 + 12 + 11 + 9, and now have only the gas.
+  for line in ["Seal Point–Sundby", "Skarvik–Havnby", "Gannet Head–Skarvik"] {
+    switch_off(tab, line)
+  }
+
+  tab.type("Gas", "20")
+  expect tab.texts(css(".plant-gas .figures")) == ["gives 61 MW set to 20 MW"]
+}
+
+test "the desk has a row for each island as the grid breaks up, even one that's dark" {
+  set_time_limit(15m)
+  tab = open_game()
+  tab.click("Pause")
+  for line in ["Raven Pass–Norwick", "Gannet Head–Skarvik", "Norwick–Ensom"] {
+    tab.click(line)
+    tab.click("Switch off")
+  }
+
+  // Of the 452 MW that the towns want, Norwick has 12 + 10 + 9 + 12, and Ensom 10 + 9.
+  expect tab.texts(css(".island"))
+    == ["Highfell and 9 more 390 = 390 MW", "Gannet Head and 1 more 43 = 43 MW", "Ensom 0 = 0 MW"]
+
+  tab.click("Raven Pass–Norwick")
+  tab.click("Switch on")
+  expect tab.texts(css(".island")) == ["Highfell and 11 more 433 = 433 MW", "Ensom 0 = 0 MW"]
+}
+
+// Undo.
 
 fn tooltip(tab: BrowserTab) -> Text {
   tab.hover(css("h1"))
@@ -114,136 +167,6 @@ test "an undo that would be refused says why, before and after it's pressed" {
   expect tab.has_text(css(".toasts"), "The shift is over") and tab.texts(line) == ["off"]
 }
 
-test "a phone shows only the newest toast, clear of the buttons, and the help hides any toast" {
-  set_time_limit(15m)
-  (screen, count) = each((phone, 1), (laptop, 3))
-  tab = open_game(screen)
-  start_cascade(tab)
-  wait(6s)
-  for button in ["Undo", "Pause", "Give up"] {
-    box = tab.bounding_box(button)
-    expect is_within(box, screen.box())
-    expect not tab.bounding_boxes(css(".toast")).any(toast => toast.overlaps(box))
-  }
-
-  expect tab.texts(css(".toast")).size == count
-  expect tab.texts(css(".toast"))[0] == "Raven Pass–Norwick has tripped. ×"
-
-  tab.click("Help")
-  expect not tab.is_visible(css(".toast"))
-  tab.click("Back to the grid")
-  expect tab.texts(css(".toast")).size == count
-}
-
-test "a swipe up from a lever only scrolls, and a tap there sets it" {
-  set_time_limit(15m)
-  tab = open_game(phone)
-  begin_shift(tab, "Share the load")
-  tab.click("Start")
-  box = tab.bounding_box("Gas")
-  (x, y) = (box.width - 30.0, box.height / 2.0)
-  tab.finger_down("Gas", x, y)
-  before = scroll_of(tab)
-  always(
-    () => tab.value("Gas") == "60" and tab.is_disabled("Undo"),
-    () => {
-      tab.finger_move("Gas", x, y - 120.0)
-      tab.finger_up()
-      wait(400ms)
-    },
-  )
-  expect scroll_of(tab) > before + 60.0
-
-  tab.finger_down("Gas", x, y)
-  tab.finger_up()
-  expect tab.value("Gas") == "195" and tab.texts(css(".plant-gas .figures")) == ["195 MW"]
-  tab.tap("Undo")
-  expect tab.value("Gas") == "60"
-}
-
-// Each is where a finger goes, in pixels from where it landed. One wavers as it sets off, and one
-// turns aside once the page is scrolling.
-const swipes: List<List<(F64, F64)>> = [
-  [(0.0, -60.0)],
-  [(-45.0, 60.0)],
-  [(10.0, 0.0), (10.0, -80.0)],
-  [(0.0, 40.0), (-90.0, 40.0)],
-]
-
-// That includes Ingrid's hint, what Undo offers, and where each lever's knob is.
-fn read_desk(tab: BrowserTab) -> (Text, Text?) { (tab.screen(), tab.attribute("Undo", "data-tip")) }
-
-test "no swipe that scrolls gives an order, even for a moment, whichever control it starts on" {
-  set_time_limit(30m)
-  screen = each(short_phone, Screen { width: 1100, height: 500, has_touch: true })
-  tab = open_game(screen)
-  tab.press("p")
-  tab.type("Wood", "45")
-  tab.click("Ask for a hint")
-  before = read_desk(tab)
-  for control in ["Wind", "Gas", "Wood", "Undo", css(".job"), "Let her play"] {
-    box = tab.bounding_box(control)
-    for at, swipe in swipes {
-      (x, y) = (box.width * (0.2 + 0.2 * F64(at)), box.height / 2.0)
-      tab.finger_down(control, x, y)
-      expect read_desk(tab) == before
-
-      // Near the window's top or bottom, it may have to go the other way.
-      landed = tab.bounding_box(control).y + y
-      way = if swipe.all(((_, down)) => 0.0 < landed + down < F64(screen.height)) {
-        1.0
-      } else {
-        -1.0
-      }
-
-      for (across, down) in swipe { tab.finger_move(control, x + across, y + down * way) }
-      expect read_desk(tab) == before
-      tab.finger_up()
-      expect read_desk(tab) == before
-    }
-  }
-}
-
-test "a lever follows a sideways drag as it goes, and the keys and the mouse work after a swipe" {
-  set_time_limit(15m)
-  tab = open_game(phone)
-  tab.press("p")
-  box = tab.bounding_box("Gas")
-  (x, y) = (box.width - 30.0, box.height / 2.0)
-  tab.finger_down("Gas", x, y)
-  for (across, setting) in [(-44.0, "145"), (-88.0, "95"), (0.0, "195")] {
-    tab.finger_move("Gas", x + across, y)
-    expect tab.value("Gas") == setting and tab.texts(css(".plant-gas .figures")) == ["{setting} MW"]
-  }
-
-  tab.finger_up()
-  tab.tap("Undo")
-  tab.finger_down("Gas", x, y)
-  tab.finger_move("Gas", x, y - 60.0)
-  tab.finger_up()
-  tab.press_in("Gas", "right")
-  expect tab.texts(css(".plant-gas .figures")) == ["65 MW"]
-  tab.click("Gas")
-  expect tab.texts(css(".plant-gas .figures")) == ["110 MW"]
-}
-
-// A test's page never coasts after a swipe, so here another finger keeps it scrolling.
-test "a finger that lands on a lever while the page is scrolling doesn't set it" {
-  set_time_limit(15m)
-  tab = open_game(phone)
-  tab.press("p")
-  tab.finger_down(css(".plant-wood"), 10.0, 10.0)
-  tab.finger_move(css(".plant-wood"), 10.0, -60.0)
-  tab.finger_down("Gas", 180.0, 12.0, finger: 2)
-  for finger in [2, 1] { tab.finger_up(finger: finger) }
-  expect tab.is_disabled("Undo") and tab.value("Gas") == "60"
-
-  // On a page at rest, the same touch is an order.
-  tab.finger_down("Gas", 180.0, 12.0)
-  tab.finger_up()
-  expect tab.value("Gas") == "195"
-}
-
 // Leaves Undo offering to switch on a line that will be cold in 7 seconds, with the clock running.
 fn make_undo_too_hot(tab: BrowserTab) {
   start_cascade(tab)
@@ -282,36 +205,4 @@ test "after a refused undo, its tooltip counts down, and Enter works once the li
   wait(4s)
   tab.press("enter")
   expect tab.is_disabled("Undo")
-}
-
-test "on duty, Ingrid makes a move every two seconds, and says what it is" {
-  set_time_limit(15m)
-  tab = open_game(laptop)
-  begin_shift(tab, "Too much wind")
-  for button in ["Let her play", "Start"] { tab.click(button) }
-  for (tick, words, wind) in [
-    (18, "I'm here if you need me.", "130"),
-    (22, "Let's set wind to 60 MW.", "60"),
-    (38, "Let's set wind to 60 MW.", "60"),
-    (42, "Let's switch off Gannet Head–Skarvik.", "60"),
-  ] {
-    wait_for_tick(tab, tick)
-    expect tab.texts(css(".speech")) == [words] and tab.value("Wind") == wind
-  }
-}
-
-test "the help holds the clock, and in free play another line wears out soon after a repair" {
-  set_time_limit(15m)
-  tab = open_game(laptop)
-  switch_off(tab, "Elk Ford–Birkelund")
-  tab.click("Help")
-  wait(5s)
-  expect tab.texts(css(".clock")) == ["Day 1, 16:00"]
-
-  tab.click("Back to the grid")
-  wait(14s)
-  expect tab.texts(css(".job")) == ["None for now."]
-  wait(4s)
-  expect tab.is_visible("Raven Pass–Havnby is wearing out.")
-  expect tab.texts(css(".job > *")) == ["Raven Pass–Havnby", "bears 70 MW"]
 }
