@@ -37,6 +37,8 @@ pub type ControlRoom {
   }
   // A hint that's showing would be obeyed, and would do no harm, on the grid as it stands.
   claim if @remark is :hint(order) { is_good_advice(order, @game.grid, @game.limits) }
+  // One that has gone stays gone until it's asked for.
+  claim every method except [ask_for_hint] { @remark is not :hint(_) or @remark == old @remark }
   claim if @attempt is some(attempt) { is_game_of(attempt, @game) }
   // Only a tick wins a shift or costs a star, and no move of the engineer's is ever forgotten.
   claim every method except [tick] {
@@ -161,6 +163,9 @@ pub fn ControlRoom.undo(edit self) {
   claim @game.time == old @game.time and @game.score == old @game.score
   claim identical(@game.wear, old @game.wear) and identical(@attempt, old @attempt)
 
+  // Like any order, it takes a hint away.
+  claim if old @undoing is not none and succeeds { @remark == :greeting }
+
   order = @undoing else return
   @obey(order)
   proof settings.orders_set_what_they_say(order, old @game.grid, @game.grid)
@@ -171,6 +176,7 @@ pub fn ControlRoom.undo(edit self) {
 // The engineer's own move, which she tells of in these words.
 pub fn ControlRoom.obey_engineer(edit self, order: Order, take words: Text) {
   claim if fails { identical(self, old self) }
+  claim if succeeds { @remark is not :hint(_) }
   claim if succeeds and @attempt is some(attempt) { attempt.was_helped }
   claim if succeeds {
     identical(@last, some(latest(order, old @game.grid, old @last)))
