@@ -2,10 +2,35 @@ import test_tabs { becomes_true, css, open_tab, wait }
 import ./game/line_numbers { highfell_to_elk_ford }
 import ./game/map { Place }
 import ./map_play { click_map }
-import ./page_play { is_within, laptop, open_game, shortest_phone, small_window, switch_off }
+import ./page_play {
+  begin_shift, caption, is_within, laptop, open_game, phone, shortest_phone, small_window,
+  switch_off,
+}
 import ./picture_play { colors_of_line, is_from_dam, look }
 
 with test_tabs
+
+test "the first shift in README.md plays as it says" {
+  set_time_limit(15m)
+  tab = open_game(each(laptop, phone))
+  begin_shift(tab, "Share the load")
+  tab.click(css(".job", showing: "Raven Pass–Havnby"))
+  expect caption(tab) == "If you switch off Raven Pass–Havnby, Elk Ford–Havnby will be at 104%."
+  tab.type("Gas", "100")
+  tab.type("Wood", "70")
+  expect caption(tab) == "If you switch off Raven Pass–Havnby, every line will hold."
+
+  for button in ["Switch off", "Start"] { tab.click(button) }
+  wait(16s)
+  expect caption(tab) == "Raven Pass–Havnby is sound, and can be switched back on."
+
+  // A new player may take until nearly the deadline.
+  wait(23s)
+  expect tab.texts(css(".clock")) == ["Day 1, 20:50"] and tab.texts("Raven Pass–Havnby") == ["off"]
+  for button in ["Raven Pass–Havnby", "Switch on"] { tab.click(button) }
+  wait(400ms)
+  expect tab.texts(css(".result h2")) == ["Shift won"] and tab.count(css(".result .earned")) == 3
+}
 
 // The clock.
 
